@@ -1,0 +1,46 @@
+// The squares of the factory floor, and the ways between them.
+
+pub const columns = 14
+pub const rows = 7
+pub const spots = columns * rows
+
+// A square, counted along each row from the top left.
+pub type Spot = Int where 0 <= it < spots
+
+pub table Direction | across: Int | down: Int {
+  north             | 0           | -1
+  east              | 1           | 0
+  south             | 0           | 1
+  west              | -1          | 0
+}
+
+pub table Direction.right(self) -> Direction {
+  :north => :east
+  :east  => :south
+  :south => :west
+  :west  => :north
+}
+
+pub fn Direction.opposite(self) -> Direction { @right().right() }
+pub fn Direction.left(self) -> Direction { @opposite().right() }
+
+pub fn at(column: Int, row: Int) -> Spot {
+  require 0 <= column < columns and 0 <= row < rows
+
+  row * columns + column
+}
+
+pub fn column_of(spot: Spot) -> Int { spot % columns }
+pub fn row_of(spot: Spot) -> Int { spot / columns }
+
+// Returns the next square in that direction, or none at a wall.
+pub fn beside(spot: Spot, direction: Direction) -> Spot? {
+  claim if result is some(next) {
+    column_of(next) == column_of(spot) + direction.across
+      and row_of(next) == row_of(spot) + direction.down
+  }
+
+  column = column_of(spot) + direction.across
+  row = row_of(spot) + direction.down
+  if 0 <= column < columns and 0 <= row < rows { at(column, row) } else { none }
+}
