@@ -1,0 +1,14 @@
+test "a marble as wide as the gap rolls on" {
+  section = Rail { gap: 170 }
+  expect section.drops(169) and not section.drops(170)
+}
+
+test "wear opens the gap and slows the rail, up to a limit" {
+  var section = Rail { gap: 170 }
+  for _ in 0..29 { section.carry_one() }
+  expect section.opening() == 170 and section.mending_cost() == 0
+  section.carry_one()
+  expect section.drops(170) and not section.drops(171) and section.mending_cost() == 1
+  for _ in 0..1000 { section.carry_one() }
+  expect section.opening() == 185 and section.ticks() == 4 and section.mending_cost() == 8
+}
