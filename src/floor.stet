@@ -1,0 +1,127 @@
+// Where every piece and every marble is. Only this module can move a marble, so the rules that are
+// claimed here hold whatever the rest of the program does.
+import ./grid { Direction, Spot }
+import ./marble { Marble, Width }
+import ./piece { Piece }
+
+// A marble on a tile. It arrived at the tick `since`, going toward `heading`.
+pub data Rider { marble: Marble, since: Size, heading: Direction? = none }
+
+// The first marble of the load is the next to leave.
+pub data Tile { piece: Piece = :bare, facing: Direction = :east, load: List<Rider> = [] }
+
+pub fn Tile.has_room(self) -> Bool { @load.size < @piece.kind().room }
+
+// The way that the next marble has to leave.
+pub fn Tile.exit(self) -> Direction? { @piece.exit(@facing, (try @load.first()).marble.width) }
+
+pub type Floor {
+  pub readonly tiles: List<Tile>,
+  pub readonly delivered: Size = 0,
+  pub readonly sold: Size = 0,
+  pub readonly scrapped: Size = 0,
+} where tiles.size == grid.spots
+  // Every lump delivered is on a tile, sold or scrapped.
+  claim @delivered == @tiles.sum(tile => tile.load.size) + @sold + @scrapped
+
+  // Nothing holds more than it has room for, and bare floor holds nothing.
+  claim every tile in @tiles { tile.load.size <= tile.piece.kind().room }
+
+pub fn Floor.new() -> Floor { Floor { tiles: List.filled(grid.spots, Tile {}) } }
+
+// Puts a piece in place of whatever was there. Marbles that it has no room for are scrapped.
+pub fn Floor.place(edit self, spot: Spot, piece: Piece, facing: Direction) {
+  claim @tiles[spot].piece == piece and @tiles[spot].facing == facing
+  claim @tiles[spot].load == (old @tiles)[spot].load.first_items(piece.kind().room)
+  claim every other in 0..grid.spots { other == spot or @tiles[other] == (old @tiles)[other] }
+
+  edit tile = @tiles[spot]
+  room = piece.kind().room
+  @scrapped += max(tile.load.size - room, 0)
+  tile.load.truncate(room)
+  tile.piece = piece
+  tile.facing = facing
+}
+
+// Puts a new lump in a hopper. Returns false if there's no hopper there, or it's full.
+pub fn Floor.deliver(edit self, spot: Spot, width: Width, now: Size) -> Bool {
+  claim result == ((old @tiles)[spot].piece is :hopper(_) and (old @tiles)[spot].load.is_empty())
+  claim @delivered == old @delivered + if result { 1 } else { 0 }
+
+  if @tiles[spot].piece is not :hopper(_) or not @tiles[spot].has_room() { return false }
+  @tiles[spot].load.push(Rider { marble: Marble.new(@delivered, width), since: now })
+  @delivered += 1
+  true
+}
+
+// The square that a marble leaving by this side would enter, if the piece there takes it.
+pub fn Floor.outlet(self, from: Spot, side: Direction) -> Spot? {
+  to = try grid.beside(from, side)
+  if @tiles[to].piece.has_entrance(@tiles[to].facing, side.opposite()) { to } else { none }
+}
+
+// The square that the next marble here has to go to, whether or not there's room.
+pub fn Floor.destination(self, from: Spot) -> Spot? { @outlet(from, try @tiles[from].exit()) }
+
+// Moves the next marble on by one square, and returns that square. Returns none if it has to wait.
+pub fn Floor.pass(edit self, from: Spot, now: Size) -> Spot? {
+  // It moves just when there's somewhere to go that isn't full, and otherwise nothing changes.
+  claim (result is not none)
+    == ((old self).destination(from) is some(to) and (old @tiles)[to].has_room())
+  claim if result is none { self == old self }
+
+  // The same marble arrives, behind any that were there, and no other moves.
+  claim if result is some(to) {
+    @tiles[from].load == (old @tiles)[from].load[1..]
+      and @tiles[to].load.size == (old @tiles)[to].load.size + 1
+      and @tiles[to].load[..@tiles[to].load.size - 1] == (old @tiles)[to].load
+      and @tiles[to].load[@tiles[to].load.size - 1].marble == (old @tiles)[from].load[0].marble
+      and every other in 0..grid.spots {
+        other == from or other == to or @tiles[other] == (old @tiles)[other]
+      }
+  }
+
+  // On rails, it drops if the opening is wider than it is, and otherwise rolls straight on.
+  claim if result is some(to) and (old @tiles)[from].piece is :rail(section) {
+    facing = (old @tiles)[from].facing
+    is_wide_enough = section.opening() > (old @tiles)[from].load[0].marble.width
+    grid.beside(from, if is_wide_enough { section.chute_side(facing) } else { facing }) == to
+  }
+
+  heading = try @tiles[from].exit()
+  to = try @outlet(from, heading)
+  if not @tiles[to].has_room() { return none }
+
+  rider = @tiles[from].load.remove(0)
+  @tiles[to].load.push(Rider { marble: rider.marble, since: now, heading })
+  if edit @tiles[from].piece is :rail(section) { section.carry_one() }
+  to
+}
+
+// Shaves the next marble here. Returns false if it crumbled, and so was scrapped.
+pub fn Floor.grind(edit self, spot: Spot, shave: Size) -> Bool {
+  require not @tiles[spot].load.is_empty()
+
+  claim if result {
+    @tiles[spot].load[0].marble.width == (old @tiles)[spot].load[0].marble.width - shave
+  } else {
+    @scrapped == old @scrapped + 1
+  }
+
+  if @tiles[spot].load[0].marble.grind(shave) { return true }
+  _ = @tiles[spot].load.remove(0)
+  @scrapped += 1
+  false
+}
+
+// Empties a tile. `sold` of its marbles are counted as sold, and the rest as scrap.
+pub fn Floor.clear(edit self, spot: Spot, sold: Size = 0) {
+  require sold <= @tiles[spot].load.size
+
+  claim @tiles[spot].load.is_empty() and @sold == old @sold + sold
+  claim every other in 0..grid.spots { other == spot or @tiles[other] == (old @tiles)[other] }
+
+  @sold += sold
+  @scrapped += @tiles[spot].load.size - sold
+  @tiles[spot].load.clear()
+}
