@@ -1,0 +1,115 @@
+// The running factory: its floor, its customers, its money and its clock.
+import random
+import ./floor { Floor }
+import ./grid { Direction, Spot }
+import ./marble
+import ./orders { Account }
+import ./piece { Customer, Feed }
+
+const starting_cash = 150
+
+// A cart comes this often, and empties every bin.
+pub const cart_ticks = 10 * piece.ticks_per_second
+
+pub type Works {
+  pub readonly floor: Floor,
+  pub readonly accounts: [Account; 3],
+  pub readonly cash: Size = starting_cash,
+  pub readonly now: Size = 0,
+  rng: random.Rng,
+}
+
+pub fn Works.new(take floor: Floor, seed: Int) -> Works {
+  Works {
+    floor,
+    accounts: [Account.new(:gardener), Account.new(:toymaker), Account.new(:jeweler)],
+    rng: random.new(seed),
+  }
+}
+
+pub fn Works.account(self, customer: Customer) -> Account { @accounts[Int(customer)] }
+pub fn Works.orders_filled(self) -> Size { @accounts.sum(account => account.orders_filled()) }
+
+pub fn Works.tick(edit self) {
+  @now += 1
+
+  // The moves are all chosen before any is made, so no corner of the floor goes first.
+  var movers = List<Spot>()
+  for spot in 0..grid.spots {
+    if @next_feeder(spot) is some(from) { movers.push(from) }
+  }
+
+  for from in movers { @move_on(from) }
+
+  for spot in 0..grid.spots {
+    match @floor.tiles[spot].piece {
+      :hopper(feed) => if is_lump_due(feed, @now) { @deliver(spot) }
+      :bin(customer) => if @now % cart_ticks == 0 { @collect(spot, customer) }
+      :scrap => if @is_ready(spot) { @floor.clear(spot) }
+      :bare | :belt | :drum(_) | :rail(_) => {}
+    }
+  }
+}
+
+// Whether the next marble here has stayed as long as it has to.
+pub fn Works.is_ready(self, spot: Spot) -> Bool {
+  tile = @floor.tiles[spot]
+  tile.load.first() is some(rider) and @now - rider.since >= tile.piece.ticks()
+}
+
+// Chooses the neighbor whose marble enters this square next. One that comes from straight behind
+// has the right of way, and after it the one that has waited longest.
+fn Works.next_feeder(self, to: Spot) -> Spot? {
+  tile = @floor.tiles[to]
+  if not tile.has_room() { return none }
+
+  feeders = Direction.all
+    .filter_map(side => grid.beside(to, side))
+    .filter(from => @is_ready(from) and @floor.destination(from) == to)
+  behind = grid.beside(to, tile.facing.opposite())
+  feeders.min_by(from => (behind != from, @floor.tiles[from].load[0].since))
+}
+
+fn Works.move_on(edit self, from: Spot) {
+  if @floor.tiles[from].piece is :drum(grit) {
+    if not @floor.grind(from, @rng.between(grit.least, grit.most)) { return }
+  }
+
+  _ = @floor.pass(from, @now) else panic("a square is promised to one marble, and has room for it")
+}
+
+// Spreads a hopper's lumps evenly over each minute.
+fn is_lump_due(feed: Feed, now: Size) -> Bool { now * feed % piece.ticks_per_minute < feed }
+
+// A full hopper turns the lump away.
+fn Works.deliver(edit self, spot: Spot) {
+  _ = @floor.deliver(spot, @rng.between(marble.smallest_lump, marble.largest), @now)
+}
+
+// Sells what fits from a bin, and scraps the rest.
+fn Works.collect(edit self, spot: Spot, customer: Customer) {
+  claim @floor.tiles[spot].load.is_empty()
+
+  // Money comes in only for marbles that fit, and they leave the floor as they're paid for.
+  claim @floor.sold - old @floor.sold == (old @floor).tiles[spot].load.count(
+    rider => (old self).account(customer).order().fits(rider.marble.width)
+  )
+  claim if @floor.sold == old @floor.sold { @cash == old @cash }
+
+  widths = @floor.tiles[spot].load.map(rider => rider.marble.width)
+  receipt = @accounts[Int(customer)].buy(widths)
+  @floor.clear(spot, sold: receipt.sold)
+  @cash += receipt.pay + receipt.bonus
+}
+
+// Returns false if the customer has no new order yet. Their bins are collected first, since what's
+// in them was made for the old one.
+pub fn Works.take_next_order(edit self, customer: Customer) -> Bool {
+  if not @account(customer).has_next_order() { return false }
+  for spot in 0..grid.spots {
+    if @floor.tiles[spot].piece == :bin(customer) { @collect(spot, customer) }
+  }
+
+  @accounts[Int(customer)].take_next_order()
+  true
+}

@@ -1,0 +1,81 @@
+import ./piece { Piece }
+import ./starter { lay }
+
+fn Works.run_for(edit self, seconds: Size) {
+  for _ in 0..seconds * piece.ticks_per_second { @tick() }
+}
+
+// A works that's one line of pieces along the top row.
+fn line(pieces: [Piece]) -> Works {
+  var floor = Floor.new()
+  lay(edit floor, 0, 0, :east, pieces)
+  Works.new(floor, 1)
+}
+
+test "a hopper delivers as many lumps a minute as it's set to" {
+  feed = each(0, 5, 35, 60)
+  var works = line([:hopper(feed), :belt, :scrap])
+  works.run_for(60)
+  expect works.floor.delivered == feed
+}
+
+test "a full belt holds up the drum that feeds it, and that holds up the hopper" {
+  var works = line([:hopper(60), :belt, :drum(:fine), :belt, :belt])
+  works.run_for(60)
+  expect works.floor.tiles[..6].map(tile => tile.load.size) == [1, 1, 4, 1, 1, 0]
+  expect works.floor.delivered == 8 and works.floor.scrapped == 0
+}
+
+test "a drum shaves off uneven amounts, within its grit's range" {
+  grit = each(piece.Grit.all)
+  var works = line([:hopper(60), :drum(grit), :belt, :scrap]), shaves = Set<Int>()
+  for _ in 0..400 {
+    before = works.floor.tiles[1].load.first()?.marble
+    works.tick()
+    if before is some(rough) and works.floor.tiles[2].load.first() is some(rider) {
+      if rider.marble.number == rough.number { shaves.add(rough.width - rider.marble.width) }
+    }
+  }
+
+  expect shaves.size > 5 and shaves.all(shave => grit.least <= shave <= grit.most)
+}
+
+test "a marble that goes round for ever crumbles to scrap" {
+  var floor = Floor.new()
+  lay(edit floor, 0, 0, :east, [:hopper(5), :drum(:coarse)])
+  lay(edit floor, 2, 0, :south, [:belt])
+  lay(edit floor, 2, 1, :west, [:belt])
+  lay(edit floor, 1, 1, :north, [:belt])
+  var works = Works.new(floor, 1)
+  works.run_for(120)
+  expect works.floor.scrapped >= 7
+}
+
+test "when three marbles want one belt, the one from behind goes first and none is lost" {
+  var floor = Floor.new()
+  lay(edit floor, 0, 1, :east, [:hopper(5), :belt, :bin(:gardener)])
+  lay(edit floor, 1, 0, :south, [:hopper(5)])
+  lay(edit floor, 1, 2, :north, [:hopper(5)])
+  var works = Works.new(floor, 1)
+  works.run_for(15)
+  expect works.floor.tiles[grid.at(2, 1)].load.map(rider => rider.marble.number) == [1, 0, 2]
+}
+
+test "the starter sends large marbles round again, and fills its first order by itself" {
+  var works = Works.new(starter.one_loop(), each(1, 2, 3))
+  works.run_for(48)
+  in_bin = works.floor.tiles[grid.at(6, 2)].load
+  expect in_bin.all(rider => 170 <= rider.marble.width < 210)
+  expect works.floor.tiles.any(tile => tile.load.any(rider => rider.marble.grinds > 1))
+  works.run_for(72)
+  expect works.orders_filled() == 1 and works.cash >= 150 + 20 * 4 + 60
+}
+
+test "taking the next order first sells what was made for the last one" {
+  var works = Works.new(starter.one_loop(), 1)
+  expect not works.take_next_order(:gardener)
+  works.run_for(129)
+  (cash, waiting) = (works.cash, works.floor.tiles[grid.at(6, 2)].load.size)
+  expect waiting > 0 and works.take_next_order(:gardener)
+  expect works.cash == cash + 2 * waiting and works.account(:gardener).shipped == 0
+}
