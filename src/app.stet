@@ -2,7 +2,7 @@
 import ./starter
 import ./works { Works }
 
-// At normal speed a tick takes this many frames, in which the marbles glide to their next squares.
+// At normal speed a tick takes this many frames.
 pub const frames_per_tick = 4
 const top_speed = 8
 
@@ -21,11 +21,6 @@ pub fn App.next_frame(edit self) {
     @frames_since_tick -= frames_per_tick
     @works.tick()
   }
-}
-
-// How many frames the marbles that last moved have still to glide.
-pub fn App.frames_to_go(self) -> Int {
-  if @is_paused or @speed >= frames_per_tick { 0 } else { frames_per_tick - 1 - @frames_since_tick }
 }
 
 pub fn App.toggle_pause(edit self) { @is_paused = not @is_paused }

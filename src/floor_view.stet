@@ -13,6 +13,8 @@ const tile_height = 2
 pub const width = grid.columns * tile_width
 pub const height = grid.rows * tile_height
 
+const glide_frames = piece.crossing_ticks * app.frames_per_tick
+
 data Sprite { top: Text, bottom: Text, color: Color, background: Color = paint.night }
 
 pub fn draw(edit frame: Frame, game: App) {
@@ -48,9 +50,12 @@ fn draw_tile(edit frame: Frame, game: App, spot: Spot) {
 fn draw_marble(edit frame: Frame, game: App, spot: Spot) {
   rider = game.works.floor.tiles[spot].load.last() else return
   var (column, row) = corner(spot)
-  if rider.since == game.works.now and rider.heading is some(heading) {
-    column -= heading.across * game.frames_to_go() * tile_width / app.frames_per_tick
-    row -= heading.down * game.frames_to_go() * tile_height / app.frames_per_tick
+
+  // It glides here from the square before.
+  frames_here = (game.works.now - rider.since) * app.frames_per_tick + game.frames_since_tick
+  if not game.is_paused and frames_here < glide_frames and rider.heading is some(heading) {
+    column -= heading.across * tile_width * (glide_frames - frames_here) / glide_frames
+    row -= heading.down * tile_height * (glide_frames - frames_here) / glide_frames
   }
 
   shape = if rider.marble.grinds == 0 { "◆" } else { "●" }

@@ -48,14 +48,15 @@ pub table Piece.kind(self) -> Kind {
   :scrap     => :scrap
 }
 
+pub const crossing_ticks = 2
 const tumbling_ticks = 3 * ticks_per_second
 
 // How long a marble stays before it's ready to leave.
 pub fn Piece.ticks(self) -> Size {
   match self {
     :drum(_) => tumbling_ticks
-    :rail(section) => section.ticks()
-    :bare | :hopper(_) | :belt | :bin(_) | :scrap => 1
+    :rail(section) => crossing_ticks + section.drag()
+    :bare | :hopper(_) | :belt | :bin(_) | :scrap => crossing_ticks
   }
 }
 

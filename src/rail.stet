@@ -2,11 +2,10 @@
 import ./grid { Direction }
 import ./marble { Width }
 
-// The widest gap lets every lump through.
-pub type Gap = Int where marble.smallest < it <= marble.largest + 1
-pub const narrowest = 65
-pub const widest = 300
+// A gap is set in notches, and the widest lets every lump through.
 pub const notch = 5
+pub const widest = marble.largest + 1
+pub type Gap = Int where marble.smallest < it <= widest
 
 // Each marble that a section carries rubs a little off it, until it's worn out.
 const marbles_per_tenth = 30
@@ -43,8 +42,8 @@ pub fn Rail.chute_side(self, facing: Direction) -> Direction {
 
 pub fn Rail.carry_one(edit self) { @carried = min(@carried + 1, worn_out) }
 
-// Marbles roll more slowly on worn rails.
-pub fn Rail.ticks(self) -> Size { 1 + @wear() / notch }
+// The extra ticks that a marble takes to cross worn rails.
+pub fn Rail.drag(self) -> Size { @wear() / notch }
 
 // In dollars.
 pub fn Rail.mending_cost(self) -> Size { @wear().ceil_div(2) }

@@ -10,5 +10,5 @@ test "wear opens the gap and slows the rail, up to a limit" {
   section.carry_one()
   expect section.drops(170) and not section.drops(171) and section.mending_cost() == 1
   for _ in 0..1000 { section.carry_one() }
-  expect section.opening() == 185 and section.ticks() == 4 and section.mending_cost() == 8
+  expect section.opening() == 185 and section.drag() == 3 and section.mending_cost() == 8
 }

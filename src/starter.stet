@@ -7,7 +7,7 @@ import ./rail { Rail }
 // One drum, and a loop that brings back whatever is too large for the garden shop.
 pub fn one_loop() -> Floor {
   var floor = Floor.new()
-  lay(edit floor, 0, 1, :east, [:hopper(20), :belt, :belt, :drum(:coarse), :belt])
+  lay(edit floor, 0, 1, :east, [:hopper(25), :belt, :belt, :drum(:coarse), :belt])
   lay(edit floor, 5, 1, :east, [:rail(Rail { gap: 170 }), :rail(Rail { gap: 210 }), :belt])
   lay(edit floor, 8, 1, :north, [:belt])
   lay(edit floor, 8, 0, :west, [Piece.belt; 6])

@@ -1,10 +1,13 @@
 // The running factory: its floor, its customers, its money and its clock.
+part building
+
 import random
 import ./floor { Floor }
 import ./grid { Direction, Spot }
 import ./marble
 import ./orders { Account }
-import ./piece { Customer, Feed }
+import ./piece { Customer, Feed, Grit, Kind, Piece }
+import ./rail { Rail }
 
 const starting_cash = 150
 

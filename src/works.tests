@@ -1,4 +1,3 @@
-import ./piece { Piece }
 import ./starter { lay }
 
 fn Works.run_for(edit self, seconds: Size) {
@@ -75,7 +74,10 @@ test "taking the next order first sells what was made for the last one" {
   var works = Works.new(starter.one_loop(), 1)
   expect not works.take_next_order(:gardener)
   works.run_for(129)
-  (cash, waiting) = (works.cash, works.floor.tiles[grid.at(6, 2)].load.size)
-  expect waiting > 0 and works.take_next_order(:gardener)
-  expect works.cash == cash + 2 * waiting and works.account(:gardener).shipped == 0
+  cash = works.cash
+
+  // Three fit the old order, at $2 each, and worn rails have let one misfit through.
+  waiting = works.floor.tiles[grid.at(6, 2)].load.map(rider => Int(rider.marble.width))
+  expect waiting == [210, 205, 205, 184] and works.take_next_order(:gardener)
+  expect works.cash == cash + 3 * 2 - 2 and works.account(:gardener).shipped == 0
 }

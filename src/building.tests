@@ -1,0 +1,69 @@
+import ./starter
+
+fn gaps(works: Works) -> List<Int> {
+  works.floor.tiles.filter_map(tile => if tile.piece is :rail(section) {
+    Int(section.gap)
+  } else {
+    none
+  })
+}
+
+test "a piece costs its price, and removing it pays that back" {
+  var works = Works.new(Floor.new(), 1)
+  works.build(0, :drum, :east)
+  works.build(1, :drum, :east)
+  expect works.cash == 30
+  expect works.build(2, :drum, :east) fails :too_dear(60)
+  expect works.floor.tiles[2].piece is :bare
+  works.build(1, :belt, :east)
+  expect works.cash == 88
+  works.build(0, :bare, :east)
+  expect works.cash == 148
+}
+
+test "turning a piece is free, and keeps its setting" {
+  var works = Works.new(Floor.new(), 1)
+  works.build(0, :hopper, :east)
+  works.adjust(0, 1)
+  works.build(0, :hopper, :south)
+  expect works.cash == 0 and works.floor.tiles[0].piece == :hopper(25)
+  expect works.floor.tiles[0].facing == :south
+}
+
+test "a run of rails widens as it's laid, and can't be made to narrow" {
+  var works = Works.new(Floor.new(), 1)
+  for spot in 0..3 { works.build(spot, :rail, :east) }
+  expect gaps(works) == [130, 150, 170]
+  works.adjust(0, 5)
+  expect gaps(works) == [155, 155, 170]
+  expect works.adjust(1, -1) fails :would_narrow
+  works.build(4, :rail, :east)
+  works.build(3, :rail, :east)
+  expect gaps(works) == [155, 155, 170, 190, 190]
+}
+
+test "settings stop at their limits, apart from a bin's customer, which goes round" {
+  var works = Works.new(starter.one_loop(), 1)
+  expect works.adjust(grid.at(3, 1), 1) fails :at_limit
+  works.adjust(grid.at(0, 1), -5)
+  expect works.adjust(grid.at(0, 1), -1) fails :at_limit
+  works.adjust(grid.at(5, 1), -21)
+  expect works.adjust(grid.at(5, 1), -1) fails :at_limit
+  works.adjust(grid.at(6, 2), -1)
+  expect works.floor.tiles[grid.at(6, 2)].piece == :bin(:jeweler)
+  expect works.adjust(grid.at(1, 1), 1) fails :nothing_to_adjust
+}
+
+test "mending worn rails costs as much as replacing them" {
+  spot = grid.at(5, 1)
+  var works = Works.new(starter.one_loop(), 1)
+  expect works.mend(spot) fails :not_worn
+  works.run_for(180)
+  cash = works.cash
+  var replaced = copy works
+  replaced.build(spot, :bare, :east)
+  replaced.build(spot, :rail, :east)
+  works.mend(spot)
+  expect works.cash == cash - 2 and replaced.cash == works.cash
+  expect works.floor.tiles[spot].piece == :rail(Rail { gap: 170 })
+}
