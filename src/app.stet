@@ -1,13 +1,35 @@
 // A game in progress, and what the player can do to it. This module knows nothing about the screen.
+import ./floor { Tile }
+import ./grid { Direction, Spot }
+import ./piece { Customer, Kind }
 import ./starter
-import ./works { Works }
+import ./works { Refusal, Works }
 
 // At normal speed a tick takes this many frames.
 pub const frames_per_tick = 4
 const top_speed = 8
 
+pub type Command =
+  | move(Direction)
+  // Points the piece under the cursor that way, or lays a belt on bare floor, and then moves on.
+  | lay(Direction)
+  | build(Kind)
+  | turn_up
+  | turn_down
+  | flip
+  | mend
+  | sweep
+  | next_order(Customer)
+  | pause
+  | next_speed
+
 pub type App {
   pub readonly works: Works,
+  pub readonly cursor: Spot = grid.at(5, 1),
+  // A piece that's built on bare floor faces the way that the last was laid.
+  pub readonly heading: Direction = :east,
+  // The reply to the last command.
+  pub readonly notice: Text = "",
   pub readonly is_paused: Bool = false,
   pub readonly speed: Size = 1,
   pub readonly frames_since_tick: Size = 0,
@@ -23,8 +45,55 @@ pub fn App.next_frame(edit self) {
   }
 }
 
-pub fn App.toggle_pause(edit self) { @is_paused = not @is_paused }
+pub fn App.tile(self) -> read Tile { @works.floor.tiles[@cursor] }
+pub fn App.clear_notice(edit self) { @notice.clear() }
 
-pub fn App.next_speed(edit self) {
-  @speed = if @speed == top_speed { 1 } else { @speed * 2 }
+pub fn App.obey(edit self, command: Command) {
+  @clear_notice()
+  scrapped = @works.floor.scrapped
+  @carry_out(command) catch refusal { @notice = explain(refusal) }
+
+  lost = @works.floor.scrapped - scrapped
+  if lost > 0 { @notice = "Scrapped {lost.with_noun("marble", "marbles")}." }
+}
+
+fn App.carry_out(edit self, command: Command) {
+  is_bare = @tile().piece is :bare
+  match command {
+    :move(direction) => @move(direction)
+    :lay(direction) => {
+      @works.build(@cursor, if is_bare { :belt } else { @tile().piece.kind() }, direction)
+      @heading = direction
+      @move(direction)
+    }
+    :build(kind) => @works.build(@cursor, kind, if is_bare { @heading } else { @tile().facing })
+    :turn_up => @works.adjust(@cursor, 1)
+    :turn_down => @works.adjust(@cursor, -1)
+    :flip => @works.flip(@cursor)
+    :mend => @works.mend(@cursor)
+    :sweep => @works.sweep(@cursor)
+    :next_order(customer) => @notice = if @works.take_next_order(customer) {
+      "New order from {customer.title}. Check the gaps of your rails."
+    } else {
+      "{customer.title} has no new order for you."
+    }
+    :pause => @is_paused = not @is_paused
+    :next_speed => @speed = if @speed == top_speed { 1 } else { @speed * 2 }
+  }
+}
+
+// The cursor stops at the walls.
+fn App.move(edit self, direction: Direction) {
+  @cursor = grid.beside(@cursor, direction) else return
+}
+
+fn explain(refusal: Refusal) -> Text {
+  match refusal {
+    :too_dear(cost) => "That costs ${cost}, which is more than you have."
+    :nothing_to_adjust => "Only hoppers, drums, rails and bins have a setting."
+    :at_limit => "That's as far as it goes."
+    :would_narrow => "Rails have to widen. Narrow the section before this one first."
+    :not_rails => "That only works on rails."
+    :not_worn => "These rails aren't worn."
+  }
 }

@@ -41,7 +41,7 @@ fn corner(spot: Spot) -> (Int, Int) {
 fn draw_tile(edit frame: Frame, game: App, spot: Spot) {
   (column, row) = corner(spot)
   picture = sprite(game, spot)
-  style = ink(picture.color, picture.background)
+  style = if spot == game.cursor { paint.highlight } else { ink(picture.color, picture.background) }
   frame.put(column, row, picture.top.pad_end(tile_width), style)
   frame.put(column, row + 1, picture.bottom.pad_end(tile_width), style)
 }

@@ -15,6 +15,11 @@ pub const gold = Color.numbered(220)
 pub const amber = Color.numbered(208)
 pub const alarm = Color.numbered(203)
 
+// This is reverse video, so that it shows on a terminal with no colors too.
+pub const highlight = Style { color: :numbered(231), background: night, reverse: true }
+
+const brackets = ascii_set("[]")
+
 pub table customer_color(customer: Customer) -> Color {
   :gardener => :numbered(114)
   :toymaker => :numbered(75)
@@ -40,4 +45,12 @@ pub fn fill(edit frame: Frame, background: Color = night) {
 
 pub fn put_right(edit frame: Frame, row: Int, text: Str, style: Style) {
   frame.put(frame.columns - text.char_count(), row, text, style)
+}
+
+// Writes text whose keys are marked, as in "[q] quit".
+pub fn put_keys(edit frame: Frame, column: Int, row: Int, text: Str) {
+  frame.put(column, row, "", ink(steel))
+  for index, span in text.split_in(brackets).list() {
+    frame.append(span, if index % 2 == 1 { bold(gold) } else { ink(steel) })
+  }
 }

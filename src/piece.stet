@@ -8,14 +8,14 @@ pub const ticks_per_second = 5
 pub const ticks_per_minute = 60 * ticks_per_second
 
 // A piece's price is in dollars, and its room in marbles.
-pub table Kind | title: Str    | price: Size | room: Size {
-  bare         | "Bare floor"  | 0           | 0
-  hopper       | "Hopper"      | 150         | 1
-  belt         | "Belt"        | 2           | 1
-  drum         | "Drum"        | 60          | 4
-  rail         | "Rails"       | 15          | 1
-  bin          | "Bin"         | 25          | 12
-  scrap        | "Scrap chute" | 5           | 1
+pub table Kind | title: Str   | price: Size | room: Size {
+  bare         | "Bare floor" | 0           | 0
+  hopper       | "Hopper"     | 150         | 1
+  belt         | "Belt"       | 2           | 1
+  drum         | "Drum"       | 60          | 4
+  rail         | "Rails"      | 15          | 1
+  bin          | "Bin"        | 25          | 12
+  scrap        | "Junk chute" | 5           | 1
 }
 
 // A trip through a drum shaves off anything from `least` to `most`.

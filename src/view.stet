@@ -1,13 +1,43 @@
 // How the screen is laid out, and what each key does.
 import extra/term_ui as ui
-import ./app { App }
+import extra/tui { Frame, Key }
+import ./app { App, Command }
 import ./floor_view
 import ./ledger_view
 import ./paint { ink }
-import ./piece
+import ./piece { Kind }
 
 const frame_time = 1s / (piece.ticks_per_second * app.frames_per_tick)
+const notice_time = 4s
 const side_width = 22
+
+const bindings: List<(Key, Command)> = [
+  (:up, :move(:north)),
+  (:left, :move(:west)),
+  (:down, :move(:south)),
+  (:right, :move(:east)),
+  (:char('w'), :lay(:north)),
+  (:char('a'), :lay(:west)),
+  (:char('s'), :lay(:south)),
+  (:char('d'), :lay(:east)),
+  (:char('g'), :build(:drum)),
+  (:char('r'), :build(:rail)),
+  (:char('b'), :build(:bin)),
+  (:char('j'), :build(:scrap)),
+  (:char('h'), :build(:hopper)),
+  (:char('x'), :build(:bare)),
+  (:char('+'), :turn_up),
+  (:char('='), :turn_up),
+  (:char('-'), :turn_down),
+  (:char('f'), :flip),
+  (:char('m'), :mend),
+  (:char('e'), :sweep),
+  (:char('1'), :next_order(:gardener)),
+  (:char('2'), :next_order(:toymaker)),
+  (:char('3'), :next_order(:jeweler)),
+  (:char(' '), :pause),
+  (:char('t'), :next_speed),
+]
 
 // This runs again after every key or timer, so it changes the game only inside a handler.
 pub fn show(edit game: App) {
@@ -20,11 +50,38 @@ pub fn show(edit game: App) {
       ui.canvas(width: :fixed(floor_view.width), (edit frame) => floor_view.draw(edit frame, game))
       ui.canvas(width: :fixed(side_width), (edit frame) => ledger_view.draw(edit frame, game.works))
     })
+
+    message_line(edit game)
+    ui.spacer()
+    ui.canvas(height: :fixed(2), (edit frame) => draw_keys(edit frame))
   })
 }
 
+fn message_line(edit game: App) {
+  ui.label(" {game.notice}", style: paint.bold(paint.gold, paint.panel))
+  if not game.notice.is_empty() and ui.after(game.notice, notice_time) { game.clear_notice() }
+}
+
+fn draw_keys(edit frame: Frame) {
+  paint.fill(edit frame)
+  paint.put_keys(edit frame, 0, 0, shop())
+  paint.put_keys(
+    edit frame,
+    0,
+    1,
+    "[arrows] move  [+ -] adjust  [x] remove  [space] pause  [t] speed  [q] quit",
+  )
+}
+
+fn shop() -> Text {
+  "[wasd] belt ${Kind.belt.price}  [g] drum ${Kind.drum.price}  [r] rails ${Kind.rail.price}"
+    + "  [b] bin ${Kind.bin.price}  [j] junk ${Kind.scrap.price}  [h] hopper ${Kind.hopper.price}"
+}
+
 fn handle_keys(edit game: App) {
-  if ui.is_pressed(:char(' ')) { game.toggle_pause() }
-  if ui.is_pressed(:char('t')) { game.next_speed() }
+  for (key, command) in bindings {
+    if ui.is_pressed(key) { game.obey(command) }
+  }
+
   if ui.is_pressed(:char('q')) { ui.quit() }
 }

@@ -11,8 +11,11 @@ fn Player.screen(edit self) -> Text {
   @session.render((edit provider) => with ui.View = edit provider { show(edit @game) }).text()
 }
 
+// The arrow keys are written ^ < v >.
 fn Player.press(edit self, keys: Str) {
-  @session.send_keys(keys)
+  @session.send_keys(
+    keys.replace("^", "\x1b[A").replace("v", "\x1b[B").replace(">", "\x1b[C").replace("<", "\x1b[D")
+  )
   _ = @screen()
 }
 
@@ -39,4 +42,30 @@ test "the works runs by the clock, until it's paused" {
   player.watch(1s)
   expect player.game.works.now == 20 and player.screen().contains("0:04   PAUSED")
   expect player.screen().contains("Lumps delivered      1")
+}
+
+test "a line is built with a few keys, and paid for" {
+  var player = Player.new()
+  player.press("vvvddg-drdr++fdj")
+  screen = player.screen()
+  expect screen.contains("→───→──○ 0→═══→═══→░░░░") and screen.contains("fine▼13 ▲16 junk")
+  expect player.game.works.cash == 150 - 2 * 2 - 60 - 2 * 15 - 5
+}
+
+test "a refusal is explained, for a few seconds" {
+  var player = Player.new()
+  player.press(" vvg>h")
+  expect player.screen().contains("That costs $150, which is more than you have.")
+  player.watch(5s)
+  expect not player.screen().contains("That costs")
+}
+
+test "the cursor is highlighted, and stops at the walls" {
+  var player = Player.new()
+  player.press("<<<<<<<<^^^v")
+  frame = player.session.render((edit provider) => with ui.View = edit provider {
+    show(edit player.game)
+  })
+
+  expect ui.highlighted_text(frame).contains("25/m")
 }
