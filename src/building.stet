@@ -30,6 +30,7 @@ fn Works.refit(edit self, spot: Spot, what: Piece, facing: Direction) {
   cost = resale(what) - resale(@floor.tiles[spot].piece)
   if cost > @cash { fail Refusal.too_dear(cost) }
   @cash -= cost
+  if what.kind() != @floor.tiles[spot].piece.kind() { @gauges[spot] = Gauge.new() }
   @floor.place(spot, what, facing)
   @widen_run_from(spot)
 }
@@ -124,11 +125,4 @@ pub fn Works.mend(edit self, spot: Spot) {
   :rail(section) = tile.piece else fail Refusal.not_rails
   if section.wear() == 0 { fail Refusal.not_worn }
   @refit(spot, :rail(Rail { ..section, carried: 0 }), tile.facing)
-}
-
-// Scraps the marbles on one square, to clear a jam.
-pub fn Works.sweep(edit self, spot: Spot) {
-  claim @worth() == (old self).worth()
-
-  @floor.clear(spot)
 }

@@ -3,8 +3,9 @@ part building
 
 import random
 import ./floor { Floor }
+import ./gauge { Fate, Gauge }
 import ./grid { Direction, Spot }
-import ./marble
+import ./marble { Width }
 import ./orders { Account }
 import ./piece { Customer, Feed, Grit, Kind, Piece }
 import ./rail { Rail }
@@ -19,8 +20,9 @@ pub type Works {
   pub readonly accounts: [Account; 3],
   pub readonly cash: Size = starting_cash,
   pub readonly now: Size = 0,
+  pub readonly gauges: List<Gauge> = List.filled(grid.spots, Gauge.new()),
   rng: random.Rng,
-}
+} where gauges.size == grid.spots
 
 pub fn Works.new(take floor: Floor, seed: Int) -> Works {
   Works {
@@ -33,6 +35,20 @@ pub fn Works.new(take floor: Floor, seed: Int) -> Works {
 pub fn Works.account(self, customer: Customer) -> Account { @accounts[Int(customer)] }
 pub fn Works.orders_filled(self) -> Size { @accounts.sum(account => account.orders_filled()) }
 
+// What the bins have earned in the last minute, leaving out bonuses.
+pub fn Works.income(self) -> Int { @gauges.sum(meter => meter.income()) }
+
+// How hard a piece has worked in the last minute, as a share of all that it could do.
+pub fn Works.percent_load(self, spot: Spot) -> Int {
+  tile = @floor.tiles[spot]
+  if tile.piece is :bare { return 0 }
+
+  // A marble's place stays empty for a tick after it leaves.
+  turnaround = if tile.piece is :bin(_) { cart_ticks } else { tile.piece.ticks() + 1 }
+  capacity = tile.piece.kind().room * piece.ticks_per_minute / turnaround
+  100 * @gauges[spot].readings.size / capacity
+}
+
 pub fn Works.tick(edit self) {
   @now += 1
 
@@ -42,13 +58,19 @@ pub fn Works.tick(edit self) {
     if @next_feeder(spot) is some(from) { movers.push(from) }
   }
 
+  for spot in 0..grid.spots {
+    @gauges[spot].forget_old(@now)
+    is_waiting = @is_ready(spot) and @floor.tiles[spot].exit() is not none
+    if is_waiting and not movers.has(spot) { @gauges[spot].note_hold_up(@now) }
+  }
+
   for from in movers { @move_on(from) }
 
   for spot in 0..grid.spots {
     match @floor.tiles[spot].piece {
       :hopper(feed) => if is_lump_due(feed, @now) { @deliver(spot) }
       :bin(customer) => if @now % cart_ticks == 0 { @collect(spot, customer) }
-      :scrap => if @is_ready(spot) { @floor.clear(spot) }
+      :scrap => if @is_ready(spot) { @sweep(spot) }
       :bare | :belt | :drum(_) | :rail(_) => {}
     }
   }
@@ -75,10 +97,28 @@ fn Works.next_feeder(self, to: Spot) -> Spot? {
 
 fn Works.move_on(edit self, from: Spot) {
   if @floor.tiles[from].piece is :drum(grit) {
-    if not @floor.grind(from, @rng.between(grit.least, grit.most)) { return }
+    rough = @floor.tiles[from].load[0].marble
+    if not @floor.grind(from, @rng.between(grit.least, grit.most)) {
+      return @gauges[from].note(rough, :scrapped, @now)
+    }
   }
 
+  stone = @floor.tiles[from].load[0].marble
+  @gauges[from].note(stone, fate_on(@floor.tiles[from].piece, stone.width), @now)
   _ = @floor.pass(from, @now) else panic("a square is promised to one marble, and has room for it")
+}
+
+fn fate_on(what: Piece, width: Width) -> Fate {
+  :rail(section) = what else return :passed
+  if not section.drops(width) { :passed } else if width < section.gap { :dropped } else { :slipped }
+}
+
+// Scraps the marbles on one square. A junk chute does this by itself.
+pub fn Works.sweep(edit self, spot: Spot) {
+  claim @floor.tiles[spot].load.is_empty() and @worth() == (old self).worth()
+
+  for rider in @floor.tiles[spot].load { @gauges[spot].note(rider.marble, :scrapped, @now) }
+  @floor.clear(spot)
 }
 
 // Spreads a hopper's lumps evenly over each minute.
@@ -101,6 +141,16 @@ fn Works.collect(edit self, spot: Spot, customer: Customer) {
 
   widths = @floor.tiles[spot].load.map(rider => rider.marble.width)
   receipt = @accounts[Int(customer)].buy(widths)
+  order = @account(customer).order()
+  for rider in @floor.tiles[spot].load {
+    @gauges[spot].note(
+      rider.marble,
+      if order.fits(rider.marble.width) { :sold } else { :scrapped },
+      @now,
+    )
+  }
+
+  @gauges[spot].note_pay(receipt.pay, @now)
   @floor.clear(spot, sold: receipt.sold)
   @cash += receipt.pay + receipt.bonus
 }

@@ -81,3 +81,26 @@ test "taking the next order first sells what was made for the last one" {
   expect waiting == [210, 205, 205, 184] and works.take_next_order(:gardener)
   expect works.cash == cash + 3 * 2 - 2 and works.account(:gardener).shipped == 0
 }
+
+test "the gauges show how hard a drum works, and the queue behind a blockage" {
+  var works = line([:hopper(60), :belt, :drum(:fine), :belt, :scrap])
+  works.run_for(90)
+  expect works.percent_load(2) == 80 and works.gauges[1].percent_held_up() == 0
+  works.build(4, :bare, :east)
+  works.run_for(20)
+  expect works.gauges[..4].all(meter => meter.percent_held_up() == 100)
+}
+
+test "the gauges account for every marble sold or scrapped, and every dollar" {
+  var works = Works.new(starter.one_loop(), each(1, 2, 3))
+  works.run_for(60)
+  expect works.gauges.sum(meter => meter.count(:sold)) == works.floor.sold
+  expect works.gauges.sum(meter => meter.count(:scrapped)) == works.floor.scrapped
+  expect works.income() == works.cash - 150 and works.gauges[grid.at(3, 1)].count(:again) > 0
+}
+
+test "a marble has slipped if only the wear let it drop" {
+  worn = Piece.rail(Rail { gap: 170, carried: 60 })
+  expect [169, 170, 171, 172].map(width => fate_on(worn, width))
+    == [:dropped, :slipped, :slipped, :passed]
+}

@@ -1,0 +1,54 @@
+// What has happened on one square in the last minute. The charts are drawn from these.
+import ./marble { Marble, Width }
+import ./piece
+
+// What became of a marble here. One that `slipped` only dropped because the rails were worn.
+pub table Fate | title: Str {
+  passed       | "passed"
+  again        | "back again"
+  dropped      | "dropped"
+  slipped      | "slipped"
+  sold         | "sold"
+  scrapped     | "scrapped"
+}
+
+pub data Reading { at: Size, number: Size, width: Width, fate: Fate }
+data Payment { at: Size, dollars: Size }
+
+// Hold-ups are measured over ten seconds, so that a jam shows soon after it starts.
+const watched_ticks = 10 * piece.ticks_per_second
+
+pub type Gauge {
+  pub readonly readings: List<Reading> = [],
+  payments: List<Payment> = [],
+  hold_ups: List<Size> = [],
+}
+
+pub fn Gauge.new() -> Gauge { Gauge {} }
+
+pub fn Gauge.note(edit self, stone: Marble, fate: Fate, now: Size) {
+  is_back = fate is :passed and @readings.any(reading => reading.number == stone.number)
+  @readings.push(Reading {
+    at: now,
+    number: stone.number,
+    width: stone.width,
+    fate: if is_back { :again } else { fate },
+  })
+}
+
+pub fn Gauge.note_pay(edit self, dollars: Size, now: Size) {
+  @payments.push(Payment { at: now, dollars })
+}
+
+// Call this for each tick in which a marble was ready to leave and couldn't.
+pub fn Gauge.note_hold_up(edit self, now: Size) { @hold_ups.push(now) }
+
+pub fn Gauge.forget_old(edit self, now: Size) {
+  @readings.retain(reading => now - reading.at < piece.ticks_per_minute)
+  @payments.retain(payment => now - payment.at < piece.ticks_per_minute)
+  @hold_ups.retain(at => now - at < watched_ticks)
+}
+
+pub fn Gauge.count(self, fate: Fate) -> Size { @readings.count(reading => reading.fate == fate) }
+pub fn Gauge.income(self) -> Int { @payments.sum(payment => payment.dollars) }
+pub fn Gauge.percent_held_up(self) -> Int { 100 * @hold_ups.size / watched_ticks }
