@@ -83,8 +83,8 @@ fn sprite(game: App, spot: Spot) -> Sprite {
       background: :numbered(94),
     }
     :bin(customer) => Sprite {
-      top: " {customer.letter}",
-      bottom: heap(tile.load.size),
+      top: "{customer.letter}{heap(tile.load.size)}",
+      bottom: short_money(game.works.gauges[spot].income()),
       color: paint.night,
       background: paint.customer_color(customer),
     }
@@ -121,8 +121,12 @@ fn drum_wheel(drum: Tile, now: Size) -> Str {
   if drum.load.is_empty() { "○" } else { ["◐", "◓", "◑", "◒"][now % 4] }
 }
 
-// Each cell holds three marbles.
-fn heap(count: Size) -> Text { "∴".repeat(count / 3) + ["", ".", ":"][count % 3] }
+// Each cell holds four marbles.
+fn heap(count: Size) -> Text { "∷".repeat(count / 4) + ["", ".", ":", "∴"][count % 4] }
+
+fn short_money(dollars: Int) -> Text {
+  if dollars < 1000 { "${dollars}" } else { "${dollars / 1000}k" }
+}
 
 table grit_label(grit: Grit) -> Str {
   :fine   => "fine"

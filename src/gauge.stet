@@ -5,7 +5,7 @@ import ./piece
 // What became of a marble here. One that `slipped` only dropped because the rails were worn.
 pub table Fate | title: Str {
   passed       | "passed"
-  again        | "back again"
+  again        | "again"
   dropped      | "dropped"
   slipped      | "slipped"
   sold         | "sold"

@@ -7,10 +7,14 @@ import ./paint { bold, ink, put_right }
 import ./piece { Kind }
 import ./works { Works }
 
+// Three rows for each order, and six for the counts.
+pub const height = 15
+
 pub fn draw_header(edit frame: Frame, game: App) {
   paint.fill(edit frame, paint.panel)
   frame.put(1, 0, "THE MARBLE WORKS", bold(paint.stone, paint.panel))
   frame.put(20, 0, "${game.works.cash.with_commas()}", bold(paint.gold, paint.panel))
+  frame.append("  +${game.works.income()}/min", ink(paint.steel, paint.panel))
 
   pace = if game.is_paused { "PAUSED" } else { "×{game.speed}" }
   filled = "{game.works.orders_filled()}/{orders.order_count} orders"
@@ -62,9 +66,7 @@ fn draw_order(edit frame: Frame, row: Int, account: Account) {
   } else if account.is_filled() {
     frame.put(2, row + 2, "All filled ✓", ink(color))
   } else {
-    bar_width = 8
-    frame.put(2, row + 2, "━".repeat(bar_width), ink(paint.faint))
-    frame.put(2, row + 2, "━".repeat(bar_width * account.shipped / order.count), ink(color))
+    paint.put_meter(edit frame, 2, row + 2, account.shipped, order.count, color)
     frame.put(11, row + 2, "{account.shipped}/{order.count}", ink(paint.chalk))
     put_right(edit frame, row + 2, "+${order.bonus}", ink(paint.steel))
   }

@@ -54,3 +54,10 @@ pub fn put_keys(edit frame: Frame, column: Int, row: Int, text: Str) {
     frame.append(span, if index % 2 == 1 { bold(gold) } else { ink(steel) })
   }
 }
+
+pub fn put_meter(edit frame: Frame, column: Int, row: Int, part: Int, whole: Int, color: Color) {
+  cells = 8
+  filled = (cells * part / whole).clamp(0, cells)
+  frame.put(column, row, "━".repeat(filled), ink(color))
+  frame.append("─".repeat(cells - filled), ink(faint))
+}

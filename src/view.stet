@@ -3,6 +3,7 @@ import extra/term_ui as ui
 import extra/tui { Frame, Key }
 import ./app { App, Command }
 import ./floor_view
+import ./inspector_view
 import ./ledger_view
 import ./paint { ink }
 import ./piece { Kind }
@@ -46,14 +47,29 @@ pub fn show(edit game: App) {
 
   ui.column(height: :fill, style: ink(paint.chalk), () => {
     ui.canvas(height: :fixed(1), (edit frame) => ledger_view.draw_header(edit frame, game))
-    ui.row(height: :fixed(floor_view.height + 1), gap: 1, () => {
-      ui.canvas(width: :fixed(floor_view.width), (edit frame) => floor_view.draw(edit frame, game))
-      ui.canvas(width: :fixed(side_width), (edit frame) => ledger_view.draw(edit frame, game.works))
+    floor_screen(game)
+    message_line(edit game)
+    ui.canvas(height: :fixed(2), (edit frame) => draw_keys(edit frame))
+  })
+}
+
+fn floor_screen(game: App) {
+  ui.row(height: :fill, gap: 1, () => {
+    ui.column(width: :fixed(floor_view.width), () => {
+      ui.canvas(
+        height: :fixed(floor_view.height),
+        (edit frame) => floor_view.draw(edit frame, game),
+      )
+      ui.canvas((edit frame) => inspector_view.draw_chart(edit frame, game))
     })
 
-    message_line(edit game)
-    ui.spacer()
-    ui.canvas(height: :fixed(2), (edit frame) => draw_keys(edit frame))
+    ui.column(width: :fixed(side_width), () => {
+      ui.canvas(
+        height: :fixed(ledger_view.height),
+        (edit frame) => ledger_view.draw(edit frame, game.works),
+      )
+      ui.canvas((edit frame) => inspector_view.draw_details(edit frame, game))
+    })
   })
 }
 

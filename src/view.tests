@@ -19,6 +19,11 @@ fn Player.press(edit self, keys: Str) {
   _ = @screen()
 }
 
+// Runs the works without drawing it.
+fn Player.skip(edit self, time: Duration) {
+  for _ in 0..time.ms() / frame_time.ms() { @game.next_frame() }
+}
+
 fn Player.watch(edit self, time: Duration) {
   for _ in 0..time.ms() / frame_time.ms() {
     @session.advance(frame_time)
@@ -68,4 +73,18 @@ test "the cursor is highlighted, and stops at the walls" {
   })
 
   expect ui.highlighted_text(frame).contains("25/m")
+}
+
+test "the chart and the details follow the cursor" {
+  var player = Player.new()
+  player.skip(2m)
+  rails = player.screen()
+  expect rails.contains("Rails, 17 mm")
+    and rails.contains("Worn 0.2")
+    and rails.contains(" dropped")
+  player.press("v>")
+  bin = player.screen()
+  expect bin.contains("Earns ${player.game.works.income()} a minute") and bin.contains(" sold")
+  player.press("v")
+  expect player.screen().contains("Every marble in the works now")
 }
