@@ -1,4 +1,5 @@
 // A game in progress, and what the player can do to it. This module knows nothing about the screen.
+import ./advice { Alert }
 import ./floor { Tile }
 import ./grid { Direction, Spot }
 import ./piece { Customer, Kind }
@@ -20,6 +21,7 @@ pub type Command =
   | mend
   | sweep
   | next_order(Customer)
+  | go_to_trouble
   | pause
   | next_speed
 
@@ -77,6 +79,7 @@ fn App.carry_out(edit self, command: Command) {
     } else {
       "{customer.title} has no new order for you."
     }
+    :go_to_trouble => @go_to_trouble()
     :pause => @is_paused = not @is_paused
     :next_speed => @speed = if @speed == top_speed { 1 } else { @speed * 2 }
   }
@@ -85,6 +88,24 @@ fn App.carry_out(edit self, command: Command) {
 // The cursor stops at the walls.
 fn App.move(edit self, direction: Direction) {
   @cursor = grid.beside(@cursor, direction) else return
+}
+
+// The trouble under the cursor, or else the most urgent.
+pub fn App.alert(self) -> Alert? {
+  alerts = advice.alerts(@works)
+  alerts.first_where(alert => alert.spot == @cursor) else alerts.first()
+}
+
+// Goes to the most urgent trouble, and from there to each of the others in turn.
+fn App.go_to_trouble(edit self) {
+  alerts = advice.alerts(@works)
+  if alerts.is_empty() {
+    @notice = "Nothing's wrong."
+    return
+  }
+
+  here = alerts.find_where(alert => alert.spot == @cursor)
+  @cursor = alerts[if here is some(index) { (index + 1) % alerts.size } else { 0 }].spot
 }
 
 fn explain(refusal: Refusal) -> Text {

@@ -63,6 +63,18 @@ pub fn Floor.outlet(self, from: Spot, side: Direction) -> Spot? {
 // The square that the next marble here has to go to, whether or not there's room.
 pub fn Floor.destination(self, from: Spot) -> Spot? { @outlet(from, try @tiles[from].exit()) }
 
+// The ring of full squares that this one is in, each waiting for the next, if it's in one.
+pub fn Floor.locked_ring(self, start: Spot) -> List<Spot>? {
+  var ring = List<Spot>(), spot = start
+  while not ring.has(spot) {
+    if @tiles[spot].has_room() { return none }
+    ring.push(spot)
+    spot = try @destination(spot)
+  }
+
+  if spot == start { ring } else { none }
+}
+
 // Moves the next marble on by one square, and returns that square. Returns none if it has to wait.
 pub fn Floor.pass(edit self, from: Spot, now: Size) -> Spot? {
   // It moves just when there's somewhere to go that isn't full, and otherwise nothing changes.

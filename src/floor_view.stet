@@ -1,11 +1,13 @@
 // Draws the factory floor from above.
 import extra/tui { Color, Frame }
+import ./advice
 import ./app { App }
 import ./floor { Floor, Tile }
 import ./grid { Direction, Spot }
 import ./paint { bold, ink }
 import ./piece { Grit }
 import ./rail { Rail }
+import ./works { Works }
 
 // Each square is this many cells. Marbles ride along its top row, and down its second column.
 const tile_width = 4
@@ -29,6 +31,11 @@ pub fn draw(edit frame: Frame, game: App) {
   for spot in 0..grid.spots { draw_marble(edit frame, game, spot) }
   for spot in 0..grid.spots {
     if not is_open(tiles[spot]) { draw_tile(edit frame, game, spot) }
+  }
+
+  for alert in advice.alerts(game.works) {
+    (column, row) = corner(alert.spot)
+    frame.put(column, row, "!", bold(paint.night, paint.alarm))
   }
 }
 
@@ -68,7 +75,7 @@ fn sprite(game: App, spot: Spot) -> Sprite {
   way = arrow(tile.facing)
   match tile.piece {
     :bare => Sprite { top: " ·", bottom: "", color: paint.faint }
-    :belt => belt(game.works.floor, spot)
+    :belt => belt(game.works, spot)
     :rail(section) => rails(section, tile.facing)
     :hopper(feed) => Sprite {
       top: if tile.load.is_empty() { "\\_/{way}" } else { "\\◆/{way}" },
@@ -92,14 +99,16 @@ fn sprite(game: App, spot: Spot) -> Sprite {
   }
 }
 
-// A belt reaches out to whatever it feeds, and to whatever feeds it.
-fn belt(floor: Floor, spot: Spot) -> Sprite {
+// A belt reaches out to whatever it feeds, and to whatever feeds it. It's red if it's held up.
+fn belt(factory: Works, spot: Spot) -> Sprite {
+  floor = factory.floor
   facing = floor.tiles[spot].facing
   sides = Direction.all.filter(side => side == facing or is_fed_from(floor, spot, side))
   west = if sides.has(:west) { "─" } else { " " }
   east = if sides.has(:east) { "──" } else { "" }
   south = if sides.has(:south) { " │" } else { "" }
-  Sprite { top: "{west}{arrow(facing)}{east}", bottom: south, color: paint.steel }
+  color = if advice.is_held_up(factory, spot) { paint.alarm } else { paint.steel }
+  Sprite { top: "{west}{arrow(facing)}{east}", bottom: south, color }
 }
 
 fn is_fed_from(floor: Floor, spot: Spot, side: Direction) -> Bool {

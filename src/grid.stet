@@ -44,3 +44,5 @@ pub fn beside(spot: Spot, direction: Direction) -> Spot? {
   row = row_of(spot) + direction.down
   if 0 <= column < columns and 0 <= row < rows { at(column, row) } else { none }
 }
+
+pub fn neighbors(spot: Spot) -> List<Spot> { Direction.all.filter_map(side => beside(spot, side)) }

@@ -1,5 +1,6 @@
 // Draws the chart and the details of the piece under the cursor.
 import extra/tui { Frame }
+import ./advice
 import ./app { App }
 import ./chart { Dot }
 import ./gauge { Fate }
@@ -105,7 +106,7 @@ fn seconds_to_cart(factory: Works) -> Int {
 
 pub fn draw_load(edit frame: Frame, left: Int, row: Int, factory: Works, spot: Spot) {
   percent = factory.percent_load(spot)
-  color = if percent >= 90 {
+  color = if percent >= advice.flat_out_percent {
     paint.alarm
   } else if percent >= 70 {
     paint.amber

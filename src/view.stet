@@ -36,6 +36,7 @@ const bindings: List<(Key, Command)> = [
   (:char('1'), :next_order(:gardener)),
   (:char('2'), :next_order(:toymaker)),
   (:char('3'), :next_order(:jeweler)),
+  (:char('n'), :go_to_trouble),
   (:char(' '), :pause),
   (:char('t'), :next_speed),
 ]
@@ -74,8 +75,21 @@ fn floor_screen(game: App) {
 }
 
 fn message_line(edit game: App) {
-  ui.label(" {game.notice}", style: paint.bold(paint.gold, paint.panel))
+  ui.canvas(height: :fixed(1), (edit frame) => draw_message(edit frame, game))
   if not game.notice.is_empty() and ui.after(game.notice, notice_time) { game.clear_notice() }
+}
+
+fn draw_message(edit frame: Frame, game: App) {
+  paint.fill(edit frame, paint.panel)
+  if not game.notice.is_empty() {
+    frame.put(1, 0, game.notice, paint.bold(paint.gold, paint.panel))
+  } else if game.alert() is some(alert) {
+    frame.put(1, 0, "{alert.trouble.headline()}: ", paint.bold(paint.alarm, paint.panel))
+    frame.append(alert.trouble.remedy(), ink(paint.chalk, paint.panel))
+    if alert.spot != game.cursor {
+      paint.put_right(edit frame, 0, "n: go ", ink(paint.gold, paint.panel))
+    }
+  }
 }
 
 fn draw_keys(edit frame: Frame) {

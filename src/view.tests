@@ -1,3 +1,5 @@
+import ./grid
+
 // A game on a screen with no terminal.
 type Player { game: App, session: ui.Session }
 
@@ -87,4 +89,13 @@ test "the chart and the details follow the cursor" {
   expect bin.contains("Earns ${player.game.works.income()} a minute") and bin.contains(" sold")
   player.press("v")
   expect player.screen().contains("Every marble in the works now")
+}
+
+test "trouble is announced, and n takes the cursor to it" {
+  var player = Player.new()
+  player.press("<x^^")
+  player.skip(20s)
+  expect player.screen().contains("Dead end: Nothing takes") and player.screen().contains("n: go")
+  player.press("n")
+  expect player.game.cursor == grid.at(3, 1) and not player.screen().contains("n: go")
 }

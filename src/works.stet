@@ -70,7 +70,7 @@ pub fn Works.tick(edit self) {
     match @floor.tiles[spot].piece {
       :hopper(feed) => if is_lump_due(feed, @now) { @deliver(spot) }
       :bin(customer) => if @now % cart_ticks == 0 { @collect(spot, customer) }
-      :scrap => if @is_ready(spot) { @sweep(spot) }
+      :scrap => if @is_ready(spot) { @scrap_load(spot) }
       :bare | :belt | :drum(_) | :rail(_) => {}
     }
   }
@@ -88,9 +88,7 @@ fn Works.next_feeder(self, to: Spot) -> Spot? {
   tile = @floor.tiles[to]
   if not tile.has_room() { return none }
 
-  feeders = Direction.all
-    .filter_map(side => grid.beside(to, side))
-    .filter(from => @is_ready(from) and @floor.destination(from) == to)
+  feeders = grid.neighbors(to).filter(from => @is_ready(from) and @floor.destination(from) == to)
   behind = grid.beside(to, tile.facing.opposite())
   feeders.min_by(from => (behind != from, @floor.tiles[from].load[0].since))
 }
@@ -113,8 +111,15 @@ fn fate_on(what: Piece, width: Width) -> Fate {
   if not section.drops(width) { :passed } else if width < section.gap { :dropped } else { :slipped }
 }
 
-// Scraps the marbles on one square. A junk chute does this by itself.
+// Scraps the marbles on a square. If it's in a gridlock, this empties the whole ring, since a
+// hopper would soon fill one gap and lock it again.
 pub fn Works.sweep(edit self, spot: Spot) {
+  claim @worth() == (old self).worth()
+
+  for each_spot in @floor.locked_ring(spot) else [spot] { @scrap_load(each_spot) }
+}
+
+fn Works.scrap_load(edit self, spot: Spot) {
   claim @floor.tiles[spot].load.is_empty() and @worth() == (old self).worth()
 
   for rider in @floor.tiles[spot].load { @gauges[spot].note(rider.marble, :scrapped, @now) }
