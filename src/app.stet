@@ -22,6 +22,7 @@ pub type Command =
   | sweep
   | next_order(Customer)
   | go_to_trouble
+  | toggle_report
   | pause
   | next_speed
 
@@ -32,6 +33,8 @@ pub type App {
   pub readonly heading: Direction = :east,
   // The reply to the last command.
   pub readonly notice: Text = "",
+  // Whether the charts of all the machines are shown in place of the floor.
+  pub readonly shows_report: Bool = false,
   pub readonly is_paused: Bool = false,
   pub readonly speed: Size = 1,
   pub readonly frames_since_tick: Size = 0,
@@ -62,6 +65,8 @@ pub fn App.obey(edit self, command: Command) {
 fn App.carry_out(edit self, command: Command) {
   is_bare = @tile().piece is :bare
   match command {
+    :move(direction) if @shows_report => @move_in_report(direction)
+    :lay(_) | :build(_) if @shows_report => @notice = "Press Tab to go back to the floor and build."
     :move(direction) => @move(direction)
     :lay(direction) => {
       @works.build(@cursor, if is_bare { :belt } else { @tile().piece.kind() }, direction)
@@ -80,6 +85,12 @@ fn App.carry_out(edit self, command: Command) {
       "{customer.title} has no new order for you."
     }
     :go_to_trouble => @go_to_trouble()
+    :toggle_report => {
+      @shows_report = not @shows_report
+      if @shows_report and not @machines().has(@cursor) {
+        @cursor = @machines().first() else return
+      }
+    }
     :pause => @is_paused = not @is_paused
     :next_speed => @speed = if @speed == top_speed { 1 } else { @speed * 2 }
   }
@@ -88,6 +99,24 @@ fn App.carry_out(edit self, command: Command) {
 // The cursor stops at the walls.
 fn App.move(edit self, direction: Direction) {
   @cursor = grid.beside(@cursor, direction) else return
+}
+
+// The squares that the report lists, kind by kind.
+pub fn App.machines(self) -> List<Spot> {
+  var spots = List<Spot>()
+  for kind in [Kind.hopper, :drum, :rail, :bin, :scrap] {
+    for spot in 0..grid.spots {
+      if @works.floor.tiles[spot].piece.kind() == kind { spots.push(spot) }
+    }
+  }
+
+  spots
+}
+
+fn App.move_in_report(edit self, direction: Direction) {
+  machines = @machines()
+  here = machines.find(@cursor) else return
+  @cursor = machines.get(here + direction.down) else return
 }
 
 // The trouble under the cursor, or else the most urgent.
@@ -104,6 +133,7 @@ fn App.go_to_trouble(edit self) {
     return
   }
 
+  @shows_report = false
   here = alerts.find_where(alert => alert.spot == @cursor)
   @cursor = alerts[if here is some(index) { (index + 1) % alerts.size } else { 0 }].spot
 }

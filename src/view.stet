@@ -7,6 +7,7 @@ import ./inspector_view
 import ./ledger_view
 import ./paint { ink }
 import ./piece { Kind }
+import ./report_view
 
 const frame_time = 1s / (piece.ticks_per_second * app.frames_per_tick)
 const notice_time = 4s
@@ -37,6 +38,7 @@ const bindings: List<(Key, Command)> = [
   (:char('2'), :next_order(:toymaker)),
   (:char('3'), :next_order(:jeweler)),
   (:char('n'), :go_to_trouble),
+  (:tab, :toggle_report),
   (:char(' '), :pause),
   (:char('t'), :next_speed),
 ]
@@ -48,7 +50,12 @@ pub fn show(edit game: App) {
 
   ui.column(height: :fill, style: ink(paint.chalk), () => {
     ui.canvas(height: :fixed(1), (edit frame) => ledger_view.draw_header(edit frame, game))
-    floor_screen(game)
+    if game.shows_report {
+      ui.canvas((edit frame) => report_view.draw(edit frame, game))
+    } else {
+      floor_screen(game)
+    }
+
     message_line(edit game)
     ui.canvas(height: :fixed(2), (edit frame) => draw_keys(edit frame))
   })
@@ -99,7 +106,7 @@ fn draw_keys(edit frame: Frame) {
     edit frame,
     0,
     1,
-    "[arrows] move  [+ -] adjust  [x] remove  [space] pause  [t] speed  [q] quit",
+    "[arrows] move  [x] remove  [tab] charts  [space] pause  [t] speed  [q] quit",
   )
 }
 

@@ -99,3 +99,26 @@ test "trouble is announced, and n takes the cursor to it" {
   player.press("n")
   expect player.game.cursor == grid.at(3, 1) and not player.screen().contains("n: go")
 }
+
+test "the report charts every machine, and they can be adjusted from it" {
+  var player = Player.new()
+  player.skip(2m)
+  player.press("\t")
+  report = player.screen()
+  for words in [
+    "Hopper, 25/min", "Drum, coarse", "load ", "opens 17.2 mm", "Bin for A", "Junk chute",
+  ] {
+    expect report.contains(words)
+  }
+
+  player.press("^-x")
+  expect player.screen().contains("Drum, medium") and player.screen().contains("Press Tab")
+}
+
+test "a long report turns its pages with the cursor" {
+  var player = Player.new()
+  player.press("vv" + "j<".repeat(6) + "\t")
+  expect player.screen().contains("1–9 of 12")
+  player.press("vvvvvv")
+  expect player.screen().contains("10–12 of 12")
+}
