@@ -10,6 +10,9 @@ import ./works { Refusal, Works }
 pub const frames_per_tick = 4
 const top_speed = 8
 
+// The works stands still while one of these is open.
+pub type Dialog = help | quitting | won
+
 pub type Command =
   | move(Direction)
   // Points the piece under the cursor that way, or lays a belt on bare floor, and then moves on.
@@ -23,6 +26,7 @@ pub type Command =
   | next_order(Customer)
   | go_to_trouble
   | toggle_report
+  | open(Dialog)
   | pause
   | next_speed
 
@@ -35,6 +39,7 @@ pub type App {
   pub readonly notice: Text = "",
   // Whether the charts of all the machines are shown in place of the floor.
   pub readonly shows_report: Bool = false,
+  pub readonly dialog: Dialog? = none,
   pub readonly is_paused: Bool = false,
   pub readonly speed: Size = 1,
   pub readonly frames_since_tick: Size = 0,
@@ -46,11 +51,15 @@ pub fn App.next_frame(edit self) {
   @frames_since_tick += @speed
   while @frames_since_tick >= frames_per_tick {
     @frames_since_tick -= frames_per_tick
+    was_won = @works.is_won()
     @works.tick()
+    if @works.is_won() and not was_won { @dialog = :won }
   }
 }
 
 pub fn App.tile(self) -> read Tile { @works.floor.tiles[@cursor] }
+pub fn App.is_running(self) -> Bool { not @is_paused and @dialog is none }
+pub fn App.close_dialog(edit self) { @dialog = none }
 pub fn App.clear_notice(edit self) { @notice.clear() }
 
 pub fn App.obey(edit self, command: Command) {
@@ -91,6 +100,7 @@ fn App.carry_out(edit self, command: Command) {
         @cursor = @machines().first() else return
       }
     }
+    :open(dialog) => @dialog = dialog
     :pause => @is_paused = not @is_paused
     :next_speed => @speed = if @speed == top_speed { 1 } else { @speed * 2 }
   }

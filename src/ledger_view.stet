@@ -62,7 +62,7 @@ fn draw_order(edit frame: Frame, row: Int, account: Account) {
   put_right(edit frame, row + 1, "${price} ea", ink(paint.gold))
 
   if account.has_next_order() {
-    frame.put(2, row + 2, "Filled! {Int(account.customer) + 1} for next", bold(paint.gold))
+    paint.put_keys(edit frame, 2, row + 2, "Filled! Next: key [{Int(account.customer) + 1}]", color)
   } else if account.is_filled() {
     frame.put(2, row + 2, "All filled ✓", ink(color))
   } else {

@@ -1,5 +1,5 @@
 // The colors, and helpers for drawing in them.
-import extra/tui { Color, Frame, Style }
+import extra/tui { Color, Frame, Run, Style }
 import ./marble { Width }
 import ./piece { Customer }
 import ./works { Works }
@@ -47,12 +47,18 @@ pub fn put_right(edit frame: Frame, row: Int, text: Str, style: Style) {
   frame.put(frame.columns - text.char_count(), row, text, style)
 }
 
-// Writes text whose keys are marked, as in "[q] quit".
-pub fn put_keys(edit frame: Frame, column: Int, row: Int, text: Str) {
-  frame.put(column, row, "", ink(steel))
-  for index, span in text.split_in(brackets).list() {
-    frame.append(span, if index % 2 == 1 { bold(gold) } else { ink(steel) })
+// Styles a line whose keys are marked, as in "[q] quit".
+pub fn key_runs(line: Str, words: Style, keys: Style) -> List<Run> {
+  var runs = List<Run>()
+  for span in line.split_in(brackets) {
+    runs.push(Run { text: span, style: if runs.size % 2 == 1 { keys } else { words } })
   }
+
+  runs
+}
+
+pub fn put_keys(edit frame: Frame, column: Int, row: Int, line: Str, color: Color = steel) {
+  frame.put_row(column, row, key_runs(line, ink(color), bold(gold)))
 }
 
 pub fn put_meter(edit frame: Frame, column: Int, row: Int, part: Int, whole: Int, color: Color) {

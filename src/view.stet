@@ -2,6 +2,7 @@
 import extra/term_ui as ui
 import extra/tui { Frame, Key }
 import ./app { App, Command }
+import ./dialogs
 import ./floor_view
 import ./inspector_view
 import ./ledger_view
@@ -12,6 +13,11 @@ import ./report_view
 const frame_time = 1s / (piece.ticks_per_second * app.frames_per_tick)
 const notice_time = 4s
 const side_width = 22
+const screen_width = 80
+
+// Spare rows make the charts taller, up to a point.
+const least_height = 24
+const most_height = 34
 
 const bindings: List<(Key, Command)> = [
   (:up, :move(:north)),
@@ -41,24 +47,51 @@ const bindings: List<(Key, Command)> = [
   (:tab, :toggle_report),
   (:char(' '), :pause),
   (:char('t'), :next_speed),
+  (:char('?'), :open(:help)),
+  (:char('q'), :open(:quitting)),
 ]
 
 // This runs again after every key or timer, so it changes the game only inside a handler.
 pub fn show(edit game: App) {
-  if not game.is_paused and ui.every("frame", frame_time) { game.next_frame() }
-  handle_keys(edit game)
+  ui.with_size((columns, rows) => {
+    if columns < screen_width or rows < least_height { return too_small() }
 
-  ui.column(height: :fill, style: ink(paint.chalk), () => {
-    ui.canvas(height: :fixed(1), (edit frame) => ledger_view.draw_header(edit frame, game))
-    if game.shows_report {
-      ui.canvas((edit frame) => report_view.draw(edit frame, game))
-    } else {
-      floor_screen(game)
+    if game.is_running() and ui.every("frame", frame_time) { game.next_frame() }
+    for (key, command) in bindings {
+      if ui.is_pressed(key) { game.obey(command) }
     }
 
-    message_line(edit game)
-    ui.canvas(height: :fixed(2), (edit frame) => draw_keys(edit frame))
+    ui.row(height: :fill, style: ink(paint.chalk), () => {
+      ui.spacer()
+      ui.column(
+        width: :fixed(screen_width),
+        height: :fixed(min(rows, most_height)),
+        () => screen(edit game),
+      )
+      ui.spacer()
+    })
+
+    if game.dialog is some(dialog) { dialogs.show(edit game, dialog) }
   })
+}
+
+fn too_small() {
+  ui.text(
+    "The Marble Works needs {screen_width} by {least_height}. Enlarge the window, or press q to quit."
+  )
+  if ui.is_pressed(:char('q')) { ui.quit() }
+}
+
+fn screen(edit game: App) {
+  ui.canvas(height: :fixed(1), (edit frame) => ledger_view.draw_header(edit frame, game))
+  if game.shows_report {
+    ui.canvas((edit frame) => report_view.draw(edit frame, game))
+  } else {
+    floor_screen(game)
+  }
+
+  message_line(edit game)
+  ui.canvas(height: :fixed(2), (edit frame) => draw_keys(edit frame))
 }
 
 fn floor_screen(game: App) {
@@ -96,6 +129,8 @@ fn draw_message(edit frame: Frame, game: App) {
     if alert.spot != game.cursor {
       paint.put_right(edit frame, 0, "n: go ", ink(paint.gold, paint.panel))
     }
+  } else {
+    frame.put(1, 0, "Nothing is jammed. Press ? to learn the works.", ink(paint.steel, paint.panel))
   }
 }
 
@@ -106,19 +141,11 @@ fn draw_keys(edit frame: Frame) {
     edit frame,
     0,
     1,
-    "[arrows] move  [x] remove  [tab] charts  [space] pause  [t] speed  [q] quit",
+    "[arrows] move  [x] remove  [tab] charts  [space] pause  [t] speed  [?] help  [q] quit",
   )
 }
 
 fn shop() -> Text {
   "[wasd] belt ${Kind.belt.price}  [g] drum ${Kind.drum.price}  [r] rails ${Kind.rail.price}"
     + "  [b] bin ${Kind.bin.price}  [j] junk ${Kind.scrap.price}  [h] hopper ${Kind.hopper.price}"
-}
-
-fn handle_keys(edit game: App) {
-  for (key, command) in bindings {
-    if ui.is_pressed(key) { game.obey(command) }
-  }
-
-  if ui.is_pressed(:char('q')) { ui.quit() }
 }

@@ -122,3 +122,33 @@ test "a long report turns its pages with the cursor" {
   player.press("vvvvvv")
   expect player.screen().contains("10–12 of 12")
 }
+
+test "help fits the screen, stops the clock, and takes the keys until it's closed" {
+  var player = Player.new()
+  player.press("?x")
+  player.watch(1s)
+  screen = player.screen()
+  expect screen.contains("empties the bins.") and screen.contains("Press enter to play.")
+  expect player.game.works.now == 0 and player.game.tile().piece is :rail(_)
+  player.press("\r")
+  player.watch(1s)
+  expect player.game.works.now == 5
+}
+
+test "a stray q doesn't lose the game" {
+  var player = Player.new()
+  player.press("qn")
+  expect not player.session.has_quit() and player.game.dialog is none
+  player.press("qy")
+  expect player.session.has_quit()
+}
+
+test "the game waits in a window that's too small, and goes on when it's enlarged" {
+  var player = Player.new(each((79, 24), (80, 23), (1, 1), (0, 0)))
+  player.watch(1s)
+  expect player.game.works.now == 0
+  player.session.resize((200, 60))
+  expect player.screen().contains("THE MARBLE WORKS")
+  player.watch(1s)
+  expect player.game.works.now == 5
+}

@@ -34,6 +34,7 @@ pub fn Works.new(take floor: Floor, seed: Int) -> Works {
 
 pub fn Works.account(self, customer: Customer) -> Account { @accounts[Int(customer)] }
 pub fn Works.orders_filled(self) -> Size { @accounts.sum(account => account.orders_filled()) }
+pub fn Works.is_won(self) -> Bool { @orders_filled() == orders.order_count }
 
 // What the bins have earned in the last minute, leaving out bonuses.
 pub fn Works.income(self) -> Int { @gauges.sum(meter => meter.income()) }

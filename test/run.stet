@@ -35,6 +35,8 @@ fn main() {
   terminal.add(" ".bytes)
   wait_for(terminal, edit screen, "PAUSED")
   terminal.add("q".bytes)
+  wait_for(terminal, edit screen, "Close the works?")
+  terminal.add("y".bytes)
 
   // Read to the end, since it can't end while the terminal's buffer is full.
   while tasks.limit_waits(10s, () => terminal.next()) is not none {}
