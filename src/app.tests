@@ -1,3 +1,5 @@
+import ./audit { audit_command, audit_rails, audit_tick }
+
 test "the player is told when a change scraps marbles" {
   var game = App.new(1)
   while game.works.floor.tiles[grid.at(3, 1)].load.size < 2 { game.next_frame() }
@@ -18,4 +20,40 @@ test "a belt that can't be paid for isn't stepped over" {
   }
 
   expect game.cursor == grid.at(5, 4) and game.tile().piece is :bare and game.works.cash == 0
+}
+
+test "the rules hold while the player rebuilds the works as it runs" (commands: List<Command>) {
+  set_time_limit(120s)
+  var game = App.new(1)
+  for _ in 0..60 * frames_per_tick { game.next_frame() }
+  for command in commands {
+    var before = copy game.works
+    game.obey(command)
+    audit_command(before, game.works)
+    audit_rails(game.works.floor)
+    for _ in 0..3 {
+      before = game.works
+      game.works.tick()
+      audit_tick(before, game.works)
+    }
+  }
+}
+
+type RailWork = section | ahead | back | step_back | wider | narrower | remove
+
+test "rails widen along their run, however they're laid, turned and set" (steps: List<RailWork>) {
+  var game = App.new(1)
+  for step in steps {
+    game.obey(match step {
+      :section => :build(:rail)
+      :ahead => :lay(:east)
+      :back => :lay(:west)
+      :step_back => :move(:west)
+      :wider => :turn_up
+      :narrower => :turn_down
+      :remove => :build(:bare)
+    })
+
+    audit_rails(game.works.floor)
+  }
 }

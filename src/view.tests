@@ -152,3 +152,15 @@ test "the game waits in a window that's too small, and goes on when it's enlarge
   player.watch(1s)
   expect player.game.works.now == 5
 }
+
+test "any keys can be pressed, and the screen still draws" (choices: List<u8>) {
+  set_time_limit(120s)
+  var player = Player.new()
+  player.skip(20s)
+  for choice in choices {
+    events = player.session.active_events()
+    player.session.send_event(events[choice % events.size])
+    player.skip(400ms)
+    expect player.screen().contains("THE MARBLE WORKS")
+  }
+}

@@ -1,3 +1,4 @@
+import ./audit { audit_tick }
 import ./starter { lay }
 
 fn Works.run_for(edit self, seconds: Size) {
@@ -103,4 +104,46 @@ test "a marble has slipped if only the wear let it drop" {
   worn = Piece.rail(Rail { gap: 170, carried: 60 })
   expect [169, 170, 171, 172].map(width => fate_on(worn, width))
     == [:dropped, :slipped, :slipped, :passed]
+}
+
+// A floor that's covered with pieces, most of which face east or south so that marbles get about.
+fn tangle(edit rng: random.Rng) -> Floor {
+  var floor = Floor.new()
+  for spot in 0..grid.spots {
+    what: Piece = match rng.below(20) {
+      0..=2 => :hopper(60)
+      3..=7 => :drum(Grit.all[rng.below(3)])
+      8..=11 => :rail(Rail {
+        gap: rng.between(150, 300),
+        chute: rail.Hand.all[rng.below(2)],
+        carried: rng.below(451),
+      })
+      12 => :bin(Customer.all[rng.below(3)])
+      13 => :scrap
+      else => :belt
+    }
+
+    floor.place(
+      spot,
+      what,
+      if rng.chance(0.7) {
+        [Direction.east, :south][rng.below(2)]
+      } else {
+        Direction.all[rng.below(4)]
+      },
+    )
+  }
+
+  floor
+}
+
+test "the rules hold at every tick, on a floor that's covered at random" (seed: u32) {
+  set_time_limit(120s)
+  var rng = random.new(seed)
+  var works = Works.new(tangle(edit rng), seed)
+  for _ in 0..150 {
+    before = copy works
+    works.tick()
+    audit_tick(before, works)
+  }
 }
