@@ -164,3 +164,42 @@ test "any keys can be pressed, and the screen still draws" (choices: List<u8>) {
     expect player.screen().contains("THE MARBLE WORKS")
   }
 }
+
+// Sets the starter's two rails and its bin for a customer's order. The cursor starts and ends on
+// the first rails.
+fn Player.set_up_for(edit self, customer: piece.Customer) {
+  order = @game.works.account(customer).order()
+  (low, high) = (order.low / 5, order.high / 5)
+
+  // Both rails are narrowed to 6.5 mm, which is 13 notches, and then widened.
+  @press("-".repeat(30) + ">" + "-".repeat(30))
+  @press("+".repeat(high - 13) + "<" + "+".repeat(low - 13) + ">v")
+  while @game.tile().piece != :bin(customer) { @press("+") }
+  @press("^<")
+}
+
+test "one well-kept loop can fill every order, and that wins the game" {
+  set_time_limit(120s)
+  var player = Player.new()
+
+  // Move the hopper to the side of the loop, at full feed, and make the drum a medium one.
+  player.press("<<<<<x>^s>^a>vvhwv++++++++^>->>")
+  for customer in piece.Customer.all {
+    // Smaller marbles need a coarse drum as well.
+    if customer is :toymaker { player.press("<g+>") }
+    for stage in 0..4 {
+      if stage > 0 { player.press("{Int(customer) + 1}") }
+      player.set_up_for(customer)
+      while not player.game.works.account(customer).is_filled() {
+        expect player.game.works.now < 60 * piece.ticks_per_minute
+        player.press("m>m<")
+        player.skip(30s)
+      }
+    }
+  }
+
+  expect player.screen().contains("Every order is filled!")
+  player.press("\r")
+  player.skip(30s)
+  expect player.game.is_running() and player.screen().contains("12/12 orders")
+}
