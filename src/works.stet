@@ -144,6 +144,10 @@ fn Works.collect(edit self, spot: Spot, customer: Customer) {
     rider => (old self).account(customer).order().fits(rider.marble.width)
   )
   claim if @floor.sold == old @floor.sold { @cash == old @cash }
+  claim {
+    order = (old self).account(customer).order()
+    0 <= @cash - old @cash <= (@floor.sold - old @floor.sold) * order.price + order.bonus
+  }
 
   widths = @floor.tiles[spot].load.map(rider => rider.marble.width)
   receipt = @accounts[Int(customer)].buy(widths)
