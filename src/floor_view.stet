@@ -150,7 +150,7 @@ table rail_track(facing: Direction) -> Str {
   :west  => "←═══"
 }
 
-table arrow(direction: Direction) -> Str {
+pub table arrow(direction: Direction) -> Str {
   :north => "↑"
   :east  => "→"
   :south => "↓"

@@ -3,6 +3,7 @@ import extra/tui { Frame }
 import ./advice
 import ./app { App }
 import ./chart { Dot }
+import ./floor_view
 import ./gauge { Fate }
 import ./grid { Spot }
 import ./marble { millimeters }
@@ -53,6 +54,17 @@ pub fn draw_details(edit frame: Frame, game: App) {
   what = game.tile().piece
   frame.put(0, 0, " ".repeat(frame.columns), ink(paint.chalk, paint.panel))
   frame.put(0, 0, name(what), bold(paint.chalk, paint.panel))
+
+  // On the floor, a waiting marble covers this arrow.
+  if what.has_exit(game.tile().facing, game.tile().facing) {
+    paint.put_right(
+      edit frame,
+      0,
+      floor_view.arrow(game.tile().facing),
+      bold(paint.chalk, paint.panel),
+    )
+  }
+
   for row, line in details(game.works, game.cursor) { paint.put_keys(edit frame, 0, 1 + row, line) }
   if what is not :bare { draw_load(edit frame, 0, 4, game.works, game.cursor) }
 }

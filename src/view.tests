@@ -100,6 +100,18 @@ test "trouble is announced, and n takes the cursor to it" {
   expect player.game.cursor == grid.at(3, 1) and not player.screen().contains("n: go")
 }
 
+test "a locked loop still shows which way it runs, and n and e clear it" {
+  var player = Player.new()
+  player.press("<<<<<+++++++")
+  player.skip(1m)
+  expect player.screen()
+    .contains("Gridlock: Feed less, then press e on the loop to scrap its load.")
+  player.press("n")
+  expect player.screen().contains("Belt                 ↓")
+  player.press("e")
+  expect player.screen().contains("Scrapped 17 marbles.")
+}
+
 test "the report charts every machine, and they can be adjusted from it" {
   var player = Player.new()
   player.skip(2m)
