@@ -1,6 +1,4 @@
 // Types into the built program, PROGRAM, on a terminal of its own, and checks what it draws.
-//
-// Keep this to starting, a key or two and quitting. Test whole screens with a ui.Session.
 import exec
 import net
 import settings
@@ -9,10 +7,28 @@ import extra/tui
 
 // Plays the program's output on `screen`, which is a terminal emulator, until that shows `text`.
 fn wait_for(terminal: net.Conn, edit screen: tui.Pane, text: Str) {
+  // The game's clock keeps drawing, so output alone doesn't show that it's getting anywhere.
+  started = Clock.monotonic()
   while not screen.frame(0).text().contains(text) {
+    if Clock.monotonic() - started > 50s {
+      panic("it didn't show {text}, but {screen.frame(0).text()}")
+    }
+
     output = tasks.limit_waits(10s, () => terminal.next()) catch _ { none }
     _ = screen.push(output else panic("it didn't show {text}, but {screen.frame(0).text()}"))
   }
+}
+
+// Moves the hopper to the top left corner at full feed, and winds one belt over all 97 other
+// squares.
+fn longest_belt() -> Text {
+  (left, up) = ("\x1b[D", "\x1b[A")
+  var keys = left.repeat(5) + "x" + up + "h++++++++d" + "xd".repeat(12) + "xs"
+  for row in 1..7 {
+    keys.add((if row % 2 == 1 { "xa" } else { "xd" }).repeat(13) + "xs")
+  }
+
+  keys
 }
 
 fn main() {
@@ -32,6 +48,8 @@ fn main() {
   wait_for(terminal, edit screen, "THE MARBLE WORKS")
   terminal.add("ttt".bytes)
   wait_for(terminal, edit screen, "●")
+  terminal.add(longest_belt().bytes)
+  wait_for(terminal, edit screen, "on belts".pad_end(19) + "97")
   terminal.add(" ".bytes)
   wait_for(terminal, edit screen, "PAUSED")
   terminal.add("q".bytes)
