@@ -68,7 +68,9 @@ pub fn App.obey(edit self, command: Command) {
   @carry_out(command) catch refusal { @notice = explain(refusal) }
 
   lost = @works.floor.scrapped - scrapped
-  if lost > 0 { @notice = "Scrapped {lost.with_noun("marble", "marbles")}." }
+  if lost > 0 {
+    @notice = "{@notice} Scrapped {lost.with_noun("marble", "marbles")}.".trim()
+  }
 }
 
 fn App.carry_out(edit self, command: Command) {
@@ -89,7 +91,7 @@ fn App.carry_out(edit self, command: Command) {
     :mend => @works.mend(@cursor)
     :sweep => @works.sweep(@cursor)
     :next_order(customer) => @notice = if @works.take_next_order(customer) {
-      "New order from {customer.title}. Check the gaps of your rails."
+      "New order from {customer.title}. Check your rails."
     } else {
       "{customer.title} has no new order for you."
     }

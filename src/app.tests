@@ -57,3 +57,10 @@ test "rails widen along their run, however they're laid, turned and set" (steps:
     audit_rails(game.works.floor)
   }
 }
+
+test "a new order is announced even if the last load had a misfit" {
+  var game = App.new(1)
+  for _ in 0..129 * piece.ticks_per_second * frames_per_tick { game.next_frame() }
+  game.obey(:next_order(:gardener))
+  expect game.notice == "New order from Garden shop. Check your rails. Scrapped 1 marble."
+}
