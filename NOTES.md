@@ -10,3 +10,16 @@
 4. A full belt holds up whatever feeds it. Nothing holds more than it has room for.
 5. I'm paid for marbles that fit the order, once each, and for no others.
 6. I can't spend money that I don't have, or make any by building and removing things.
+
+## Other rules that a player would notice
+- Stone is free. A hopper that's still holding a lump turns the next one away, and that one doesn't count as delivered.
+- Belts, rails, hoppers and junk chutes hold one marble, a drum four and a bin twelve. A place that's vacated stays empty for a fifth of a second.
+- A marble waits if it's facing a wall, bare floor, a hopper or another piece's way out.
+- When several marbles want one square, the one from straight behind goes first, and then the one that has waited longest.
+- A drum keeps a marble for three seconds, and shaves it as it leaves. One that would be under 6 mm crumbles, and is scrapped.
+- A run of rails is a straight line of sections that face the same way. No section can be set narrower than the one before it, and widening one pushes open those after it. Wear can still leave a section wider than the next.
+- Rails open by 0.1 mm for every 30 marbles, up to 1.5 mm, and slow down at each 0.5 mm. Mending costs $1 for each 0.2 mm or part of it, and the same is taken off their refund.
+- Each misfit takes $2 off its bin's load, but a load never costs the player money.
+- Taking a customer's next order first sells what's in their bins against the old one.
+- Replacing or removing a piece scraps the marbles that the new one has no room for.
+- The works stands still while a dialog is open or the window is too small.

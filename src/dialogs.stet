@@ -12,7 +12,7 @@ const help = """
   round again, and catch the small ones. Every 10 s a cart empties the bins.
 
   For an order of 17–21 mm: rails at 17 over junk, then at 21 over a bin.
-  A belt takes from straight behind it first, so a loop won't lock up if it
+  A belt takes from straight behind it first, so a loop seldom locks if it
   runs straight through and new stone joins from the side.
 
   [arrows ]  move the cursor         [+ -  ]  set feed, grit, gap or customer
