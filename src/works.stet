@@ -146,7 +146,9 @@ fn Works.collect(edit self, spot: Spot, customer: Customer) {
   claim if @floor.sold == old @floor.sold { @cash == old @cash }
   claim {
     order = (old self).account(customer).order()
-    0 <= @cash - old @cash <= (@floor.sold - old @floor.sold) * order.price + order.bonus
+    fills_order = @account(customer).is_filled() and not (old self).account(customer).is_filled()
+    bonus = if fills_order { order.bonus } else { 0 }
+    bonus <= @cash - old @cash <= (@floor.sold - old @floor.sold) * order.price + bonus
   }
 
   widths = @floor.tiles[spot].load.map(rider => rider.marble.width)
