@@ -2,6 +2,7 @@
 
 ## Open questions about the spec
 - **A marble exactly as wide as the gap.** SPEC.md says both "where the gap first exceeds its width" and "the first opening wide enough for it". The program follows the first: the marble rolls on. To match, an order for 17–21 mm takes 17.0 and not 21.0, so rails at 17 and 21 sort for it exactly.
+- **Whether tumbling in a drum counts as waiting for a square.** SPEC.md doesn't say who goes first. The program counts it, so a drum's marble goes before a belt's that has been held up for as many as 12 ticks longer, and 13 is a tie. The exact rule is below.
 
 ## Rules that must always hold
 1. A marble drops at the first opening that's wider than it. If the way down is blocked it waits there, and never rolls past.
@@ -15,7 +16,8 @@
 - Stone is free. A hopper that's still holding a lump turns the next one away, and that one doesn't count as delivered.
 - Belts, rails, hoppers and junk chutes hold one marble, a drum four and a bin twelve. A place that's vacated stays empty for a fifth of a second.
 - A marble waits if it's facing a wall, bare floor, a hopper or another piece's way out.
-- When several marbles want one square, the one from straight behind goes first, and then the one that has waited longest.
+- When several marbles are ready to enter one square, the one from straight behind goes first. After it comes the one that has been on its own square longest, which counts the time that it spent crossing or tumbling there as well as the time that it was held up. A tie goes to the one from above, and then from the right, from below and from the left.
+- Bins and junk chutes have a "straight behind" too, though no arrow shows it. They face the way of the piece that they replaced, or on bare floor the way that the last piece was laid.
 - A drum keeps a marble for three seconds, and shaves it as it leaves. One that would be under 6 mm crumbles, and is scrapped.
 - A run of rails is a straight line of sections that face the same way. No section can be set narrower than the one before it, and widening one pushes open those after it. Wear can still leave a section wider than the next.
 - Rails open by 0.1 mm for every 30 marbles, up to 1.5 mm, and slow down at each 0.5 mm. Mending costs $1 for each 0.2 mm or part of it, and the same is taken off their refund.

@@ -84,7 +84,8 @@ pub fn Works.is_ready(self, spot: Spot) -> Bool {
 }
 
 // Chooses the neighbor whose marble enters this square next. One that comes from straight behind
-// has the right of way, and after it the one that has waited longest.
+// has the right of way, and after it the one that has been on its own square longest. A tie goes to
+// the first side, clockwise from the north.
 fn Works.next_feeder(self, to: Spot) -> Spot? {
   tile = @floor.tiles[to]
   if not tile.has_room() { return none }

@@ -61,6 +61,74 @@ test "when three marbles want one belt, the one from behind goes first and none 
   expect works.floor.tiles[grid.at(2, 1)].load.map(rider => rider.marble.number) == [1, 0, 2]
 }
 
+// Builds a piece with one marble on it, which has been there since the tick `since`.
+fn put(
+  edit floor: Floor,
+  spot: Spot,
+  what: Piece,
+  facing: Direction,
+  width: Width,
+  since: Size = 0,
+) {
+  floor.place(spot, :hopper(0), facing)
+  expect floor.deliver(spot, width, since)
+  floor.place(spot, what, facing)
+}
+
+// A piece on one side of a square, whose marble has been on it for `ticks`.
+data Rival { side: Direction, what: Piece = :belt, ticks: Size }
+
+// The side whose marble gets the square in the middle.
+fn winner(middle: Piece, facing: Direction, rivals: [Rival]) -> Direction? {
+  (spot, now) = (grid.at(5, 3), 101)
+  var floor = Floor.new()
+  floor.place(spot, middle, facing)
+  for rival in rivals {
+    from = grid.at(5 + rival.side.across, 3 + rival.side.down)
+    put(edit floor, from, rival.what, rival.side.opposite(), 250, since: now - rival.ticks)
+  }
+
+  var works = Works { ..Works.new(floor, 1), now: now - 1 }
+  works.tick()
+  rivals[(try works.floor.tiles[spot].load.first()).marble.number].side
+}
+
+test "a marble from straight behind goes first, however long another has waited" {
+  facing = each(Direction.all)
+  beside = Rival { side: each(facing.left(), facing.right()), ticks: 90 }
+  behind = facing.opposite()
+  expect winner(:belt, facing, [beside, Rival { side: behind, ticks: 2 }]) == behind
+
+  // It doesn't keep the square until it's ready for it.
+  expect winner(:belt, facing, [beside, Rival { side: behind, ticks: 1 }]) == beside.side
+}
+
+test "from the sides, the marble that has been on its own square longest goes first" {
+  side = each(Direction.north, :south)
+  rivals = [Rival { side, ticks: 21 }, Rival { side: side.opposite(), ticks: 20 }]
+  expect winner(:belt, :east, rivals) == side
+}
+
+test "the time that a marble tumbled in a drum counts toward its turn" {
+  // The drum's marble has been held up for 39 ticks, after tumbling for 15.
+  drum = Rival { side: each(Direction.north, :south), what: :drum(:fine), ticks: 15 + 39 }
+  belt = drum.side.opposite()
+  expect winner(:belt, :east, [drum, Rival { side: belt, ticks: 2 + 51 }]) == drum.side
+  expect winner(:belt, :east, [drum, Rival { side: belt, ticks: 2 + 52 }]) == :north
+  expect winner(:belt, :east, [drum, Rival { side: belt, ticks: 2 + 53 }]) == belt
+}
+
+test "a tie goes to the first side, clockwise from the top" {
+  (facing, sides) = each(
+    (Direction.east, [Direction.south, :east, :north]),
+    (Direction.north, [Direction.west, :east, :north]),
+    (Direction.south, [Direction.west, :south, :east]),
+  )
+  rivals = sides.map(side => Rival { side, ticks: 9 })
+  expect winner(:bin(:jeweler), facing, rivals) == sides[2]
+  expect winner(:bin(:jeweler), facing, rivals[..2]) == sides[1]
+}
+
 test "the starter sends large marbles round again, and fills its first order by itself" {
   var works = Works.new(starter.one_loop(), each(1, 2, 3))
   works.run_for(48)
