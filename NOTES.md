@@ -14,13 +14,13 @@
 
 ## Other rules that a player would notice
 - Stone is free. A hopper that's still holding a lump turns the next one away, and that one doesn't count as delivered.
-- Belts, rails, hoppers and junk chutes hold one marble, a drum four and a bin twelve. A place that's vacated stays empty for a fifth of a second.
+- Belts, rails, hoppers and junk chutes hold one marble, a drum four and a bin twelve. A place that's vacated stays empty for a tick, which is a fifth of a second, but a hopper can take its next lump at once.
 - A marble waits if it's facing a wall, bare floor, a hopper or another piece's way out.
 - When several marbles are ready to enter one square, the one from straight behind goes first. After it comes the one that has been on its own square longest, which counts the time that it spent crossing or tumbling there as well as the time that it was held up. A tie goes to the one from above, and then from the right, from below and from the left.
 - Bins and junk chutes have a "straight behind" too, though no arrow shows it. They face the way of the piece that they replaced, or on bare floor the way that the last piece was laid.
-- A drum keeps a marble for three seconds, and shaves it as it leaves. One that would be under 6 mm crumbles, and is scrapped.
+- A marble takes two ticks to cross a square. A drum keeps it for three seconds, and shaves it as it leaves. One that would be under 6 mm crumbles, and is scrapped.
 - A run of rails is a straight line of sections that face the same way. No section can be set narrower than the one before it, and widening one pushes open those after it. Wear can still leave a section wider than the next.
-- Rails open by 0.1 mm for every 30 marbles, up to 1.5 mm, and slow down at each 0.5 mm. Mending costs $1 for each 0.2 mm or part of it, and the same is taken off their refund.
+- Rails open by 0.1 mm for every 30 marbles, up to 1.5 mm, and take a tick longer to cross at each 0.5 mm. Mending costs $1 for each 0.2 mm or part of it, and the same is taken off their refund.
 - Each misfit takes $2 off its bin's load, but a load never costs the player money.
 - Taking a customer's next order first sells what's in their bins against the old one.
 - Replacing or removing a piece scraps the marbles that the new one has no room for.

@@ -75,6 +75,44 @@ fn put(
   floor.place(spot, what, facing)
 }
 
+// The ticks that a marble spends on a piece, when nothing holds it up.
+fn ticks_to_cross(what: Piece) -> Size {
+  var floor = Floor.new()
+  put(edit floor, 0, what, :east, 250)
+  floor.place(1, :belt, :east)
+  var works = Works.new(floor, 1)
+  while works.floor.tiles[1].load.is_empty() and works.now < 100 { works.tick() }
+  works.now
+}
+
+test ticks_to_cross {
+  :hopper(0)                             => 2
+  :belt                                  => 2
+  :drum(:fine)                           => 15
+  :drum(:coarse)                         => 15
+  :rail(Rail { gap: 170 })               => 2
+  :rail(Rail { gap: 170, carried: 149 }) => 2
+  :rail(Rail { gap: 170, carried: 150 }) => 3
+  :rail(Rail { gap: 170, carried: 299 }) => 3
+  :rail(Rail { gap: 170, carried: 300 }) => 4
+  :rail(Rail { gap: 170, carried: 449 }) => 4
+  :rail(Rail { gap: 170, carried: 450 }) => 5
+}
+
+test "a place that's vacated stays empty for a tick, except in a hopper" {
+  var floor = Floor.new()
+  put(edit floor, 0, :hopper(60), :east, 250)
+  put(edit floor, 1, :belt, :east, 250, since: 2)
+  floor.place(2, :bin(:gardener), :east)
+  var works = Works.new(floor, 1)
+  for _ in 0..4 { works.tick() }
+  expect works.floor.tiles[..3].map(tile => tile.load.size) == [1, 0, 1]
+
+  // The hopper's next lump is due on the tick that its first one leaves.
+  works.tick()
+  expect works.floor.tiles[..3].map(tile => tile.load.size) == [1, 1, 1]
+}
+
 // A piece on one side of a square, whose marble has been on it for `ticks`.
 data Rival { side: Direction, what: Piece = :belt, ticks: Size }
 
