@@ -2,7 +2,7 @@
 // claimed here hold whatever the rest of the program does.
 import ./grid { Direction, Spot }
 import ./marble { Marble, Width }
-import ./piece { Piece }
+import ./piece { Kind, Piece }
 
 // A marble on a tile. It arrived at the tick `since`, going toward `heading`.
 pub data Rider { marble: Marble, since: Size, heading: Direction? = none }
@@ -28,6 +28,30 @@ pub type Floor {
   claim every tile in @tiles { tile.load.size <= tile.piece.kind().room }
 
 pub fn Floor.new() -> Floor { Floor { tiles: List.filled(grid.spots, Tile {}) } }
+
+// Where the lumps are, as the player is told.
+pub data Tally { on_belts: Int, in_machines: Int, in_bins: Int, sold: Int, scrapped: Int }
+
+pub fn Floor.tally(self) -> Tally {
+  // Every lump delivered is in just one of the five counts.
+  claim @delivered
+    == result.on_belts + result.in_machines + result.in_bins + result.sold + result.scrapped
+  claim result.on_belts == @tiles.sum(tile => if tile.piece is :belt { tile.load.size } else { 0 })
+  claim result.in_bins == @tiles.sum(tile => if tile.piece is :bin(_) { tile.load.size } else { 0 })
+  claim result.sold == @sold and result.scrapped == @scrapped
+
+  Tally {
+    on_belts: @held_by([:belt]),
+    in_machines: @held_by([:hopper, :drum, :rail, :scrap]),
+    in_bins: @held_by([:bin]),
+    sold: @sold,
+    scrapped: @scrapped,
+  }
+}
+
+fn Floor.held_by(self, kinds: [Kind]) -> Int {
+  @tiles.sum(tile => if kinds.has(tile.piece.kind()) { tile.load.size } else { 0 })
+}
 
 // Puts a piece in place of whatever was there. Marbles that it has no room for are scrapped.
 pub fn Floor.place(edit self, spot: Spot, piece: Piece, facing: Direction) {

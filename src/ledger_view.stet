@@ -4,7 +4,7 @@ import ./app { App }
 import ./marble { millimeters }
 import ./orders { Account }
 import ./paint { bold, ink, put_right }
-import ./piece { Kind }
+import ./piece
 import ./works { Works }
 
 // Three rows for each order, and six for the counts.
@@ -31,24 +31,20 @@ pub fn draw(edit frame: Frame, factory: Works) {
   paint.fill(edit frame)
   for index, account in factory.accounts { draw_order(edit frame, 3 * index, account) }
 
-  floor = factory.floor
+  tally = factory.floor.tally()
   counts = [
-    ("Lumps delivered", floor.delivered),
-    (" on belts", held_by(factory, [:belt])),
-    (" in machines", held_by(factory, [:hopper, :drum, :rail, :scrap])),
-    (" in bins", held_by(factory, [:bin])),
-    (" sold", floor.sold),
-    (" scrapped", floor.scrapped),
+    ("Lumps delivered", factory.floor.delivered),
+    (" on belts", tally.on_belts),
+    (" in machines", tally.in_machines),
+    (" in bins", tally.in_bins),
+    (" sold", tally.sold),
+    (" scrapped", tally.scrapped),
   ]
   for index, (title, count) in counts {
     style = ink(if index == 0 { paint.chalk } else { paint.steel })
     frame.put(0, 9 + index, title, style)
     put_right(edit frame, 9 + index, count.with_commas(), style)
   }
-}
-
-fn held_by(factory: Works, kinds: [Kind]) -> Int {
-  factory.floor.tiles.sum(tile => if kinds.has(tile.piece.kind()) { tile.load.size } else { 0 })
 }
 
 fn draw_order(edit frame: Frame, row: Int, account: Account) {

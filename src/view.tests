@@ -51,6 +51,40 @@ test "the works runs by the clock, until it's paused" {
   expect player.screen().contains("Lumps delivered      1")
 }
 
+// The number that ends the screen's line with these words.
+fn count_after(screen: Str, words: Str) -> Int? {
+  line = try screen.lines().first_where(line => line.contains(words))
+  (try line.words().last()).to_int()
+}
+
+test "the five counts on the screen say where every lump is" {
+  var player = Player.new(), kinds_seen = Set<piece.Kind>()
+  for _ in 0..200 {
+    player.skip(200ms)
+    floor = player.game.works.floor
+    var (on_belts, in_machines, in_bins) = (0, 0, 0)
+    for tile in floor.tiles {
+      if not tile.load.is_empty() { kinds_seen.add(tile.piece.kind()) }
+      match tile.piece {
+        :belt => on_belts += tile.load.size
+        :bin(_) => in_bins += tile.load.size
+        else => in_machines += tile.load.size
+      }
+    }
+
+    // A chart's legend can say "sold" too, but with only one space before it.
+    screen = player.screen()
+    counts = ["on belts", "in machines", "in bins", "  sold", "  scrapped"].filter_map(
+      words => count_after(screen, words)
+    )
+    expect counts == [on_belts, in_machines, in_bins, floor.sold, floor.scrapped]
+    expect count_after(screen, "Lumps delivered") == counts.sum()
+  }
+
+  // Every kind of piece has held a marble, apart from bare floor.
+  expect kinds_seen.size == piece.Kind.all.size - 1
+}
+
 test "a line is built with a few keys, and paid for" {
   var player = Player.new()
   player.press("vvvddg-drdr++fdj")
