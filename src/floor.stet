@@ -27,6 +27,37 @@ pub type Floor {
   // Nothing holds more than it has room for, and bare floor holds nothing.
   claim every tile in @tiles { tile.load.size <= tile.piece.kind().room }
 
+  // Each lump gets its own number, and no marble is in two places.
+  claim every number: Size {
+    @copies_of(number) <= if number < @delivered { 1 } else { 0 }
+  }
+
+  // No marble ever grows, or comes back once it has left.
+  claim every method { none_grew(old self, self) }
+
+pub spec fn Floor.copies_of(self, number: Size) -> Int {
+  @tiles.sum(tile => tile.load.count(rider => rider.marble.number == number))
+}
+
+// The width of the marble with this number, wherever it is, or 0 if it isn't on the floor.
+pub spec fn Floor.width_of(self, number: Size) -> Int {
+  @tiles.sum(tile => tile.load.sum(rider => if rider.marble.number == number {
+    rider.marble.width
+  } else {
+    0
+  }))
+}
+
+pub spec fn none_grew(before: Floor, after: Floor) -> Bool {
+  after.delivered >= before.delivered
+    and every number in 0..before.delivered { after.width_of(number) <= before.width_of(number) }
+}
+
+// Whether every square but this one is just as it was.
+pub spec fn only_changed(before: Floor, after: Floor, spot: Spot) -> Bool {
+  every other in 0..grid.spots { other == spot or after.tiles[other] == before.tiles[other] }
+}
+
 pub fn Floor.new() -> Floor { Floor { tiles: List.filled(grid.spots, Tile {}) } }
 
 // Where the lumps are, as the player is told.
@@ -57,7 +88,7 @@ fn Floor.held_by(self, kinds: [Kind]) -> Int {
 pub fn Floor.place(edit self, spot: Spot, piece: Piece, facing: Direction) {
   claim @tiles[spot].piece == piece and @tiles[spot].facing == facing
   claim @tiles[spot].load == (old @tiles)[spot].load.first_items(piece.kind().room)
-  claim every other in 0..grid.spots { other == spot or @tiles[other] == (old @tiles)[other] }
+  claim only_changed(old self, self, spot)
 
   edit tile = @tiles[spot]
   room = piece.kind().room
@@ -71,6 +102,15 @@ pub fn Floor.place(edit self, spot: Spot, piece: Piece, facing: Direction) {
 pub fn Floor.deliver(edit self, spot: Spot, width: Width, now: Size) -> Bool {
   claim result == ((old @tiles)[spot].piece is :hopper(_) and (old @tiles)[spot].load.is_empty())
   claim @delivered == old @delivered + if result { 1 } else { 0 }
+  claim if not result { self == old self }
+
+  // The lump has the next number, and nothing else changes.
+  claim if result {
+    lump = Rider { marble: Marble.new(old @delivered, width), since: now }
+    @tiles[spot] == Tile { ..(old @tiles)[spot], load: [lump] }
+  }
+
+  claim only_changed(old self, self, spot) and @sold == old @sold and @scrapped == old @scrapped
 
   if @tiles[spot].piece is not :hopper(_) or not @tiles[spot].has_room() { return false }
   @tiles[spot].load.push(Rider { marble: Marble.new(@delivered, width), since: now })
@@ -138,11 +178,20 @@ pub fn Floor.pass(edit self, from: Spot, now: Size) -> Spot? {
 pub fn Floor.grind(edit self, spot: Spot, shave: Size) -> Bool {
   require not @tiles[spot].load.is_empty()
 
+  spec was = (old @tiles)[spot]
+  claim result == (was.load[0].marble.width - shave >= marble.smallest)
   claim if result {
-    @tiles[spot].load[0].marble.width == (old @tiles)[spot].load[0].marble.width - shave
+    @tiles[spot].load[0].marble.width == was.load[0].marble.width - shave
+      and @tiles[spot].load[0].marble.number == was.load[0].marble.number
+      and @tiles[spot].load[1..] == was.load[1..]
+      and @scrapped == old @scrapped
   } else {
-    @scrapped == old @scrapped + 1
+    @tiles[spot].load == was.load[1..] and @scrapped == old @scrapped + 1
   }
+
+  // No other marble changes, and no piece does.
+  claim only_changed(old self, self, spot) and @sold == old @sold
+  claim @tiles[spot].piece == was.piece and @tiles[spot].facing == was.facing
 
   if @tiles[spot].load[0].marble.grind(shave) { return true }
   _ = @tiles[spot].load.remove(0)
@@ -154,8 +203,9 @@ pub fn Floor.grind(edit self, spot: Spot, shave: Size) -> Bool {
 pub fn Floor.clear(edit self, spot: Spot, sold: Size = 0) {
   require sold <= @tiles[spot].load.size
 
-  claim @tiles[spot].load.is_empty() and @sold == old @sold + sold
-  claim every other in 0..grid.spots { other == spot or @tiles[other] == (old @tiles)[other] }
+  claim @tiles[spot] == Tile { ..(old @tiles)[spot], load: [] } and @sold == old @sold + sold
+  claim @delivered == old @delivered
+  claim only_changed(old self, self, spot)
 
   @sold += sold
   @scrapped += @tiles[spot].load.size - sold
