@@ -1,6 +1,6 @@
 // A game in progress, and what the player can do to it. This module knows nothing about the screen.
 import ./advice { Alert }
-import ./floor { Tile }
+import ./floor { Tile, none_grew }
 import ./grid { Direction, Spot }
 import ./piece { Customer, Kind }
 import ./starter
@@ -44,6 +44,8 @@ pub type App {
   pub readonly speed: Size = 1,
   pub readonly frames_since_tick: Size = 0,
 }
+  // No frame and no command makes a marble larger.
+  claim every method { none_grew(old @works.floor, @works.floor) }
 
 pub fn App.new(seed: Int) -> App { App { works: Works.new(starter.one_loop(), seed) } }
 

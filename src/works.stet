@@ -2,7 +2,7 @@
 part building
 
 import random
-import ./floor { Floor }
+import ./floor { Floor, none_grew }
 import ./gauge { Fate, Gauge }
 import ./grid { Direction, Spot }
 import ./marble { Width }
@@ -23,6 +23,8 @@ pub type Works {
   pub readonly gauges: List<Gauge> = List.filled(grid.spots, Gauge.new()),
   rng: random.Rng,
 } where gauges.size == grid.spots
+  // No tick and no change to the works makes a marble larger.
+  claim every method { none_grew(old @floor, @floor) }
 
 pub fn Works.new(take floor: Floor, seed: Int) -> Works {
   Works {
