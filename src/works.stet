@@ -2,11 +2,11 @@
 part building
 
 import random
-import ./floor { Floor, none_grew }
+import ./floor { Floor, Tile, none_grew, only_changed }
 import ./gauge { Fate, Gauge }
 import ./grid { Direction, Spot }
 import ./marble { Width }
-import ./orders { Account }
+import ./orders { Account, Order }
 import ./piece { Customer, Feed, Grit, Kind, Piece }
 import ./rail { Rail }
 
@@ -140,7 +140,14 @@ fn Works.deliver(edit self, spot: Spot) {
 
 // Sells what fits from a bin, and scraps the rest.
 fn Works.collect(edit self, spot: Spot, customer: Customer) {
-  claim @floor.tiles[spot].load.is_empty()
+  // Nobody is sold what's in another customer's bin, or what's on any other piece.
+  proved require @floor.tiles[spot].piece == :bin(customer)
+
+  claim @floor.tiles[spot] == Tile { ..(old @floor).tiles[spot], load: [] }
+  claim only_changed(old @floor, @floor, spot)
+  claim every other: Customer {
+    other == customer or @account(other) == (old self).account(other)
+  }
 
   // Money comes in only for marbles that fit, and they leave the floor as they're paid for.
   claim @floor.sold - old @floor.sold == (old @floor).tiles[spot].load.count(
@@ -170,11 +177,47 @@ fn Works.collect(edit self, spot: Spot, customer: Customer) {
   @cash += receipt.pay + receipt.bonus
 }
 
+// How many marbles on this tile are in a bin for this customer, and fit the order.
+spec fn saleable(tile: Tile, customer: Customer, order: Order) -> Int {
+  if tile.piece != :bin(customer) { return 0 }
+  tile.load.count(rider => order.low <= rider.marble.width < order.high)
+}
+
 // Returns false if the customer has no new order yet. Their bins are collected first, since what's
 // in them was made for the old one.
 pub fn Works.take_next_order(edit self, customer: Customer) -> Bool {
+  spec account = (old self).account(customer)
+  claim result == account.has_next_order()
+  claim if not result { identical(self, old self) }
+  claim if result {
+    @account(customer).stage == account.stage + 1 and @account(customer).shipped == 0
+  }
+
+  // It empties their bins, and touches no other square and no other customer's order.
+  claim if result {
+    every spot, tile in (old @floor).tiles {
+      @floor.tiles[spot]
+        == if tile.piece == :bin(customer) { Tile { ..tile, load: [] } } else { tile }
+    }
+  }
+
+  claim every other: Customer {
+    other == customer or @account(other) == (old self).account(other)
+  }
+
+  // They buy just the marbles in those bins that fit the old order.
+  claim if result {
+    @floor.sold - old @floor.sold
+      == (old @floor).tiles.sum(tile => saleable(tile, customer, account.order()))
+  }
+
   if not @account(customer).has_next_order() { return false }
   for spot in 0..grid.spots {
+    invariant every later in spot..grid.spots { @floor.tiles[later] == (old @floor).tiles[later] }
+    invariant @account(customer).order() == account.order()
+    invariant @floor.sold - old @floor.sold
+      == (old @floor).tiles[..spot].sum(tile => saleable(tile, customer, account.order()))
+
     if @floor.tiles[spot].piece == :bin(customer) { @collect(spot, customer) }
   }
 

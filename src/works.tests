@@ -189,6 +189,24 @@ test "taking the next order first sells what was made for the last one" {
   expect works.cash == cash + 3 * 2 - 2 and works.account(:gardener).shipped == 0
 }
 
+test "taking one customer's next order leaves the other customers' bins alone" {
+  customer = each(Customer.all)
+  width = Account.new(customer).order().low
+  var floor = Floor.new()
+  for owner in Customer.all { put(edit floor, Int(owner), :bin(owner), :east, width) }
+  put(edit floor, 3, :belt, :east, width)
+  var works = Works.new(floor, 1)
+  _ = works.accounts[Int(customer)].buy([width; 20])
+
+  expect works.take_next_order(customer)
+  for spot in 0..4 {
+    expect works.floor.tiles[spot].load.is_empty() == (spot == Int(customer))
+  }
+
+  expect works.floor.sold == 1 and works.floor.scrapped == 0
+  expect works.cash == 150 + [2, 3, 4][Int(customer)]
+}
+
 test "the gauges show how hard a drum works, and the queue behind a blockage" {
   var works = line([:hopper(60), :belt, :drum(:fine), :belt, :scrap])
   works.run_for(90)
