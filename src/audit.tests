@@ -1,8 +1,9 @@
 // An auditor who looks at the floor before and after a change, and follows each marble by its
 // number. It's written from the rules in NOTES.md, and uses none of the code that moves marbles.
-import ./floor { Floor }
+import ./floor { Floor, Tile }
 import ./grid { Direction }
 import ./piece { Piece }
+import ./rail { Rail }
 import ./works { Works }
 
 data Sighting { spot: Int, width: Int }
@@ -51,17 +52,140 @@ pub fn audit_tick(before: Works, after: Works) {
     }
   }
 
-  // A marble can only leave the floor from a bin, a junk chute or, as crumbs, a drum. The cart's
-  // tick is left out, since it also takes marbles that have only just reached their bins.
-  for number, was in earlier {
-    if not later.has(number) and after.now % works.cart_ticks != 0 {
-      what = before.floor.tiles[was.spot].piece
-      expect what is :scrap or (what is :drum(_) and was.width < 120)
-    }
-  }
+  audit_fates(before, after, later)
+  for spot in 0..98 { audit_square(before, after, spot) }
 
   expect after.cash >= before.cash
   if after.floor.sold == before.floor.sold { expect after.cash == before.cash }
+}
+
+// The sides of a square, in the order that settles a tie.
+const clockwise: [Direction; 4] = [:north, :east, :south, :west]
+
+fn neighbor(spot: Int, offset: (Int, Int)) -> Int? {
+  (column, row) = (spot % 14 + offset.0, spot / 14 + offset.1)
+  if 0 <= column < 14 and 0 <= row < 7 { row * 14 + column } else { none }
+}
+
+// The way ahead and the way down, for the pieces that have them.
+fn ways_out(tile: Tile) -> List<(Int, Int)> {
+  (across, down) = step(tile.facing)
+  match tile.piece {
+    :rail(section) => [
+      (across, down),
+      if section.chute is :right { (-down, across) } else { (down, -across) },
+    ]
+    :hopper(_) | :belt | :drum(_) => [(across, down)]
+    :bare | :bin(_) | :scrap => []
+  }
+}
+
+fn is_ready(tile: Tile, now: Int) -> Bool {
+  stay = match tile.piece {
+    :drum(_) => 15
+    :rail(section) => 2 + section.carried / 150
+    else => 2
+  }
+
+  tile.load.first() is some(rider) and rider.since + stay <= now
+}
+
+// The square that the first marble here is ready to enter, if it has room and a way in.
+fn wanted_square(floor: Floor, from: Int, now: Int) -> Int? {
+  tile = floor.tiles[from]
+  if not is_ready(tile, now) { return none }
+  drops =
+    tile.piece is :rail(section) and tile.load[0].marble.width < section.gap + section.carried / 30
+  way = try ways_out(tile).get(if drops { 1 } else { 0 })
+  to = try neighbor(from, way)
+  next = floor.tiles[to]
+  is_closed = next.piece is :hopper(_) or ways_out(next).has((-way.0, -way.1))
+  if is_closed or next.load.size == room(next.piece) { none } else { to }
+}
+
+// The square whose marble has the right of way into this one.
+fn feeder(floor: Floor, to: Int, now: Int) -> Int? {
+  (across, down) = step(floor.tiles[to].facing)
+  var best: Int? = none
+  for side in clockwise {
+    from = neighbor(to, step(side)) else continue
+    if wanted_square(floor, from, now) != to { continue }
+    if step(side) == (-across, -down) { return from }
+    if best is some(rival) and floor.tiles[rival].load[0].since <= floor.tiles[from].load[0].since {
+      continue
+    }
+
+    best = from
+  }
+
+  best
+}
+
+// The square that the first marble here moves to on this tick, if it moves.
+fn move_from(floor: Floor, from: Int, now: Int) -> Int? {
+  to = try wanted_square(floor, from, now)
+  if feeder(floor, to, now) == from { to } else { none }
+}
+
+table shaves(what: Piece) -> (Int, Int) {
+  :drum(:fine)   => (2, 10)
+  :drum(:medium) => (8, 30)
+  :drum(:coarse) => (20, 60)
+  else           => (0, 0)
+}
+
+// Works out where each marble has to be after the tick, and which of those that left were sold.
+// Only a drum's shave is left open.
+fn audit_fates(before: Works, after: Works, later: Map<Int, Sighting>) {
+  (floor, now) = (before.floor, before.now + 1)
+  var least_sold = 0, most_sold = 0
+  for spot, tile in floor.tiles {
+    for place, rider in tile.load {
+      to = if place == 0 { move_from(floor, spot, now) else spot } else { spot }
+      (least, most) = if to == spot { (0, 0) } else { shaves(tile.piece) }
+      (narrowest, widest) = (rider.marble.width - most, rider.marble.width - least)
+      found = later.get(rider.marble.number)
+
+      if floor.tiles[to].piece is :bin(customer) and now % 50 == 0 {
+        expect found is none
+        order = before.account(customer).order()
+        if order.low <= narrowest and widest < order.high { least_sold += 1 }
+        if order.low <= widest and narrowest < order.high { most_sold += 1 }
+      } else if tile.piece is :scrap and is_ready(tile, now) {
+        expect found is none
+      } else if found is some(sighting) {
+        expect sighting.spot == to and narrowest <= sighting.width <= widest
+      } else {
+        expect narrowest < 60  // It crumbled.
+      }
+    }
+  }
+
+  expect after.now == now and least_sold <= after.floor.sold - floor.sold <= most_sold
+}
+
+// Checks a square's piece, its queue and any new lump.
+fn audit_square(before: Works, after: Works, spot: Int) {
+  (was, tile) = (before.floor.tiles[spot], after.floor.tiles[spot])
+  has_moved = move_from(before.floor, spot, after.now) is not none
+  expect tile.facing == was.facing
+  expect tile.piece == match was.piece {
+    :rail(section) if has_moved => :rail(Rail { ..section, carried: min(section.carried + 1, 450) })
+    else => was.piece
+  }
+
+  // Those that stay keep their order and their times, and one that arrives goes last.
+  stayed = was.load[if has_moved { 1 } else { 0 }..]
+  if tile.load.is_empty() and tile.piece is :bin(_) | :scrap { return }
+  expect tile.load.first_items(stayed.size) == stayed
+  arrived = tile.load[stayed.size..]
+  expect arrived.all(rider => rider.since == after.now)
+
+  if tile.piece is :hopper(feed) {
+    is_due = after.now * feed / 300 > before.now * feed / 300
+    expect arrived.size == if is_due and stayed.is_empty() { 1 } else { 0 }
+    expect arrived.all(rider => rider.marble.width >= 220)
+  }
 }
 
 fn audit_move(floor: Floor, was: Sighting, now: Sighting) {

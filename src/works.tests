@@ -75,6 +75,43 @@ fn put(
   floor.place(spot, what, facing)
 }
 
+// Builds a piece with marbles of these widths on it. They come by way of a hopper on one side,
+// which is then taken away.
+fn fill(
+  edit floor: Floor,
+  spot: Spot,
+  what: Piece,
+  facing: Direction,
+  widths: [Width],
+  side: Direction,
+) {
+  hopper = grid.beside(spot, side) else panic("that side is a wall")
+  floor.place(spot, :bin(:gardener), facing)
+  floor.place(hopper, :hopper(0), side.opposite())
+  for width in widths {
+    expect floor.deliver(hopper, width, 0) and floor.pass(hopper, 0) == spot
+  }
+
+  floor.place(hopper, :bare, :east)
+  floor.place(spot, what, facing)
+}
+
+test "a marble waits for a full bin until the cart has been, anywhere on the floor" {
+  for spot in 0..grid.spots {
+    for facing in Direction.all {
+      bin = grid.beside(spot, facing) else continue
+      var floor = Floor.new()
+      fill(edit floor, bin, :bin(:gardener), :east, [180; 12], facing.opposite())
+      put(edit floor, spot, :belt, facing, 190)
+      var works = Works { ..Works.new(floor, 1), now: cart_ticks - 2 }
+      for _ in 0..2 { works.tick() }
+      expect works.floor.tiles[spot].load.size == 1 and works.floor.sold == 12
+      works.tick()
+      expect works.floor.tiles[bin].load.size == 1 and works.floor.scrapped == 0
+    }
+  }
+}
+
 // The ticks that a marble spends on a piece, when nothing holds it up.
 fn ticks_to_cross(what: Piece) -> Size {
   var floor = Floor.new()
@@ -266,6 +303,42 @@ test "the rules hold at every tick, on a floor that's covered at random" (seed: 
   var rng = random.new(seed)
   var works = Works.new(tangle(edit rng), seed)
   for _ in 0..150 {
+    before = copy works
+    works.tick()
+    audit_tick(before, works)
+  }
+}
+
+// A tangle whose pieces already hold marbles of every size, with more bins, most of them full.
+fn crowded_tangle(edit rng: random.Rng) -> Floor {
+  plan = tangle(edit rng)
+  var floor = Floor.new()
+  for spot in 0..grid.spots - 1 {
+    what: Piece = if rng.chance(0.15) {
+      :bin(Customer.all[rng.below(3)])
+    } else {
+      plan.tiles[spot].piece
+    }
+
+    room = what.kind().room
+    count = if rng.chance(0.6) { room } else { rng.below(room + 1) }
+    widths = List.filled_by(count, _ => Width(rng.between(marble.smallest, marble.largest)))
+    side: Direction = if grid.row_of(spot) < grid.rows - 1 { :south } else { :east }
+    fill(edit floor, spot, what, plan.tiles[spot].facing, widths, side)
+  }
+
+  floor
+}
+
+test "the rules hold on a crowded floor, as the cart comes" (seed: u32) {
+  set_time_limit(120s)
+  var rng = random.new(seed)
+  var works = Works {
+    ..Works.new(crowded_tangle(edit rng), seed),
+    now: cart_ticks - rng.between(1, 8),
+  }
+
+  for _ in 0..25 {
     before = copy works
     works.tick()
     audit_tick(before, works)
