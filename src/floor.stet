@@ -3,6 +3,7 @@
 import ./grid { Direction, Spot }
 import ./marble { Marble, Width }
 import ./piece { Kind, Piece }
+import ./rules
 
 // A marble on a tile. It arrived at the tick `since`, going toward `heading`.
 pub data Rider { marble: Marble, since: Size, heading: Direction? = none }
@@ -125,7 +126,11 @@ pub fn Floor.outlet(self, from: Spot, side: Direction) -> Spot? {
 }
 
 // The square that the next marble here has to go to, whether or not there's room.
-pub fn Floor.destination(self, from: Spot) -> Spot? { @outlet(from, try @tiles[from].exit()) }
+pub fn Floor.destination(self, from: Spot) -> Spot? {
+  claim result == rules.next_square(self, from)
+
+  @outlet(from, try @tiles[from].exit())
+}
 
 // The ring of full squares that this one is in, each waiting for the next, if it's in one.
 pub fn Floor.locked_ring(self, start: Spot) -> List<Spot>? {

@@ -21,6 +21,18 @@ pub table Direction.right(self) -> Direction {
   :west  => :north
 }
 
+claim every way: Direction {
+  way.right().across == -way.down and way.right().down == way.across
+}
+
+claim every way: Direction {
+  way.left().across == way.down and way.left().down == -way.across
+}
+
+claim every way: Direction {
+  way.opposite().across == -way.across and way.opposite().down == -way.down
+}
+
 pub fn Direction.opposite(self) -> Direction { @right().right() }
 pub fn Direction.left(self) -> Direction { @opposite().right() }
 
@@ -35,6 +47,9 @@ pub fn row_of(spot: Spot) -> Int { spot / columns }
 
 // Returns the next square in that direction, or none at a wall.
 pub fn beside(spot: Spot, direction: Direction) -> Spot? {
+  claim (result is not none)
+    == (0 <= column_of(spot) + direction.across < columns
+      and 0 <= row_of(spot) + direction.down < rows)
   claim if result is some(next) {
     column_of(next) == column_of(spot) + direction.across
       and row_of(next) == row_of(spot) + direction.down

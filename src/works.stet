@@ -9,6 +9,7 @@ import ./marble { Width }
 import ./orders { Account, Order }
 import ./piece { Customer, Feed, Grit, Kind, Piece }
 import ./rail { Rail }
+import ./rules
 
 const starting_cash = 150
 
@@ -81,6 +82,8 @@ pub fn Works.tick(edit self) {
 
 // Whether the next marble here has stayed as long as it has to.
 pub fn Works.is_ready(self, spot: Spot) -> Bool {
+  claim result == rules.is_ready(@floor.tiles[spot], @now)
+
   tile = @floor.tiles[spot]
   tile.load.first() is some(rider) and @now - rider.since >= tile.piece.ticks()
 }
@@ -89,6 +92,8 @@ pub fn Works.is_ready(self, spot: Spot) -> Bool {
 // has the right of way, and after it the one that has been on its own square longest. A tie goes to
 // the first side, clockwise from the north.
 fn Works.next_feeder(self, to: Spot) -> Spot? {
+  claim every from in 0..grid.spots { (result == from) == rules.moves(@floor, @now, from, to) }
+
   tile = @floor.tiles[to]
   if not tile.has_room() { return none }
 

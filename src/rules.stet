@@ -1,0 +1,80 @@
+// What a tick has to do, for the claims in works.stet. This is written from NOTES.md, with its own
+// numbers, and mustn't call the code that chooses or makes moves: one slip would then change both.
+import ./floor { Floor, Tile }
+import ./grid { Direction, Spot }
+import ./piece { Piece }
+
+pub spec fn is_full(tile: Tile) -> Bool {
+  tile.load.size >= match tile.piece {
+    :bare => 0
+    :hopper(_) | :belt | :rail(_) | :scrap => 1
+    :drum(_) => 4
+    :bin(_) => 12
+  }
+}
+
+// Whether the first marble here has stayed its time. Rails take a tick longer for each 0.5 mm of
+// wear, which is 150 marbles.
+pub spec fn is_ready(tile: Tile, now: Size) -> Bool {
+  stay = match tile.piece {
+    :drum(_) => 15
+    :rail(section) => 2 + section.carried / 150
+    :bare | :hopper(_) | :belt | :bin(_) | :scrap => 2
+  }
+
+  tile.load.size > 0 and tile.load[0].since + stay <= now
+}
+
+// The side by which a marble of this width leaves. It drops if the opening is wider than it.
+pub spec fn way_out(tile: Tile, width: Int) -> Direction? {
+  match tile.piece {
+    :rail(section) if section.gap + section.carried / 30 > width => if section.chute is :left {
+      tile.facing.left()
+    } else {
+      tile.facing.right()
+    }
+    :hopper(_) | :belt | :drum(_) | :rail(_) => tile.facing
+    :bare | :bin(_) | :scrap => none
+  }
+}
+
+// Bare floor and hoppers take nothing, and nothing enters by a way out.
+spec fn takes_from(tile: Tile, side: Direction) -> Bool {
+  tile.piece is not :bare | :hopper(_) and way_out(tile, 0) != side and way_out(tile, 1000) != side
+}
+
+// The way that the first marble here has to go.
+pub spec fn heading(tile: Tile) -> Direction? {
+  way_out(tile, (try tile.load.first()).marble.width)
+}
+
+// The square that the first marble here has to go to next, whether or not there's room.
+pub spec fn next_square(floor: Floor, from: Spot) -> Spot? {
+  way = try heading(floor.tiles[from])
+  to = try grid.beside(from, way)
+  if takes_from(floor.tiles[to], way.opposite()) { to } else { none }
+}
+
+// Whether one tile's marble goes before its rival's, into a piece that faces this way. The one from
+// straight behind goes first, then the one that has been on its tile longest, and then the one
+// whose side comes first, clockwise from the north.
+spec fn goes_before(tile: Tile, rival: Tile, facing: Direction) -> Bool {
+  way = heading(tile) else return false
+  rival_way = heading(rival) else return true
+  if way == facing or rival_way == facing { return way == facing }
+  if tile.load[0].since != rival.load[0].since { return tile.load[0].since < rival.load[0].since }
+  Int(way.opposite()) < Int(rival_way.opposite())
+}
+
+pub spec fn wants(floor: Floor, now: Size, from: Spot, to: Spot) -> Bool {
+  is_ready(floor.tiles[from], now) and next_square(floor, from) == to
+}
+
+// Whether the first marble on `from` moves to `to` in the tick `now`, which starts with this floor.
+pub spec fn moves(floor: Floor, now: Size, from: Spot, to: Spot) -> Bool {
+  wants(floor, now, from, to) and not is_full(floor.tiles[to]) and every rival in 0..grid.spots {
+    if rival != from and wants(floor, now, rival, to) {
+      goes_before(floor.tiles[from], floor.tiles[rival], floor.tiles[to].facing)
+    }
+  }
+}
