@@ -1,6 +1,6 @@
 // What a tick has to do, for the claims in works.stet. This is written from NOTES.md, with its own
 // numbers, and mustn't call the code that chooses or makes moves: one slip would then change both.
-import ./floor { Floor, Tile }
+import ./floor { Floor, Rider, Tile }
 import ./grid { Direction, Spot }
 import ./piece { Piece }
 
@@ -77,4 +77,70 @@ pub spec fn moves(floor: Floor, now: Size, from: Spot, to: Spot) -> Bool {
       goes_before(floor.tiles[from], floor.tiles[rival], floor.tiles[to].facing)
     }
   }
+}
+
+// Whether the first marble here has left, once the marbles that go to the first `done` squares
+// have moved.
+pub spec fn has_left(floor: Floor, now: Size, from: Spot, done: Int) -> Bool {
+  next_square(floor, from) is some(to) and to < done and moves(floor, now, from, to)
+}
+
+// Whether a piece is as it was, but for the wear from carrying one more marble.
+pub spec fn has_carried_one(was: Piece, what: Piece) -> Bool {
+  :rail(section) = was else return what == was
+  what is :rail(worn)
+    and worn.gap == section.gap
+    and worn.chute == section.chute
+    and worn.carried == min(section.carried + 1, 450)
+}
+
+// The least and the most that a piece shaves off a marble.
+pub spec fn shaves(what: Piece) -> (Int, Int) {
+  match what {
+    :drum(:fine) => (2, 10)
+    :drum(:medium) => (8, 30)
+    :drum(:coarse) => (20, 60)
+    :bare | :hopper(_) | :belt | :rail(_) | :bin(_) | :scrap => (0, 0)
+  }
+}
+
+// Whether `arrived` is what came of the first marble on `source`: the same marble, less what was
+// shaved off, or nothing if that could have left it under 6 mm.
+pub spec fn came_from(source: Tile, arrived: [Rider], now: Size) -> Bool {
+  was = source.load.first() else return false
+  (least, most) = shaves(source.piece)
+  if arrived.size == 0 { return was.marble.width - most < 60 }
+  arrived.size == 1
+    and arrived[0].since == now
+    and arrived[0].marble.number == was.marble.number
+    and least <= was.marble.width - arrived[0].marble.width <= most
+}
+
+// Whether `tile` is what the moves into the first `done` squares make of this square. It loses
+// its first marble if that moves, and keeps the rest. Behind them comes the one that moves here.
+pub spec fn is_moved(floor: Floor, now: Size, spot: Spot, tile: Tile, done: Int) -> Bool {
+  was = floor.tiles[spot]
+  is_vacated = has_left(floor, now, spot, done)
+  stayed = if is_vacated { was.load[1..] } else { was.load }
+  tile.facing == was.facing
+    and (if is_vacated { has_carried_one(was.piece, tile.piece) } else { tile.piece == was.piece })
+    and stayed.is_prefix_of(tile.load)
+    and if spot < done and feeder(floor, now, spot) is some(from) {
+      came_from(floor.tiles[from], tile.load[stayed.size..], now)
+    } else {
+      tile.load.size == stayed.size
+    }
+}
+
+// The square whose marble moves to this one.
+pub spec fn feeder(floor: Floor, now: Size, to: Spot) -> Spot? {
+  opaque
+
+  claim every from in 0..grid.spots { (result == from) == moves(floor, now, from, to) }
+
+  for from in 0..grid.spots {
+    if moves(floor, now, from, to) { return from }
+  }
+
+  none
 }

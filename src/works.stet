@@ -57,18 +57,9 @@ pub fn Works.tick(edit self) {
   @now += 1
 
   // The moves are all chosen before any is made, so no corner of the floor goes first.
-  var movers = List<Spot>()
-  for spot in 0..grid.spots {
-    if @next_feeder(spot) is some(from) { movers.push(from) }
-  }
-
-  for spot in 0..grid.spots {
-    @gauges[spot].forget_old(@now)
-    is_waiting = @is_ready(spot) and @floor.tiles[spot].exit() is not none
-    if is_waiting and not movers.has(spot) { @gauges[spot].note_hold_up(@now) }
-  }
-
-  for from in movers { @move_on(from) }
+  feeders = List.filled_by(grid.spots, to => @next_feeder(to))
+  @note_hold_ups(feeders)
+  @make_moves(feeders)
 
   for spot in 0..grid.spots {
     match @floor.tiles[spot].piece {
@@ -77,6 +68,32 @@ pub fn Works.tick(edit self) {
       :scrap => if @is_ready(spot) { @scrap_load(spot) }
       :bare | :belt | :drum(_) | :rail(_) => {}
     }
+  }
+}
+
+fn Works.note_hold_ups(edit self, feeders: [Spot?]) {
+  for spot in 0..grid.spots {
+    @gauges[spot].forget_old(@now)
+    is_waiting = @is_ready(spot) and @floor.tiles[spot].exit() is not none
+    if is_waiting and not feeders.has(spot) { @gauges[spot].note_hold_up(@now) }
+  }
+}
+
+// `feeders` has, for each square, the one whose marble moves to it.
+fn Works.make_moves(edit self, feeders: [Spot?]) {
+  proved require feeders.size == grid.spots
+  proved require every to in 0..grid.spots { feeders[to] == rules.feeder(@floor, @now, to) }
+
+  claim every spot in 0..grid.spots {
+    rules.is_moved(old @floor, @now, spot, @floor.tiles[spot], grid.spots)
+  }
+
+  for to in 0..grid.spots {
+    invariant every spot in 0..grid.spots {
+      rules.is_moved(old @floor, @now, spot, @floor.tiles[spot], to)
+    }
+
+    if feeders[to] is some(from) { @move_on(from, to) }
   }
 }
 
@@ -93,6 +110,7 @@ pub fn Works.is_ready(self, spot: Spot) -> Bool {
 // the first side, clockwise from the north.
 fn Works.next_feeder(self, to: Spot) -> Spot? {
   claim every from in 0..grid.spots { (result == from) == rules.moves(@floor, @now, from, to) }
+  claim result == rules.feeder(@floor, @now, to)
 
   tile = @floor.tiles[to]
   if not tile.has_room() { return none }
@@ -102,7 +120,20 @@ fn Works.next_feeder(self, to: Spot) -> Spot? {
   feeders.min_by(from => (behind != from, @floor.tiles[from].load[0].since))
 }
 
-fn Works.move_on(edit self, from: Spot) {
+fn Works.move_on(edit self, from: Spot, to: Spot) {
+  proved require rules.next_square(@floor, from) == to and not rules.is_full(@floor.tiles[to])
+
+  spec source = (old @floor).tiles[from]
+  spec target = (old @floor).tiles[to]
+  claim @floor.tiles[from].load == source.load[1..] and @floor.tiles[from].facing == source.facing
+  claim rules.has_carried_one(source.piece, @floor.tiles[from].piece)
+  claim @floor.tiles[to].piece == target.piece and @floor.tiles[to].facing == target.facing
+  claim target.load.is_prefix_of(@floor.tiles[to].load)
+    and rules.came_from(source, @floor.tiles[to].load[target.load.size..], @now)
+  claim every other in 0..grid.spots {
+    other == from or other == to or @floor.tiles[other] == (old @floor).tiles[other]
+  }
+
   if @floor.tiles[from].piece is :drum(grit) {
     rough = @floor.tiles[from].load[0].marble
     if not @floor.grind(from, @rng.between(grit.least, grit.most)) {
@@ -112,7 +143,11 @@ fn Works.move_on(edit self, from: Spot) {
 
   stone = @floor.tiles[from].load[0].marble
   @gauges[from].note(stone, fate_on(@floor.tiles[from].piece, stone.width), @now)
-  _ = @floor.pass(from, @now) else panic("a square is promised to one marble, and has room for it")
+  arrival = @floor.pass(from, @now)
+  prove arrival == to  // So the panic can't happen.
+  if arrival != to {
+    panic("a square is promised to one marble, and has room for it")
+  }
 }
 
 fn fate_on(what: Piece, width: Width) -> Fate {
