@@ -144,3 +144,38 @@ pub spec fn feeder(floor: Floor, now: Size, to: Spot) -> Spot? {
 
   none
 }
+
+// A cart empties every bin each ten seconds, and a junk chute swallows a marble that has crossed
+// it.
+pub spec fn is_emptied(tile: Tile, now: Size) -> Bool {
+  (tile.piece is :bin(_) and now % 50 == 0) or (tile.piece is :scrap and is_ready(tile, now))
+}
+
+// Whether `tile` is what's left of `was` once the hoppers, the cart and the junk chutes have had
+// their turn. New lumps are numbered from `delivered`.
+pub spec fn is_served(was: Tile, now: Size, delivered: Size, tile: Tile) -> Bool {
+  tile.piece == was.piece
+    and tile.facing == was.facing
+    and if is_emptied(was, now) {
+      tile.load.size == 0
+    } else if was.piece is :hopper(feed) and was.load.size == 0 and now * feed % 300 < feed {
+      tile.load is [lump]
+        and lump.marble.number >= delivered
+        and lump.marble.width >= 220
+        and lump.since == now
+    } else {
+      tile.load == was.load
+    }
+}
+
+// Whether `tile` is what the tick `now` makes of this square.
+pub spec fn is_ticked(floor: Floor, now: Size, spot: Spot, tile: Tile) -> Bool {
+  was = floor.tiles[spot]
+  if was.piece is :hopper(_) and has_left(floor, now, spot, grid.spots) {
+    is_served(Tile { ..was, load: [] }, now, floor.delivered, tile)
+  } else if was.piece is :hopper(_) or is_emptied(was, now) {
+    is_served(was, now, floor.delivered, tile)
+  } else {
+    is_moved(floor, now, spot, tile, grid.spots)
+  }
+}

@@ -54,21 +54,38 @@ pub fn Works.percent_load(self, spot: Spot) -> Int {
 }
 
 pub fn Works.tick(edit self) {
+  spec before = old @floor
+  claim @now == old @now + 1
+  claim every spot in 0..grid.spots { rules.is_ticked(before, @now, spot, @floor.tiles[spot]) }
+
+  // A full square holds up whatever feeds it, and so does a dead end. No marble there is lost.
+  claim every spot, tile in before.tiles {
+    is_blocked = rules.next_square(before, spot) is not some(to) or rules.is_full(before.tiles[to])
+    if is_blocked and tile.piece is not :bin(_) | :scrap {
+      tile.load.is_prefix_of(@floor.tiles[spot].load)
+    }
+  }
+
+  // A marble on rails never rolls past an opening that's wider than it, or drops through any
+  // other. It stays where it is or goes to that square, unless the cart takes it from a bin there.
+  claim every spot, tile in before.tiles {
+    if tile.piece is :rail(section) and tile.load is [rider] {
+      is_wide_enough = section.opening() > rider.marble.width
+      way = if is_wide_enough { section.chute_side(tile.facing) } else { tile.facing }
+      @floor.tiles[spot].load == [rider]
+        or (grid.beside(spot, way) is some(to)
+          and (@floor.tiles[to].load.any(arrived => arrived.marble.number == rider.marble.number)
+            or (before.tiles[to].piece is :bin(_) and @now % cart_ticks == 0)))
+    }
+  }
+
   @now += 1
 
   // The moves are all chosen before any is made, so no corner of the floor goes first.
   feeders = List.filled_by(grid.spots, to => @next_feeder(to))
   @note_hold_ups(feeders)
   @make_moves(feeders)
-
-  for spot in 0..grid.spots {
-    match @floor.tiles[spot].piece {
-      :hopper(feed) => if is_lump_due(feed, @now) { @deliver(spot) }
-      :bin(customer) => if @now % cart_ticks == 0 { @collect(spot, customer) }
-      :scrap => if @is_ready(spot) { @scrap_load(spot) }
-      :bare | :belt | :drum(_) | :rail(_) => {}
-    }
-  }
+  @serve_all()
 }
 
 fn Works.note_hold_ups(edit self, feeders: [Spot?]) {
@@ -94,6 +111,37 @@ fn Works.make_moves(edit self, feeders: [Spot?]) {
     }
 
     if feeders[to] is some(from) { @move_on(from, to) }
+  }
+}
+
+// Gives the hoppers, the cart and the junk chutes their turn.
+fn Works.serve_all(edit self) {
+  spec before = old @floor
+  claim every spot in 0..grid.spots {
+    rules.is_served(before.tiles[spot], @now, before.delivered, @floor.tiles[spot])
+  }
+
+  for spot in 0..grid.spots {
+    invariant @floor.delivered >= before.delivered
+    invariant every done in 0..spot {
+      rules.is_served(before.tiles[done], @now, before.delivered, @floor.tiles[done])
+    }
+
+    invariant every later in spot..grid.spots { @floor.tiles[later] == before.tiles[later] }
+
+    @serve(spot)
+  }
+}
+
+fn Works.serve(edit self, spot: Spot) {
+  claim rules.is_served((old @floor).tiles[spot], @now, old @floor.delivered, @floor.tiles[spot])
+  claim only_changed(old @floor, @floor, spot)
+
+  match @floor.tiles[spot].piece {
+    :hopper(feed) => if is_lump_due(feed, @now) { @deliver(spot) }
+    :bin(customer) => if @now % cart_ticks == 0 { @collect(spot, customer) }
+    :scrap => if @is_ready(spot) { @scrap_load(spot) }
+    :bare | :belt | :drum(_) | :rail(_) => {}
   }
 }
 
@@ -164,7 +212,8 @@ pub fn Works.sweep(edit self, spot: Spot) {
 }
 
 fn Works.scrap_load(edit self, spot: Spot) {
-  claim @floor.tiles[spot].load.is_empty() and @worth() == (old self).worth()
+  claim @floor.tiles[spot] == Tile { ..(old @floor).tiles[spot], load: [] }
+  claim only_changed(old @floor, @floor, spot) and @worth() == (old self).worth()
 
   for rider in @floor.tiles[spot].load { @gauges[spot].note(rider.marble, :scrapped, @now) }
   @floor.clear(spot)
