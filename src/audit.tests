@@ -138,7 +138,7 @@ table shaves(what: Piece) -> (Int, Int) {
 // Only a drum's shave is left open.
 fn audit_fates(before: Works, after: Works, later: Map<Int, Sighting>) {
   (floor, now) = (before.floor, before.now + 1)
-  var least_sold = 0, most_sold = 0
+  var least_sold = 0, most_sold = 0, loads = List.filled(98, Load {})
   for spot, tile in floor.tiles {
     for place, rider in tile.load {
       to = if place == 0 { move_from(floor, spot, now) else spot } else { spot }
@@ -149,7 +149,12 @@ fn audit_fates(before: Works, after: Works, later: Map<Int, Sighting>) {
       if floor.tiles[to].piece is :bin(customer) and now % 50 == 0 {
         expect found is none
         order = before.account(customer).order()
-        if order.low <= narrowest and widest < order.high { least_sold += 1 }
+        loads[to].size += 1
+        if order.low <= narrowest and widest < order.high {
+          least_sold += 1
+          loads[to].fits += 1
+        }
+
         if order.low <= widest and narrowest < order.high { most_sold += 1 }
       } else if tile.piece is :scrap and is_ready(tile, now) {
         expect found is none
@@ -162,6 +167,35 @@ fn audit_fates(before: Works, after: Works, later: Map<Int, Sighting>) {
   }
 
   expect after.now == now and least_sold <= after.floor.sold - floor.sold <= most_sold
+  if least_sold == most_sold { audit_pay(before, after, loads) }
+}
+
+// What the cart took from one square.
+data Load { size: Int = 0, fits: Int = 0 }
+
+// Pays for the loads a marble at a time, and expects the same cash and the same progress.
+fn audit_pay(before: Works, after: Works, loads: [Load]) {
+  var cash = Int(before.cash), shipped = before.accounts.map(account => Int(account.shipped))
+  for spot, load in loads {
+    :bin(customer) = before.floor.tiles[spot].piece else continue
+    order = before.account(customer).order()
+    var pay = -2 * (load.size - load.fits)
+    for _ in 0..load.fits {
+      if shipped[Int(customer)] == order.count {
+        pay += order.price / 2
+      } else {
+        pay += order.price
+        shipped[Int(customer)] += 1
+        if shipped[Int(customer)] == order.count { cash += order.bonus }
+      }
+    }
+
+    cash += max(pay, 0)
+  }
+
+  expect after.cash == cash and after.accounts.map(account => Int(account.shipped)) == shipped
+  expect after.accounts.map(account => account.stage)
+    == before.accounts.map(account => account.stage)
 }
 
 // Checks a square's piece, its queue and any new lump.

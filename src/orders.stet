@@ -61,11 +61,19 @@ pub fn Account.take_next_order(edit self) {
 
 pub data Receipt { sold: Size, pay: Size, bonus: Size }
 
+// What's owed for a load, bonus aside: full price until the order is filled and half price after
+// that, less $2 for each misfit, but never less than nothing.
+pub spec fn Account.owes(self, fits: Int, misfits: Int) -> Int {
+  surplus = max(@shipped + fits - @order().count, 0)
+  max((fits - surplus) * @order().price + surplus * (@order().price / 2) - 2 * misfits, 0)
+}
+
 // Buys the marbles of a load that fit the order.
 pub fn Account.buy(edit self, widths: [Width]) -> Receipt {
   claim @order() == (old self).order()
   claim result.sold == widths.count(width => @order().low <= width < @order().high)
   claim @shipped == min(old @shipped + result.sold, @order().count)
+  claim result.pay == (old self).owes(result.sold, widths.size - result.sold)
 
   // The customer never pays for a misfit, and never underpays for a good load that they ordered.
   claim result.pay <= result.sold * @order().price

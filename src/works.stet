@@ -6,7 +6,7 @@ import ./floor { Floor, Tile, none_grew, only_changed }
 import ./gauge { Fate, Gauge }
 import ./grid { Direction, Spot }
 import ./marble { Width }
-import ./orders { Account, Order }
+import ./orders { Account }
 import ./piece { Customer, Feed, Grit, Kind, Piece }
 import ./rail { Rail }
 import ./rules
@@ -26,6 +26,12 @@ pub type Works {
 } where gauges.size == grid.spots
   // No tick and no change to the works makes a marble larger.
   claim every method { none_grew(old @floor, @floor) }
+
+  // The player only gets richer by selling marbles.
+  claim every method {
+    @floor.sold >= old @floor.sold
+      and (@floor.sold > old @floor.sold or @worth() <= (old self).worth())
+  }
 
 pub fn Works.new(take floor: Floor, seed: Int) -> Works {
   Works {
@@ -57,6 +63,10 @@ pub fn Works.tick(edit self) {
   spec before = old @floor
   claim @now == old @now + 1
   claim every spot in 0..grid.spots { rules.is_ticked(before, @now, spot, @floor.tiles[spot]) }
+
+  // Money only comes with the cart, and running the works costs none.
+  claim @cash >= old @cash
+  claim if @now % 50 != 0 { @cash == old @cash and @floor.sold == before.sold }
 
   // A full square holds up whatever feeds it, and so does a dead end. No marble there is lost.
   claim every spot, tile in before.tiles {
@@ -121,7 +131,24 @@ fn Works.serve_all(edit self) {
     rules.is_served(before.tiles[spot], @now, before.delivered, @floor.tiles[spot])
   }
 
+  // The cart buys just the marbles that fit the order of the bin that they're in.
+  claim @cash >= old @cash
+  claim if @now % 50 != 0 { @cash == old @cash and @floor.sold == before.sold }
+  claim if @now % 50 == 0 {
+    @floor.sold - before.sold == before.tiles.sum(tile => (old self).saleable(tile))
+  }
+
   for spot in 0..grid.spots {
+    invariant every customer: Customer {
+      @account(customer).order() == (old self).account(customer).order()
+    }
+
+    invariant if @now % 50 == 0 {
+      @floor.sold - before.sold == before.tiles[..spot].sum(tile => (old self).saleable(tile))
+    }
+
+    invariant @cash >= old @cash
+    invariant if @now % 50 != 0 { @cash == old @cash and @floor.sold == before.sold }
     invariant @floor.delivered >= before.delivered
     invariant every done in 0..spot {
       rules.is_served(before.tiles[done], @now, before.delivered, @floor.tiles[done])
@@ -135,7 +162,10 @@ fn Works.serve_all(edit self) {
 
 fn Works.serve(edit self, spot: Spot) {
   claim rules.is_served((old @floor).tiles[spot], @now, old @floor.delivered, @floor.tiles[spot])
+  claim @floor.sold - old @floor.sold
+    == if @now % 50 == 0 { (old self).saleable((old @floor).tiles[spot]) } else { 0 }
   claim only_changed(old @floor, @floor, spot)
+  claim @cash >= old @cash and (@now % 50 == 0 or @cash == old @cash)
 
   match @floor.tiles[spot].piece {
     :hopper(feed) => if is_lump_due(feed, @now) { @deliver(spot) }
@@ -227,6 +257,13 @@ fn Works.deliver(edit self, spot: Spot) {
   _ = @floor.deliver(spot, @rng.between(marble.smallest_lump, marble.largest), @now)
 }
 
+// How many marbles on this tile are in a bin, and fit its customer's order.
+spec fn Works.saleable(self, tile: Tile) -> Int {
+  :bin(customer) = tile.piece else return 0
+  order = @account(customer).order()
+  tile.load.count(rider => order.low <= rider.marble.width < order.high)
+}
+
 // Sells what fits from a bin, and scraps the rest.
 fn Works.collect(edit self, spot: Spot, customer: Customer) {
   // Nobody is sold what's in another customer's bin, or what's on any other piece.
@@ -247,7 +284,11 @@ fn Works.collect(edit self, spot: Spot, customer: Customer) {
     order = (old self).account(customer).order()
     fills_order = @account(customer).is_filled() and not (old self).account(customer).is_filled()
     bonus = if fills_order { order.bonus } else { 0 }
-    bonus <= @cash - old @cash <= (@floor.sold - old @floor.sold) * order.price + bonus
+    sold = @floor.sold - old @floor.sold
+    bonus <= @cash - old @cash <= sold * order.price + bonus
+      and @cash - old @cash
+        == (old self).account(customer).owes(sold, (old @floor).tiles[spot].load.size - sold)
+          + bonus
   }
 
   widths = @floor.tiles[spot].load.map(rider => rider.marble.width)
@@ -264,12 +305,6 @@ fn Works.collect(edit self, spot: Spot, customer: Customer) {
   @gauges[spot].note_pay(receipt.pay, @now)
   @floor.clear(spot, sold: receipt.sold)
   @cash += receipt.pay + receipt.bonus
-}
-
-// How many marbles on this tile are in a bin for this customer, and fit the order.
-spec fn saleable(tile: Tile, customer: Customer, order: Order) -> Int {
-  if tile.piece != :bin(customer) { return 0 }
-  tile.load.count(rider => order.low <= rider.marble.width < order.high)
 }
 
 // Returns false if the customer has no new order yet. Their bins are collected first, since what's
@@ -297,7 +332,11 @@ pub fn Works.take_next_order(edit self, customer: Customer) -> Bool {
   // They buy just the marbles in those bins that fit the old order.
   claim if result {
     @floor.sold - old @floor.sold
-      == (old @floor).tiles.sum(tile => saleable(tile, customer, account.order()))
+      == (old @floor).tiles.sum(tile => if tile.piece == :bin(customer) {
+        (old self).saleable(tile)
+      } else {
+        0
+      })
   }
 
   if not @account(customer).has_next_order() { return false }
@@ -305,7 +344,11 @@ pub fn Works.take_next_order(edit self, customer: Customer) -> Bool {
     invariant every later in spot..grid.spots { @floor.tiles[later] == (old @floor).tiles[later] }
     invariant @account(customer).order() == account.order()
     invariant @floor.sold - old @floor.sold
-      == (old @floor).tiles[..spot].sum(tile => saleable(tile, customer, account.order()))
+      == (old @floor).tiles[..spot].sum(tile => if tile.piece == :bin(customer) {
+        (old self).saleable(tile)
+      } else {
+        0
+      })
 
     if @floor.tiles[spot].piece == :bin(customer) { @collect(spot, customer) }
   }

@@ -338,6 +338,11 @@ test "the rules hold on a crowded floor, as the cart comes" (seed: u32) {
     now: cart_ticks - rng.between(1, 8),
   }
 
+  // Some orders are about to be filled, and some already are.
+  for edit account in works.accounts {
+    _ = account.buy(List.filled(rng.below(21), account.order().low))
+  }
+
   for _ in 0..25 {
     before = copy works
     works.tick()
