@@ -26,16 +26,48 @@ test "the rules hold while the player rebuilds the works as it runs" (commands: 
   set_time_limit(120s)
   var game = App.new(1)
   for _ in 0..60 * frames_per_tick { game.next_frame() }
+  play_audited(edit game, commands)
+}
+
+test "the rules hold while the player rebuilds a locked loop, with worn rails and an order filled" (
+  commands: List<Command>,
+) {
+  set_time_limit(120s)
+  var game = copy locked_game
+  expect game.works.account(:gardener).has_next_order() and game.alert()?.trouble == :gridlock
+  play_audited(edit game, commands)
+}
+
+// The starter has run for two minutes, and then been overfed.
+const locked_game = overfed_game()
+
+fn overfed_game() -> App {
+  var game = App.new(1)
+  for _ in 0..600 { game.works.tick() }
+  game.works.adjust(grid.at(0, 1), 7)
+  for _ in 0..600 { game.works.tick() }
+  game
+}
+
+fn play_audited(edit game: App, commands: [Command]) {
   for command in commands {
     var before = copy game.works
+    cursor = game.cursor
     game.obey(command)
-    audit_command(before, game.works)
+    audit_command(before, game.works, command, cursor)
     audit_rails(game.works.floor)
     for _ in 0..3 {
       before = game.works
       game.works.tick()
       audit_tick(before, game.works)
     }
+  }
+}
+
+test "sweeping empties a locked loop from any of its squares, and elsewhere just one square" {
+  for spot in 0..grid.spots {
+    var game = App { ..locked_game, cursor: spot }
+    play_audited(edit game, [:sweep])
   }
 }
 

@@ -1,5 +1,6 @@
 // An auditor who looks at the floor before and after a change, and follows each marble by its
 // number. It's written from the rules in NOTES.md, and uses none of the code that moves marbles.
+import ./app { Command }
 import ./floor { Floor, Tile }
 import ./grid { Direction }
 import ./piece { Piece }
@@ -36,10 +37,51 @@ table step(direction: Direction) -> (Int, Int) {
   :west  => (-1, 0)
 }
 
-// Nothing but a tick moves or shaves a marble.
-pub fn audit_command(before: Works, after: Works) {
+// Nothing but a tick moves or shaves a marble, and a command takes away just those that it should.
+pub fn audit_command(before: Works, after: Works, command: Command, cursor: Int) {
   earlier = census(before.floor)
   for number, sighting in census(after.floor) { expect earlier.get(number) == sighting }
+
+  swept = if command is :sweep { ring_or_square(before.floor, cursor) } else { [] }
+  for spot, was in before.floor.tiles {
+    tile = after.floor.tiles[spot]
+    is_collected = command is :next_order(customer)
+      and was.piece == :bin(customer)
+      and after.account(customer).stage > before.account(customer).stage
+    kept = if swept.has(spot) or is_collected { 0 } else { room(tile.piece) }
+    expect tile.load == was.load.first_items(kept)
+    expect spot == cursor or (tile.piece.kind() == was.piece.kind() and tile.facing == was.facing)
+  }
+
+  if command is not :next_order(_) {
+    expect worth(after) == worth(before) and after.floor.sold == before.floor.sold
+  }
+}
+
+// The locked loop that a square is in, or else just that square.
+fn ring_or_square(floor: Floor, start: Int) -> List<Int> {
+  var ring: List<Int> = [start]
+  for _ in 0..98 {
+    next = next_square(floor, ring[ring.size - 1]) else break
+    if floor.tiles[next].load.size < room(floor.tiles[next].piece) { break }
+    if next == start { return ring }
+    ring.push(next)
+  }
+
+  [start]
+}
+
+// The player's cash, and what their pieces would fetch.
+fn worth(factory: Works) -> Int {
+  factory.cash + factory.floor.tiles.sum(tile => match tile.piece {
+    :bare => 0
+    :hopper(_) => 150
+    :belt => 2
+    :drum(_) => 60
+    :rail(section) => 15 - (section.carried / 30 + 1) / 2
+    :bin(_) => 25
+    :scrap => 5
+  })
 }
 
 pub fn audit_tick(before: Works, after: Works) {
@@ -90,17 +132,22 @@ fn is_ready(tile: Tile, now: Int) -> Bool {
   tile.load.first() is some(rider) and rider.since + stay <= now
 }
 
-// The square that the first marble here is ready to enter, if it has room and a way in.
-fn wanted_square(floor: Floor, from: Int, now: Int) -> Int? {
+// The square that the first marble here has to go to, if it has a way in.
+fn next_square(floor: Floor, from: Int) -> Int? {
   tile = floor.tiles[from]
-  if not is_ready(tile, now) { return none }
-  drops =
-    tile.piece is :rail(section) and tile.load[0].marble.width < section.gap + section.carried / 30
+  width = (try tile.load.first()).marble.width
+  drops = tile.piece is :rail(section) and width < section.gap + section.carried / 30
   way = try ways_out(tile).get(if drops { 1 } else { 0 })
   to = try neighbor(from, way)
   next = floor.tiles[to]
-  is_closed = next.piece is :hopper(_) or ways_out(next).has((-way.0, -way.1))
-  if is_closed or next.load.size == room(next.piece) { none } else { to }
+  if next.piece is :bare | :hopper(_) or ways_out(next).has((-way.0, -way.1)) { none } else { to }
+}
+
+// The same, if the marble is ready and the square has room.
+fn wanted_square(floor: Floor, from: Int, now: Int) -> Int? {
+  to = try next_square(floor, from)
+  has_room = floor.tiles[to].load.size < room(floor.tiles[to].piece)
+  if has_room and is_ready(floor.tiles[from], now) { to } else { none }
 }
 
 // The square whose marble has the right of way into this one.

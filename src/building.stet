@@ -27,6 +27,15 @@ fn Works.refit(edit self, spot: Spot, what: Piece, facing: Direction) {
   claim fails == (resale(what) - resale((old @floor).tiles[spot].piece) > old @cash)
   claim if fails { identical(self, old self) }
 
+  // Only the marbles that the new piece has no room for are lost.
+  claim if succeeds {
+    @floor.tiles[spot].load == (old @floor).tiles[spot].load.first_items(what.kind().room)
+  }
+
+  claim every other in 0..grid.spots {
+    other == spot or @floor.tiles[other].load == (old @floor).tiles[other].load
+  }
+
   cost = resale(what) - resale(@floor.tiles[spot].piece)
   if cost > @cash { fail Refusal.too_dear(cost) }
   @cash -= cost
@@ -44,6 +53,7 @@ fn Works.rail_behind(self, spot: Spot, facing: Direction) -> Rail? {
 // Opens any section from here on that's set narrower than the one before it.
 fn Works.widen_run_from(edit self, start: Spot) {
   claim @worth() == (old self).worth()
+  claim every other in 0..grid.spots { @floor.tiles[other].load == (old @floor).tiles[other].load }
 
   facing = @floor.tiles[start].facing
   var spot = start
