@@ -42,6 +42,37 @@ test "a run of rails widens as it's laid, and can't be made to narrow" {
   expect gaps(works) == [155, 155, 170, 190, 190]
 }
 
+test "flipping, turning and widening rails each keep the rest of their setting, and their wear" {
+  worn = Rail { gap: 150, chute: :left, carried: 95 }
+  var floor = Floor.new()
+  starter.lay(edit floor, 0, 0, :east, [:rail(worn), :rail(worn)])
+  var works = Works.new(floor, 1)
+
+  works.adjust(0, 1)
+  widened = Piece.rail(Rail { ..worn, gap: 155 })
+  expect works.floor.tiles[..2].map(tile => tile.piece) == [widened, widened]
+  works.flip(0)
+  expect works.floor.tiles[0].piece == :rail(Rail { ..worn, gap: 155, chute: :right })
+  works.flip(0)
+  works.build(0, :rail, :south)
+  expect works.floor.tiles[0].piece == widened and works.cash == 150
+
+  // A new section drops to the same side as the one before it, and isn't worn.
+  works.build(2, :rail, :east)
+  expect works.floor.tiles[2].piece == :rail(Rail { gap: 175, chute: :left })
+}
+
+test "a piece keeps its chart when it's adjusted, and another kind of piece starts a new one" {
+  spot = grid.at(3, 1)
+  var works = Works.new(starter.one_loop(), 1)
+  works.run_for(30)
+  readings = copy works.gauges[spot].readings
+  works.adjust(spot, -1)
+  expect works.gauges[spot].readings == readings and not readings.is_empty()
+  works.build(spot, :belt, :east)
+  expect works.gauges[spot].readings.is_empty()
+}
+
 test "settings stop at their limits, apart from a bin's customer, which goes round" {
   var works = Works.new(starter.one_loop(), 1)
   expect works.adjust(grid.at(3, 1), 1) fails :at_limit

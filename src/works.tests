@@ -150,6 +150,16 @@ test "a place that's vacated stays empty for a tick, except in a hopper" {
   expect works.floor.tiles[..3].map(tile => tile.load.size) == [1, 1, 1]
 }
 
+test "a marble that crumbles is charted as scrap on its drum, and doesn't reach the belt" {
+  var floor = Floor.new()
+  put(edit floor, 0, :drum(:fine), :east, 61)
+  floor.place(1, :belt, :east)
+  var works = Works.new(floor, 1)
+  works.run_for(3)
+  expect works.gauges[0].readings.map(reading => reading.fate) == [:scrapped]
+  expect works.floor.scrapped == 1 and works.floor.tiles[1].load.is_empty()
+}
+
 // A piece on one side of a square, whose marble has been on it for `ticks`.
 data Rival { side: Direction, what: Piece = :belt, ticks: Size }
 
@@ -242,6 +252,23 @@ test "taking one customer's next order leaves the other customers' bins alone" {
 
   expect works.floor.sold == 1 and works.floor.scrapped == 0
   expect works.cash == 150 + [2, 3, 4][Int(customer)]
+}
+
+test "the game is won by the twelfth order, and not before" {
+  var works = Works.new(Floor.new(), 1)
+  for customer in Customer.all {
+    for stage in 0..4 {
+      if stage > 0 { expect works.take_next_order(customer) }
+      order = works.account(customer).order()
+      _ = works.accounts[Int(customer)].buy(List.filled(order.count - 1, order.low))
+      expect not works.is_won() and not works.take_next_order(customer)
+      _ = works.accounts[Int(customer)].buy([order.low])
+    }
+
+    expect not works.take_next_order(customer)
+  }
+
+  expect works.is_won()
 }
 
 test "the gauges show how hard a drum works, and the queue behind a blockage" {
