@@ -85,6 +85,52 @@ test "the five counts on the screen say where every lump is" {
   expect kinds_seen.size == piece.Kind.all.size - 1
 }
 
+test "the screen shows the cash, each order's terms and progress, and each bin's own earnings" {
+  var player = Player.new()
+  player.press("vb+")  // A $25 bin in place of a $5 junk chute leaves $130.
+  player.skip(50s)
+  factory = player.game.works
+  screen = player.screen()
+  expect screen.contains("THE MARBLE WORKS   ${factory.cash}  +${factory.cash - 130}/min")
+  expect screen.contains("17–21 mm       $4 ea") and screen.contains("13–17 mm       $6 ea")
+
+  (a, b) = (factory.account(:gardener).shipped, factory.account(:toymaker).shipped)
+  expect 0 < b < a < 20
+  expect screen.contains("{a}/20".pad_end(7) + "+$60")
+    and screen.contains("{b}/20".pad_end(7) + "+$80")
+  expect screen.contains("${6 * b}".pad_end(4) + "${4 * a} ")
+
+  player.skip(1m)
+  expect player.screen().contains("17–21 mm       $2 ea")
+    and player.screen().contains("Filled! Next: key 1")
+}
+
+test "the cash on the screen falls as it's spent" {
+  var player = Player.new()
+  player.press("vvvg")
+  expect player.screen().contains("THE MARBLE WORKS   $90 ")
+}
+
+test "the speed doubles up to eight times, and then starts again" {
+  var player = Player.new()
+  for ticks in [10, 20, 40, 5] {
+    before = player.game.works.now
+    player.press("t")
+    player.watch(1s)
+    expect player.game.works.now - before == ticks
+  }
+}
+
+test "the works stands still behind every dialog, until Escape closes it" {
+  var player = Player.new()
+  player.game.obey(:open(each(app.Dialog.all)))
+  player.watch(1s)
+  expect player.game.works.now == 0
+  player.press("\x1b")
+  player.watch(1s)
+  expect player.game.works.now == 5
+}
+
 test "a line is built with a few keys, and paid for" {
   var player = Player.new()
   player.press("vvvddg-drdr++fdj")
