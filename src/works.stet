@@ -62,6 +62,8 @@ pub fn Works.percent_load(self, spot: Spot) -> Int {
 pub fn Works.tick(edit self) {
   spec before = old @floor
   claim @now == old @now + 1
+
+  // Every square ends up as the rules say.
   claim every spot in 0..grid.spots { rules.is_ticked(before, @now, spot, @floor.tiles[spot]) }
 
   // Money only comes with the cart, and running the works costs none.
@@ -131,24 +133,19 @@ fn Works.serve_all(edit self) {
     rules.is_served(before.tiles[spot], @now, before.delivered, @floor.tiles[spot])
   }
 
-  // The cart buys just the marbles that fit the order of the bin that they're in.
   claim @cash >= old @cash
   claim if @now % 50 != 0 { @cash == old @cash and @floor.sold == before.sold }
+
+  // The cart buys just the marbles that fit the order of the bin that they're in.
   claim if @now % 50 == 0 {
     @floor.sold - before.sold == before.tiles.sum(tile => (old self).saleable(tile))
   }
 
   for spot in 0..grid.spots {
-    invariant every customer: Customer {
-      @account(customer).order() == (old self).account(customer).order()
-    }
-
     invariant if @now % 50 == 0 {
       @floor.sold - before.sold == before.tiles[..spot].sum(tile => (old self).saleable(tile))
     }
 
-    invariant @cash >= old @cash
-    invariant if @now % 50 != 0 { @cash == old @cash and @floor.sold == before.sold }
     invariant @floor.delivered >= before.delivered
     invariant every done in 0..spot {
       rules.is_served(before.tiles[done], @now, before.delivered, @floor.tiles[done])
@@ -342,7 +339,6 @@ pub fn Works.take_next_order(edit self, customer: Customer) -> Bool {
   if not @account(customer).has_next_order() { return false }
   for spot in 0..grid.spots {
     invariant every later in spot..grid.spots { @floor.tiles[later] == (old @floor).tiles[later] }
-    invariant @account(customer).order() == account.order()
     invariant @floor.sold - old @floor.sold
       == (old @floor).tiles[..spot].sum(tile => if tile.piece == :bin(customer) {
         (old self).saleable(tile)
