@@ -33,15 +33,13 @@ test "the rules hold while the player rebuilds a locked loop, with worn rails an
   commands: List<Command>,
 ) {
   set_time_limit(120s)
-  var game = copy locked_game
+  var game = locked_game()
   expect game.works.account(:gardener).has_next_order() and game.alert()?.trouble == :gridlock
   play_audited(edit game, commands)
 }
 
 // The starter has run for two minutes, and then been overfed.
-const locked_game = overfed_game()
-
-fn overfed_game() -> App {
+fn locked_game() -> App {
   var game = App.new(1)
   for _ in 0..600 { game.works.tick() }
   game.works.adjust(grid.at(0, 1), 7)
@@ -65,8 +63,9 @@ fn play_audited(edit game: App, commands: [Command]) {
 }
 
 test "sweeping empties a locked loop from any of its squares, and elsewhere just one square" {
+  locked = locked_game()
   for spot in 0..grid.spots {
-    var game = App { ..locked_game, cursor: spot }
+    var game = App { ..locked, cursor: spot }
     play_audited(edit game, [:sweep])
   }
 }
