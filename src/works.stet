@@ -101,10 +101,15 @@ pub fn Works.tick(edit self) {
 }
 
 fn Works.note_hold_ups(edit self, feeders: [Spot?]) {
+  var is_moving = [false; grid.spots]
+  for feeder in feeders {
+    if feeder is some(from) { is_moving[from] = true }
+  }
+
   for spot in 0..grid.spots {
     @gauges[spot].forget_old(@now)
     is_waiting = @is_ready(spot) and @floor.tiles[spot].exit() is not none
-    if is_waiting and not feeders.has(spot) { @gauges[spot].note_hold_up(@now) }
+    if is_waiting and not is_moving[spot] { @gauges[spot].note_hold_up(@now) }
   }
 }
 
