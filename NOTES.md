@@ -17,7 +17,7 @@
 - Belts, rails, hoppers and junk chutes hold one marble, a drum four and a bin twelve. A place that's vacated stays empty for a tick, which is a fifth of a second, but a hopper can take its next lump at once.
 - A marble waits if it's facing a wall, bare floor, a hopper or another piece's way out.
 - When several marbles are ready to enter one square, the one from straight behind goes first. After it comes the one that has been on its own square longest, which counts the time that it spent crossing or tumbling there as well as the time that it was held up. A tie goes to the one from above, and then from the right, from below and from the left.
-- Bins and junk chutes have a "straight behind" too, though no arrow shows it. They face the way of the piece that they replaced, or on bare floor the way that the last piece was laid.
+- Bins and junk chutes have a "straight behind" too, though no arrow shows it. They face the way of the piece that they replaced, or on bare floor the way that the last piece was laid or turned, and they can be turned like any other.
 - A marble takes two ticks to cross a square. A drum keeps it for three seconds, and shaves it as it leaves. One that would be under 6 mm crumbles, and is scrapped.
 - A run of rails is a straight line of sections that face the same way. No section can be set narrower than the one before it, and widening one pushes open those after it. Wear can still leave a section wider than the next.
 - Rails open by 0.1 mm for every 30 marbles, up to 1.5 mm, and take a tick longer to cross at each 0.5 mm. Mending costs $1 for each 0.2 mm or part of it, and the same is taken off their refund.

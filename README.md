@@ -60,16 +60,32 @@ Coarse drums are quick and overshoot, while fine ones need many laps, which can 
 The chart shows the sizes that met the piece under the cursor in the last minute, above the sizes that customers want. Orange marbles have come round again, so a lot of orange is a busy loop. Red ones slipped through worn rails or were scrapped, and gold ones were sold. Each bin shows what it earned in that minute.
 
 ## What's proved
-- A marble that leaves a section of rails drops if the opening is wider than it, and otherwise rolls straight on. It can't skip a square.
-- No operation on a marble makes it larger, and moving one doesn't change it.
-- The number of lumps delivered always equals those on the floor, plus those sold, plus those scrapped.
-- Nothing holds more than it has room for, and a marble whose next square is full stays where it is.
-- The cart counts as sold just the marbles that fit the order, and empties the bin. It never pays more than their price and the bonus, which comes only with the load that fills the order.
-- Building, removing, adjusting and mending never change your cash plus the resale value of your pieces. A change that you can't afford is refused.
+These hold for any floor. The ones about a tick are claimed of the tick that the game runs, against the rules in src/rules.stet.
+
+**Marbles**
+- No tick, frame or command makes any marble larger, or brings back one that has left. No marble is in two places.
+- The number of lumps delivered always equals those on the floor, plus those sold, plus those scrapped. The five counts that are worked out for the screen add up to it.
+- Nothing holds more than it has room for. Replacing a piece loses only the marbles that the new one has no room for.
+
+**Each tick**
+- A marble on rails either waits or moves one square: down if the opening is wider than it, and otherwise straight on.
+- A marble whose next square is full, or won't take it, stays where it is, and so do those behind it. That holds on the cart's tick too.
+- A marble moves just when it has stayed its time, its next square has room, and it has the right of way that NOTES.md describes. Worn rails keep it longer, and each marble wears them.
+- Only a drum changes a marble, by an amount in its grit's range. A marble leaves the floor only with the cart, down a junk chute, or by crumbling in a drum that could have left it under 6 mm.
+- An empty hopper gets a lump whenever one is due, and lumps appear nowhere else.
+
+**Money**
+- The cart counts as sold just the marbles that fit the order of the bin that they're in. Each load pays exactly their price, or half of it once the order is filled, less the charge for misfits. The bonus comes only with the load that fills the order.
+- Taking a customer's next order sells their own bins against the old one. It touches no other square, and no other customer's order.
+- Your cash plus the resale value of your pieces only rises when marbles are sold. Building, removing, adjusting and mending leave it just as it was, and a change that you can't afford is refused.
+
+The proofs take the tables of prices and orders, and what a piece resells for, from the code that they check. They say nothing about a call that panics.
 
 ## What's only tested
-- The tick: when marbles move, who has the right of way, and how much drums shave. An independent audit follows each marble by its number, on random floors and under random commands.
-- That runs of rails widen, how fast they wear, resale values, and the pay for misfits and surplus.
-- The charts, the warnings, the screen and the keys. One test wins a whole game by its keys.
+- That a tick's takings are the sum of its loads' pay, and that the drums' shaves are uneven. An independent audit works out each marble's place and the cash after a tick, on random floors and under random commands, and so checks the proved rules a second way.
+- That each command makes the change that was asked for, that runs of rails widen, which squares `e` empties, and resale values.
+- That the screen shows the counts, the cash and the orders that were worked out.
+- The charts, the warnings, the keys, the clock and winning. One test wins a whole game by its keys.
 
-Overflow and indexes that the compiler couldn't prove safe are checked as the game runs.
+## What's checked as the game runs
+Overflow, indexes and ranges that the compiler couldn't prove safe, such as that cash is never negative.
