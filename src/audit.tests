@@ -3,6 +3,7 @@
 import ./app { Command }
 import ./floor { Floor, Tile }
 import ./grid { Direction }
+import ./marble { Marble }
 import ./piece { Piece }
 import ./rail { Rail }
 import ./works { Works }
@@ -181,40 +182,58 @@ table shaves(what: Piece) -> (Int, Int) {
   else           => (0, 0)
 }
 
+// The width of a marble that has just left this square, or none if it crumbled. A drum's shave is
+// random, and the cart may have taken the marble already, so that's read from the drum's chart.
+fn width_on_leaving(after: Works, spot: Int, stone: Marble) -> Int? {
+  what = after.floor.tiles[spot].piece
+  if what is not :drum(_) { return stone.width }
+
+  (least, most) = shaves(what)
+  reading = after.gauges[spot].readings.last() else panic("the drum's chart missed a marble")
+  expect reading.at == after.now and reading.number == stone.number
+  if reading.fate is :scrapped {
+    expect stone.width - most < 60
+    return none
+  }
+
+  expect least <= stone.width - reading.width <= most
+  reading.width
+}
+
 // Works out where each marble has to be after the tick, and which of those that left were sold.
-// Only a drum's shave is left open.
 fn audit_fates(before: Works, after: Works, later: Map<Int, Sighting>) {
   (floor, now) = (before.floor, before.now + 1)
-  var least_sold = 0, most_sold = 0, loads = List.filled(98, Load {})
+  var loads = List.filled(98, Load {})
   for spot, tile in floor.tiles {
     for place, rider in tile.load {
-      to = if place == 0 { move_from(floor, spot, now) else spot } else { spot }
-      (least, most) = if to == spot { (0, 0) } else { shaves(tile.piece) }
-      (narrowest, widest) = (rider.marble.width - most, rider.marble.width - least)
       found = later.get(rider.marble.number)
+      to = if place == 0 { move_from(floor, spot, now) else spot } else { spot }
+      left: Int? = if to == spot {
+        rider.marble.width
+      } else {
+        width_on_leaving(after, spot, rider.marble)
+      }
+
+      width = left else {
+        expect found is none
+        continue
+      }
 
       if floor.tiles[to].piece is :bin(customer) and now % 50 == 0 {
         expect found is none
         order = before.account(customer).order()
         loads[to].size += 1
-        if order.low <= narrowest and widest < order.high {
-          least_sold += 1
-          loads[to].fits += 1
-        }
-
-        if order.low <= widest and narrowest < order.high { most_sold += 1 }
+        if order.low <= width < order.high { loads[to].fits += 1 }
       } else if tile.piece is :scrap and is_ready(tile, now) {
         expect found is none
-      } else if found is some(sighting) {
-        expect sighting.spot == to and narrowest <= sighting.width <= widest
       } else {
-        expect narrowest < 60  // It crumbled.
+        expect found == Sighting { spot: to, width }
       }
     }
   }
 
-  expect after.now == now and least_sold <= after.floor.sold - floor.sold <= most_sold
-  if least_sold == most_sold { audit_pay(before, after, loads) }
+  expect after.now == now and after.floor.sold - floor.sold == loads.sum(load => load.fits)
+  audit_pay(before, after, loads)
 }
 
 // What the cart took from one square.

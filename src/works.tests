@@ -359,6 +359,15 @@ fn crowded_tangle(edit rng: random.Rng) -> Floor {
 
 test "the rules hold on a crowded floor, as the cart comes" (seed: u32) {
   set_time_limit(120s)
+  audit_crowded_floor(seed)
+}
+
+test "a marble that crumbles on its way into a bin isn't charged as a misfit" {
+  // On this floor, the drum on square 71 crumbles one on the cart's tick.
+  audit_crowded_floor(1798571769)
+}
+
+fn audit_crowded_floor(seed: u32) {
   var rng = random.new(seed)
   var works = Works {
     ..Works.new(crowded_tangle(edit rng), seed),
