@@ -70,6 +70,14 @@ fn Works.widen_run_from(edit self, start: Spot) {
 // piece is there already, it's only turned.
 pub fn Works.build(edit self, spot: Spot, kind: Kind, facing: Direction) {
   claim @worth() == (old self).worth()
+  claim if fails {
+    identical(self, old self)
+  } else {
+    every other, tile in (old @floor).tiles {
+      @floor.tiles[other].load
+        == if other == spot { tile.load.first_items(kind.room) } else { tile.load }
+    }
+  }
 
   present = @floor.tiles[spot].piece
   @refit(
