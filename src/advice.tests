@@ -75,3 +75,28 @@ test "a drum that works flat out is overloaded, even before its loop locks" {
   run_for(edit factory, 80)
   expect trouble_at(factory, drum) is some(:overloaded)
 }
+
+test "a piece that clears a dead end isn't overloaded, and nor is the line that was stopped" {
+  var floor = Floor.new()
+  lay(edit floor, 0, 0, :east, [:hopper(5), :belt, :belt, :belt])
+  var factory = Works.new(floor, 1)
+  run_for(edit factory, 60)
+  factory.build(4, :scrap, :east)
+  for _ in 0..100 {
+    expect alerts(factory) == []
+    factory.tick()
+  }
+}
+
+test "a bin isn't overloaded because the rails above it wait to send marbles straight on" {
+  // Beyond the rails, their marbles give way to those of a second hopper.
+  var floor = Floor.new()
+  lay(edit floor, 0, 1, :east, [:hopper(60), :rail(rail.Rail { gap: 230 })])
+  lay(edit floor, 2, 0, :south, [:hopper(60), :belt, :scrap])
+  lay(edit floor, 1, 2, :east, [:bin(:gardener)])
+  var factory = Works.new(floor, 1)
+  for _ in 0..900 {
+    factory.tick()
+    expect trouble_at(factory, grid.at(1, 2)) != :overloaded
+  }
+}
