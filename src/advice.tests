@@ -1,3 +1,5 @@
+import random
+import ./audit { awaited_square, stopped_squares }
 import ./piece { Piece }
 import ./starter { lay }
 
@@ -98,5 +100,65 @@ test "a bin isn't overloaded because the rails above it wait to send marbles str
   for _ in 0..900 {
     factory.tick()
     expect trouble_at(factory, grid.at(1, 2)) != :overloaded
+  }
+}
+
+// A loop of any length, with drums and rails along its lower side. Hoppers feed it from straight
+// behind and from below, and some of its rails have nothing to drop to.
+fn random_loop(edit rng: random.Rng) -> Floor {
+  var floor = Floor.new()
+  end = rng.between(4, 13)
+  lay(edit floor, 0, 1, :east, [:hopper(rng.between(0, 60)), :belt])
+  for column in 2..end {
+    section = rail.Rail { gap: rng.between(100, 260), carried: rng.below(451) }
+    pair: [Piece; 2] = match rng.below(8) {
+      0 | 1 => [:drum(piece.Grit.all[rng.below(3)]), :bare]
+      2 => [:rail(section), :bin(:gardener)]
+      3 => [:rail(section), if rng.chance(0.5) { :scrap } else { :bare }]
+      4 => [:belt, :hopper(rng.between(0, 60))]
+      else => [:belt, :bare]
+    }
+
+    lay(edit floor, column, 1, :east, [pair[0]])
+    lay(edit floor, column, 2, :north, [pair[1]])
+  }
+
+  lay(edit floor, end, 1, :north, [:belt])
+  lay(edit floor, end, 0, :west, List.filled(end - 1, Piece.belt))
+  lay(edit floor, 1, 0, :south, [:belt])
+  floor
+}
+
+// Does what the warnings say about the marbles that can't move at all.
+fn clear_stoppages(edit factory: Works) {
+  for spot in 0..grid.spots {
+    match trouble_at(factory, spot) {
+      some(:gridlock) => factory.sweep(spot)
+      some(:no_catcher) => factory.build(spot + grid.columns, :scrap, :east)
+      else => {}
+    }
+  }
+}
+
+test "only a square that marbles queue for, or a drum that's flat out, is overloaded" (seed: u32) {
+  set_time_limit(120s)
+  var rng = random.new(seed), last_awaited = Map<Int, Int>()
+  var factory = Works.new(random_loop(edit rng), seed)
+  for now in 1..=400 {
+    // Standing behind a dead end or in a locked loop isn't queuing.
+    stopped = stopped_squares(factory.floor)
+    for from in 0..grid.spots {
+      if not stopped.has(from) and awaited_square(factory.floor, from, now) is some(to) {
+        last_awaited[to] = now
+      }
+    }
+
+    factory.tick()
+    if now % 150 == 0 { clear_stoppages(edit factory) }
+    for alert in alerts(factory).filter(found => found.trouble is :overloaded) {
+      is_flat_out =
+        factory.floor.tiles[alert.spot].piece is :drum(_) and factory.percent_load(alert.spot) >= 90
+      expect is_flat_out or (last_awaited.get(alert.spot) is some(then) and now - then < 50)
+    }
   }
 }

@@ -175,6 +175,28 @@ fn move_from(floor: Floor, from: Int, now: Int) -> Int? {
   if feeder(floor, to, now) == from { to } else { none }
 }
 
+// The square that the first marble here waits for on this tick, if it's ready and can't move.
+pub fn awaited_square(floor: Floor, from: Int, now: Int) -> Int? {
+  is_waiting = is_ready(floor.tiles[from], now) and move_from(floor, from, now) is none
+  if is_waiting { next_square(floor, from) } else { none }
+}
+
+// The squares whose marbles will never move unless the player steps in. It starts from every
+// square that has a marble to pass on, and strikes out those that have a way forward.
+pub fn stopped_squares(floor: Floor) -> List<Int> {
+  var stopped = List.filled_by(98, spot => spot)
+  stopped.retain(spot => floor.tiles[spot].piece is not :bin(_) | :scrap)
+  stopped.retain(spot => not floor.tiles[spot].load.is_empty())
+  loop {
+    left = stopped.filter(
+      spot => next_square(floor, spot) is not some(to)
+        or (stopped.has(to) and floor.tiles[to].load.size == room(floor.tiles[to].piece))
+    )
+    if left == stopped { return stopped }
+    stopped = left
+  }
+}
+
 table shaves(what: Piece) -> (Int, Int) {
   :drum(:fine)   => (2, 10)
   :drum(:medium) => (8, 30)
