@@ -1,6 +1,5 @@
 // Reads the floor and the gauges, and says what's wrong.
-import ./floor { Floor }
-import ./grid { Spot }
+import ./grid { Direction, Spot }
 import ./marble { millimeters }
 import ./piece { Customer }
 import ./rail
@@ -68,19 +67,21 @@ pub fn trouble_at(factory: Works, spot: Spot) -> Trouble? {
 // where the returning marbles meet the new ones.
 fn is_bottleneck(factory: Works, spot: Spot) -> Bool {
   not is_held_up(factory, spot)
-    and grid.neighbors(spot)
-      .any(from => is_held_up(factory, from) and feeds(factory.floor, from, spot))
+    and grid.neighbors(spot).any(from => queues_for(factory, from) == spot)
 }
 
-// Rails have two ways out, so it goes by the marble that's on them.
-fn feeds(floor: Floor, from: Spot, to: Spot) -> Bool {
-  tile = floor.tiles[from]
-  to
-    == if tile.piece is :rail(_) {
-      floor.destination(from)
-    } else {
-      floor.outlet(from, tile.facing)
-    }
+// The square that the marbles here queue for, if they queue for much of the time. Rails have two
+// ways out, so it's the one that has kept them waiting longer.
+fn queues_for(factory: Works, from: Spot) -> Spot? {
+  if not is_held_up(factory, from) { return none }
+
+  tile = factory.floor.tiles[from]
+  meter = factory.gauges[from]
+  outlets = Direction.all
+    .filter(side => tile.piece.has_exit(tile.facing, side))
+    .filter_map(side => factory.floor.outlet(from, side))
+  if outlets.sum(to => meter.percent_queuing_for(to)) < held_up_percent { return none }
+  outlets.max_by(to => meter.percent_queuing_for(to))
 }
 
 pub fn is_held_up(factory: Works, spot: Spot) -> Bool {

@@ -1,5 +1,6 @@
 import random
 import ./audit { awaited_square, stopped_squares }
+import ./floor { Floor }
 import ./piece { Piece }
 import ./starter { lay }
 

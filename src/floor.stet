@@ -144,6 +144,19 @@ pub fn Floor.locked_ring(self, start: Spot) -> List<Spot>? {
   if spot == start { ring } else { none }
 }
 
+// Whether the next marble here can never move, because full squares lead from it to a dead end or
+// round a ring.
+pub fn Floor.is_stopped(self, start: Spot) -> Bool {
+  var spot = start
+  for _ in 0..grid.spots {
+    if @tiles[spot].exit() is none { return false }
+    spot = @destination(spot) else return true
+    if @tiles[spot].has_room() { return false }
+  }
+
+  true
+}
+
 // Moves the next marble on by one square, and returns that square. Returns none if it has to wait.
 pub fn Floor.pass(edit self, from: Spot, now: Size) -> Spot? {
   // It moves just when there's somewhere to go that isn't full, and otherwise nothing changes.

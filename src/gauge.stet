@@ -1,4 +1,5 @@
 // What has happened on one square in the last minute. The charts are drawn from these.
+import ./grid { Spot }
 import ./marble { Marble, Width }
 import ./piece
 
@@ -14,6 +15,7 @@ pub table Fate | title: Str {
 
 pub data Reading { at: Size, number: Size, width: Width, fate: Fate }
 data Payment { at: Size, dollars: Size }
+data HoldUp { at: Size, queuing_for: Spot? }
 
 // Hold-ups are measured over ten seconds, so that a jam shows soon after it starts.
 const watched_ticks = 10 * piece.ticks_per_second
@@ -21,7 +23,7 @@ const watched_ticks = 10 * piece.ticks_per_second
 pub type Gauge {
   pub readonly readings: List<Reading> = [],
   payments: List<Payment> = [],
-  hold_ups: List<Size> = [],
+  hold_ups: List<HoldUp> = [],
 }
 
 pub fn Gauge.new() -> Gauge { Gauge {} }
@@ -40,15 +42,22 @@ pub fn Gauge.note_pay(edit self, dollars: Size, now: Size) {
   @payments.push(Payment { at: now, dollars })
 }
 
-// Call this for each tick in which a marble was ready to leave and couldn't.
-pub fn Gauge.note_hold_up(edit self, now: Size) { @hold_ups.push(now) }
+// Call this for each tick in which a marble was ready to leave and couldn't. It isn't queuing for
+// any square if its line has stopped altogether.
+pub fn Gauge.note_hold_up(edit self, queuing_for: Spot?, now: Size) {
+  @hold_ups.push(HoldUp { at: now, queuing_for })
+}
 
 pub fn Gauge.forget_old(edit self, now: Size) {
   @readings.retain(reading => now - reading.at < piece.ticks_per_minute)
   @payments.retain(payment => now - payment.at < piece.ticks_per_minute)
-  @hold_ups.retain(at => now - at < watched_ticks)
+  @hold_ups.retain(hold_up => now - hold_up.at < watched_ticks)
 }
 
 pub fn Gauge.count(self, fate: Fate) -> Size { @readings.count(reading => reading.fate == fate) }
 pub fn Gauge.income(self) -> Int { @payments.sum(payment => payment.dollars) }
 pub fn Gauge.percent_held_up(self) -> Int { 100 * @hold_ups.size / watched_ticks }
+
+pub fn Gauge.percent_queuing_for(self, spot: Spot) -> Int {
+  100 * @hold_ups.count(hold_up => hold_up.queuing_for == spot) / watched_ticks
+}

@@ -109,7 +109,10 @@ fn Works.note_hold_ups(edit self, feeders: [Spot?]) {
   for spot in 0..grid.spots {
     @gauges[spot].forget_old(@now)
     is_waiting = @is_ready(spot) and @floor.tiles[spot].exit() is not none
-    if is_waiting and not is_moving[spot] { @gauges[spot].note_hold_up(@now) }
+    if is_waiting and not is_moving[spot] {
+      queuing_for = if @floor.is_stopped(spot) { none } else { @floor.destination(spot) }
+      @gauges[spot].note_hold_up(queuing_for, @now)
+    }
   }
 }
 
