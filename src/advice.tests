@@ -163,3 +163,16 @@ test "only a square that marbles queue for, or a drum that's flat out, is overlo
     }
   }
 }
+
+test "a loop that's so full that it only crawls is overloaded" {
+  var factory = Works.new(starter.one_loop(), 1)
+  factory.adjust(drum, -2)
+  run_for(edit factory, 60)
+  expect trouble_at(factory, drum) == :gridlock
+
+  // The player stops the feed and adds a drum, which makes room for three marbles.
+  factory.adjust(hopper, -5)
+  factory.build(grid.at(4, 0), :drum, :west)
+  run_for(edit factory, 15)
+  expect is_held_up(factory, drum) and trouble_at(factory, drum) == :overloaded
+}
