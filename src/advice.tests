@@ -176,3 +176,22 @@ test "a loop that's so full that it only crawls is overloaded" {
   run_for(edit factory, 15)
   expect is_held_up(factory, drum) and trouble_at(factory, drum) == :overloaded
 }
+
+test "whenever marbles are held up, a jam is reported" (seed: u32) {
+  set_time_limit(120s)
+  var rng = random.new(seed)
+  var factory = Works.new(random_loop(edit rng), seed)
+  for now in 1..=600 {
+    factory.tick()
+
+    // A drum in place of a belt gives a locked loop just enough room to crawl.
+    if now == 300 { factory.build(grid.at(rng.between(2, 4), 0), :drum, :west) }
+
+    // The gauges remember the lock for ten seconds.
+    is_settling = 300 <= now < 350
+    if not is_settling and factory.gauges.any(meter => meter.percent_held_up() >= 40) {
+      expect alerts(factory)
+        .any(alert => alert.trouble is :gridlock | :dead_end | :no_catcher | :overloaded)
+    }
+  }
+}
