@@ -51,7 +51,7 @@ pub fn trouble_at(factory: Works, spot: Spot) -> Trouble? {
   }
 
   if factory.floor.locked_ring(spot) is not none { return :gridlock }
-  if is_bottleneck(factory, spot) { return :overloaded }
+  if is_bottleneck(factory, spot) or is_in_crawling_loop(factory, spot) { return :overloaded }
 
   scrapped = factory.gauges[spot].count(:scrapped)
   match tile.piece {
@@ -68,6 +68,17 @@ pub fn trouble_at(factory: Works, spot: Spot) -> Trouble? {
 fn is_bottleneck(factory: Works, spot: Spot) -> Bool {
   not is_held_up(factory, spot)
     and grid.neighbors(spot).any(from => queues_for(factory, from) == spot)
+}
+
+// Whether the queue from this square comes back round to it, so that no one square is to blame.
+fn is_in_crawling_loop(factory: Works, start: Spot) -> Bool {
+  var spot = start
+  for _ in 0..grid.spots {
+    spot = queues_for(factory, spot) else return false
+    if spot == start { return true }
+  }
+
+  false
 }
 
 // The square that the marbles here queue for, if they queue for much of the time. Rails have two
