@@ -195,3 +195,12 @@ test "whenever marbles are held up, a jam is reported" (seed: u32) {
     }
   }
 }
+
+test "emptying a bin of good marbles doesn't make them misfits" {
+  bin = grid.at(6, 2)
+  var factory = Works.new(starter.one_loop(), 1)
+  while factory.floor.tiles[bin].load.size < 3 { factory.tick() }
+  expect factory.floor.tiles[bin].load.all(rider => 170 <= rider.marble.width < 210)
+  factory.sweep(bin)
+  expect trouble_at(factory, bin) is none
+}
