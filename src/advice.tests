@@ -204,3 +204,19 @@ test "emptying a bin of good marbles doesn't make them misfits" {
   factory.sweep(bin)
   expect trouble_at(factory, bin) is none
 }
+
+test "a bin's warning counts just its misfits, however it's emptied" (
+  widths: [marble.Width; 6],
+  customer: Customer,
+  is_swept: Bool,
+) {
+  var floor = Floor.new()
+  lay(edit floor, 0, 0, :east, [:hopper(0), :bin(customer)])
+  for width in widths { expect floor.deliver(0, width, 0) and floor.pass(0, 0) == 1 }
+  var factory = Works.new(floor, 1)
+  if is_swept { factory.sweep(1) } else { run_for(edit factory, 10) }
+
+  order = factory.account(customer).order()
+  wrong = widths.count(width => width < order.low or width >= order.high)
+  expect trouble_at(factory, 1) == if wrong >= 3 { Trouble.misfits(wrong) } else { none }
+}
