@@ -53,11 +53,10 @@ pub fn trouble_at(factory: Works, spot: Spot) -> Trouble? {
   if factory.floor.locked_ring(spot) is not none { return :gridlock }
   if is_bottleneck(factory, spot) or is_in_crawling_loop(factory, spot) { return :overloaded }
 
-  scrapped = factory.gauges[spot].count(:scrapped)
   match tile.piece {
     :drum(_) if factory.percent_load(spot) >= flat_out_percent => :overloaded
     :rail(section) if section.wear() >= rail.notch => :worn(section.wear())
-    :bin(_) if scrapped >= few => :misfits(scrapped)
+    :bin(customer) => misfits_at(factory, spot, customer)
     :scrap => waste_at(factory, spot)
     else => none
   }
@@ -97,6 +96,15 @@ fn queues_for(factory: Works, from: Spot) -> Spot? {
 
 pub fn is_held_up(factory: Works, spot: Spot) -> Bool {
   factory.gauges[spot].percent_held_up() >= held_up_percent
+}
+
+// Not all of a bin's scrap is misfits, since the player can empty it.
+fn misfits_at(factory: Works, spot: Spot, customer: Customer) -> Trouble? {
+  order = factory.account(customer).order()
+  count = factory.gauges[spot].readings.count(
+    reading => reading.fate is :scrapped and not order.fits(reading.width)
+  )
+  if count >= few { :misfits(count) } else { none }
 }
 
 fn waste_at(factory: Works, spot: Spot) -> Trouble? {
