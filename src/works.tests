@@ -385,3 +385,15 @@ fn audit_crowded_floor(seed: u32) {
     audit_tick(before, works)
   }
 }
+
+test "a marble that takes over a minute to come round is still charted as coming again" {
+  var floor = Floor.new()
+  put(edit floor, 0, :belt, :east, 299)
+  lay(edit floor, 1, 0, :east, [Piece.drum(:fine); 11])
+  lay(edit floor, 12, 0, :south, [:belt])
+  lay(edit floor, 12, 1, :west, [Piece.drum(:fine); 12])
+  lay(edit floor, 0, 1, :north, [:belt])
+  var works = Works.new(floor, 1)
+  works.run_for(80)
+  expect works.gauges[0].readings.map(reading => reading.fate) == [:again]
+}
