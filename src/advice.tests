@@ -220,3 +220,22 @@ test "a bin's warning counts just its misfits, however it's emptied" (
   wrong = widths.count(width => width < order.low or width >= order.high)
   expect trouble_at(factory, 1) == if wrong >= 3 { Trouble.misfits(wrong) } else { none }
 }
+
+test "a marble is charted as coming again just when it has left that square before" (seed: u32) {
+  set_time_limit(120s)
+  var rng = random.new(seed), visits = Set<(Int, Int)>()
+  var factory = Works.new(random_loop(edit rng), seed)
+  for now in 1..=700 {
+    factory.tick()
+
+    // A loop that had stopped for over a minute starts again.
+    if now == 550 { clear_stoppages(edit factory) }
+    for spot, meter in factory.gauges {
+      if meter.readings.last() is some(reading) and reading.at == now {
+        visit = (spot, Int(reading.number))
+        if reading.fate is :passed | :again { expect (reading.fate is :again) == visits.has(visit) }
+        visits.add(visit)
+      }
+    }
+  }
+}
