@@ -24,12 +24,15 @@ pub type Gauge {
   pub readonly readings: List<Reading> = [],
   payments: List<Payment> = [],
   hold_ups: List<HoldUp> = [],
+  // The numbers of the marbles that have been here. A lap can take longer than a reading is kept.
+  visitors: List<Size> = [],
 }
 
 pub fn Gauge.new() -> Gauge { Gauge {} }
 
 pub fn Gauge.note(edit self, stone: Marble, fate: Fate, now: Size) {
-  is_back = fate is :passed and @readings.any(reading => reading.number == stone.number)
+  is_back = fate is :passed and @visitors.has(stone.number)
+  @visitors.push_unique(stone.number)
   @readings.push(Reading {
     at: now,
     number: stone.number,
@@ -52,6 +55,11 @@ pub fn Gauge.forget_old(edit self, now: Size) {
   @readings.retain(reading => now - reading.at < piece.ticks_per_minute)
   @payments.retain(payment => now - payment.at < piece.ticks_per_minute)
   @hold_ups.retain(hold_up => now - hold_up.at < watched_ticks)
+}
+
+// Forgets the marbles that can't come back.
+pub fn Gauge.forget_gone(edit self, on_floor: Set<Size>) {
+  @visitors.retain(number => on_floor.has(number))
 }
 
 pub fn Gauge.count(self, fate: Fate) -> Size { @readings.count(reading => reading.fate == fate) }

@@ -98,6 +98,12 @@ pub fn Works.tick(edit self) {
   @note_hold_ups(feeders)
   @make_moves(feeders)
   @serve_all()
+  if @now % piece.ticks_per_minute == 0 { @forget_gone_marbles() }
+}
+
+fn Works.forget_gone_marbles(edit self) {
+  on_floor = Set.of(@floor.tiles.flat_map(tile => tile.load.map(rider => rider.marble.number)))
+  for spot in 0..grid.spots { @gauges[spot].forget_gone(on_floor) }
 }
 
 fn Works.note_hold_ups(edit self, feeders: [Spot?]) {
