@@ -295,3 +295,12 @@ test "one well-kept loop can fill every order, and that wins the game" {
   player.skip(30s)
   expect player.game.is_running() and player.screen().contains("12/12 orders")
 }
+
+test "a refusal that's repeated is shown for its full time again" {
+  var player = Player.new()
+  player.press(" vvg>h")
+  player.watch(3900ms)
+  player.press("h")
+  player.watch(1s)
+  expect player.screen().contains("That costs $150")
+}
