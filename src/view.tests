@@ -304,3 +304,18 @@ test "a refusal that's repeated is shown for its full time again" {
   player.watch(1s)
   expect player.screen().contains("That costs $150")
 }
+
+test "every reply stays for four seconds, whatever came before it" {
+  var player = Player.new()
+  player.press(" vvg>")
+  player.press(each("h", "f", "1"))
+  player.session.advance(each(0s, 1s, 3900ms, 5s))
+  _ = player.screen()
+
+  player.press(each("h", "f", "1"))
+  player.session.advance(3900ms)
+  _ = player.screen()
+  expect not player.game.notice.is_empty()
+  player.watch(200ms)
+  expect player.game.notice.is_empty()
+}
