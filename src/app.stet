@@ -37,6 +37,8 @@ pub type App {
   pub readonly heading: Direction = :east,
   // The reply to the last command.
   pub readonly notice: Text = "",
+  // This tells one reply from the next, even if their words are the same.
+  pub readonly commands_given: Size = 0,
   // Whether the charts of all the machines are shown in place of the floor.
   pub readonly shows_report: Bool = false,
   pub readonly dialog: Dialog? = none,
@@ -65,6 +67,7 @@ pub fn App.close_dialog(edit self) { @dialog = none }
 pub fn App.clear_notice(edit self) { @notice.clear() }
 
 pub fn App.obey(edit self, command: Command) {
+  @commands_given += 1
   @clear_notice()
   scrapped = @works.floor.scrapped
   @carry_out(command) catch refusal { @notice = explain(refusal) }

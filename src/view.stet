@@ -116,7 +116,9 @@ fn floor_screen(game: App) {
 
 fn message_line(edit game: App) {
   ui.canvas(height: :fixed(1), (edit frame) => draw_message(edit frame, game))
-  if not game.notice.is_empty() and ui.after(game.notice, notice_time) { game.clear_notice() }
+  if not game.notice.is_empty() and ui.after("reply {game.commands_given}", notice_time) {
+    game.clear_notice()
+  }
 }
 
 fn draw_message(edit frame: Frame, game: App) {
