@@ -3,6 +3,9 @@
 ## Open questions about the spec
 - **A marble exactly as wide as the gap.** SPEC.md says both "where the gap first exceeds its width" and "the first opening wide enough for it". The program follows the first: the marble rolls on. To match, an order for 17–21 mm takes 17.0 and not 21.0, so rails at 17 and 21 sort for it exactly.
 - **Whether tumbling in a drum counts as waiting for a square.** SPEC.md doesn't say who goes first. The program counts it, so a drum's marble goes before a belt's that has been held up for as many as 12 ticks longer, and 13 is a tie. The exact rule is below.
+- **Whether bins and junk chutes should have a facing.** They have one that no arrow shows, and it gives the right of way. At a busy junk chute, a hopper at the side got rid of no lumps a minute with one facing, and of 60 with another. They could show an arrow, or take from all sides alike.
+- **Whether quitting should always need `y`.** Games aren't saved. A second `q` quits too, so a held key loses the game, and in a window that's too small one `q` does.
+- **Whether a new drum should start its three seconds afresh.** A marble's time on a square carries over when the piece is replaced, so a drum that's built over a waiting marble shaves it at once.
 
 ## Rules that must always hold
 1. A marble drops at the first opening that's wider than it. If the way down is blocked it waits there, and never rolls past.
@@ -25,3 +28,6 @@
 - Taking a customer's next order first sells what's in their bins against the old one.
 - Replacing or removing a piece scraps the marbles that the new one has no room for.
 - The works stands still while a dialog is open or the window is too small.
+- "Overloaded" marks a drum at 90% load, and a square that a neighbor's marbles have queued for during four of the last ten seconds, unless it's held up itself. If the queue goes all the way round a loop, it marks the whole loop. Standing behind a dead end or in a locked loop isn't queuing.
+- A marble counts as having come round again however long its lap took.
+- The reply to a key stays for four seconds, or until the next command.

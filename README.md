@@ -33,7 +33,7 @@ arrows move  x remove  tab charts  space pause  t speed  ? help  q quit
 
     stet build
     tmp/main             # a new game
-    tmp/main --seed 1    # the same lumps and shavings each time
+    tmp/main --seed 1    # the same lumps and shavings, until you play differently
 
 It needs a UTF-8 terminal of at least 80 by 24, and looks best with 256 colors. Games aren't saved.
 
@@ -57,10 +57,10 @@ You start with one loop that serves the garden shop. Its first rails drop small 
 
 Coarse drums are quick and overshoot, while fine ones need many laps, which can fill a loop until it locks. Every ten seconds a cart sells what fits from each bin, and scraps the rest.
 
-The chart shows the sizes that met the piece under the cursor in the last minute, above the sizes that customers want. Orange marbles have come round again, so a lot of orange is a busy loop. Red ones slipped through worn rails or were scrapped, and gold ones were sold. Each bin shows what it earned in that minute.
+The chart shows the sizes that left the piece under the cursor in the last minute, above the sizes that customers want. Orange marbles have come round again, so a lot of orange is a busy loop. Red ones slipped through worn rails or were scrapped, and gold ones were sold. Each bin shows what it earned in that minute, bonuses aside.
 
 ## What's proved
-These hold for any floor. The ones about a tick are claimed of the tick that the game runs, against the rules in src/rules.stet.
+These hold for any floor. Those under "Each tick" are claimed of the tick that the game runs, against the rules in src/rules.stet.
 
 **Marbles**
 - No tick, frame or command makes any marble larger, or brings back one that has left. No marble is in two places.
@@ -82,7 +82,7 @@ These hold for any floor. The ones about a tick are claimed of the tick that the
 The proofs take the tables of prices and orders, and what a piece resells for, from the code that they check. They say nothing about a call that panics.
 
 ## What's only tested
-- That a tick's takings are the sum of its loads' pay, and that the drums' shaves are uneven. An independent audit works out each marble's place and the cash after a tick, on random floors and under random commands, and so checks the proved rules a second way.
+- That the cash from a tick, or from taking a next order, is the sum of its loads' pay, that an order keeps its progress from tick to tick, and that the drums' shaves are uneven. An independent audit works out each marble's place and the cash after a tick, on random floors and under random commands, and so checks the proved rules a second way.
 - That each command makes the change that was asked for, that runs of rails widen, which squares `e` empties, and resale values.
 - That the screen shows the counts, the cash and the orders that were worked out.
 - The charts, the warnings, the keys, the clock and winning. One test wins a whole game by its keys.

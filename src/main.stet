@@ -9,7 +9,7 @@ import ./view
 
 // Grind and sort marbles for your customers.
 data Options is cli.Cli {
-  seed: Int?,  // get the same lumps and shavings each time
+  seed: Int?,  // get the same lumps and shavings, until you play differently
 }
 
 // How long the program has to finish after a signal such as SIGTERM.
