@@ -1,12 +1,5 @@
 # Notes
 
-## Open questions about the spec
-- **A marble exactly as wide as the gap.** SPEC.md says both "where the gap first exceeds its width" and "the first opening wide enough for it". The program follows the first: the marble rolls on. To match, an order for 17–21 mm takes 17.0 and not 21.0, so rails at 17 and 21 sort for it exactly.
-- **Whether tumbling in a drum counts as waiting for a square.** SPEC.md doesn't say who goes first. The program counts it, so a drum's marble goes before a belt's that has been held up for as many as 12 ticks longer, and 13 is a tie. The exact rule is below.
-- **Whether bins and junk chutes should have a facing.** They have one that no arrow shows, and it gives the right of way. At a busy junk chute, a hopper at the side got rid of no lumps a minute with one facing, and of 60 with another. They could show an arrow, or take from all sides alike.
-- **Whether quitting should always need `y`.** Games aren't saved. A second `q` quits too, so a held key loses the game, and in a window that's too small one `q` does.
-- **Whether a new drum should start its three seconds afresh.** A marble's time on a square carries over when the piece is replaced, so a drum that's built over a waiting marble shaves it at once.
-
 ## Rules that must always hold
 1. A marble drops at the first opening that's wider than it. If the way down is blocked it waits there, and never rolls past.
 2. A marble never grows larger.
@@ -18,9 +11,12 @@
 ## Other rules that a player would notice
 - Stone is free. A hopper that's still holding a lump turns the next one away, and that one doesn't count as delivered.
 - Belts, rails, hoppers and junk chutes hold one marble, a drum four and a bin twelve. A place that's vacated stays empty for a tick, which is a fifth of a second, but a hopper can take its next lump at once.
+- A marble exactly as wide as the gap rolls on. To match, an order for 17–21 mm takes 17.0 and not 21.0, so rails at 17 and 21 sort for it exactly.
 - A marble waits if it's facing a wall, bare floor, a hopper or another piece's way out.
-- When several marbles are ready to enter one square, the one from straight behind goes first. After it comes the one that has been on its own square longest, which counts the time that it spent crossing or tumbling there as well as the time that it was held up. A tie goes to the one from above, and then from the right, from below and from the left.
+- When several marbles are ready to enter one square, the one from straight behind goes first. After it comes the one that has been on its own square longest. A tie goes to the one from above, and then from the right, from below and from the left.
 - Bins and junk chutes have a "straight behind" too, though no arrow shows it. They face the way of the piece that they replaced, or on bare floor the way that the last piece was laid or turned, and they can be turned like any other.
+- Tumbling in a drum counts as time on that square, as crossing it and being held up there do.
+- A marble's time on a square carries over when the piece is replaced, even by a drum. So a drum that's built over a marble that has waited three seconds can shave it at once.
 - A marble takes two ticks to cross a square. A drum keeps it for three seconds, and shaves it as it leaves. One that would be under 6 mm crumbles, and is scrapped.
 - A run of rails is a straight line of sections that face the same way. No section can be set narrower than the one before it, and widening one pushes open those after it. Wear can still leave a section wider than the next.
 - Rails open by 0.1 mm for every 30 marbles, up to 1.5 mm, and take a tick longer to cross at each 0.5 mm. Mending costs $1 for each 0.2 mm or part of it, and the same is taken off their refund.

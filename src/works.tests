@@ -136,6 +136,19 @@ test ticks_to_cross {
   :rail(Rail { gap: 170, carried: 450 }) => 5
 }
 
+test "a marble's time on a square carries over to a drum that's built there" {
+  (waited, leaves_at) = each((10, 15), (40, 41))
+  var floor = Floor.new()
+  put(edit floor, 0, :belt, :east, 250)
+  var works = Works { ..Works.new(floor, 1), now: waited }
+  works.build(0, :drum, :east)
+  works.build(1, :belt, :east)
+  works.run_for(4)
+  expect works.floor.tiles[1].load is [rider]
+    and rider.since == leaves_at
+    and rider.marble.width < 250
+}
+
 test "a place that's vacated stays empty for a tick, except in a hopper" {
   var floor = Floor.new()
   put(edit floor, 0, :hopper(60), :east, 250)
