@@ -21,6 +21,11 @@ fn Player.press(edit self, keys: Str) {
   _ = @screen()
 }
 
+fn Player.resize(edit self, size: (Int, Int)) {
+  @session.resize(size)
+  _ = @screen()
+}
+
 // Runs the works without drawing it.
 fn Player.skip(edit self, time: Duration) {
   for _ in 0..time.ms() / frame_time.ms() { @game.next_frame() }
@@ -233,6 +238,54 @@ test "a stray q doesn't lose the game" {
   expect not player.session.has_quit() and player.game.dialog is none
   player.press("qy")
   expect player.session.has_quit()
+}
+
+test "a held q only asks, and the works stands still until the answer" {
+  var player = Player.new()
+  player.press("qqqqq")
+  expect not player.session.has_quit() and player.screen().contains("Close the works?")
+  player.watch(1s)
+  expect player.game.works.now == 0
+  player.press("ny")
+  player.watch(1s)
+  expect player.game.works.now == 5 and not player.session.has_quit()
+  player.press("qy")
+  expect player.session.has_quit()
+}
+
+test "a window that's too small asks before it quits" {
+  var player = Player.new()
+  player.resize((60, 20))
+  message = player.screen()
+  player.press("y")
+  expect not player.session.has_quit() and player.screen() == message
+  player.press("qq")
+  expect not player.session.has_quit()
+  expect player.screen().contains("Close the works? y quits, and n goes back.")
+  player.press("\x1b")
+  expect player.screen() == message and message.contains("needs 80 by 24")
+  player.press("qy")
+  expect player.session.has_quit()
+}
+
+test "the question stays open as the window is resized, and the game is kept" {
+  var player = Player.new()
+  player.skip(40s)
+  (screen, floor) = (player.screen(), copy player.game.works.floor)
+  player.resize((60, 20))
+  player.press("q")
+  expect not player.session.has_quit()
+  player.resize((80, 24))
+  player.watch(1s)
+  expect player.screen().contains("Close the works?")
+    and player.screen().contains("THE MARBLE WORKS")
+  player.resize((60, 20))
+  expect player.screen().contains("Close the works?")
+  player.press("n")
+  player.resize((80, 24))
+  expect player.screen() == screen and player.game.works.floor == floor
+  player.watch(1s)
+  expect player.game.works.now == 205
 }
 
 test "the game waits in a window that's too small, and goes on when it's enlarged" {
