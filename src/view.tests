@@ -288,6 +288,86 @@ test "the question stays open as the window is resized, and the game is kept" {
   expect player.game.works.now == 205
 }
 
+// Any key can be pressed, but those that the question is about come up most.
+type Input = q | y | n | escape | enter | help | other(Key) | resize(u8)
+
+const window_sizes: [(Int, Int)] = [
+  (80, 24),
+  (200, 60),
+  (79, 24),
+  (80, 23),
+  (20, 5),
+  (1, 1),
+  (0, 0),
+]
+
+test "only y in answer to the question ends the game, in any window and over any dialog" (
+  has_won: Bool,
+  inputs: List<Input>,
+) {
+  set_time_limit(120s)
+  var player = Player.new(), is_asked = false, size = (80, 24)
+  if has_won { player.game.obey(:open(:won)) }
+  for input in inputs {
+    key: Key = match input {
+      :q => :char('q')
+      :y => :char('y')
+      :n => :char('n')
+      :escape => :escape
+      :enter => :enter
+      :help => :char('?')
+      :other(other) => other
+      :resize(choice) => {
+        size = window_sizes[choice % window_sizes.size]
+        player.resize(size)
+        if size.0 > 1 {
+          expect player.screen().contains("Close the works?") == is_asked
+        }
+
+        continue
+      }
+    }
+
+    player.session.send_event(:key(key, :plain))
+    screen = player.screen()
+    expect player.session.has_quit() == (is_asked and key == :char('y'))
+    if player.session.has_quit() { return }
+
+    if key == :char('q') { is_asked = true }
+    if key is :char('n') | :escape { is_asked = false }
+    if size.0 > 1 { expect screen.contains("Close the works?") == is_asked }
+    if is_asked { expect not player.game.is_running() }
+  }
+}
+
+test "no other character answers the question, with or without Alt" {
+  var player = Player.new(each(window_sizes))
+  player.press("q")
+  for byte in u8(0)..128 {
+    // Ctrl-C interrupts, and Ctrl-Z suspends, which a Session can't come back from.
+    if byte is 'y' | 'n' | '\x1b' | '\x03' | '\x1a' { continue }
+    player.session.send_keys("{Char(byte)}")
+    player.session.send_event(:key(:char(Char(byte)), :alt))
+  }
+
+  _ = player.screen()
+  expect not player.session.has_quit()
+  player.press("y")
+  expect player.session.has_quit()
+}
+
+test "n and Escape go back to whatever the question covered" {
+  var player = Player.new()
+  player.press(each("", " ", "\t"))
+  if each(true, false) { player.game.obey(:open(each(app.Dialog.help, :won))) }
+  before = player.screen()
+  player.resize(each((80, 24), (60, 20)))
+  player.press("qq")
+  player.press(each("n", "\x1b"))
+  player.resize((80, 24))
+  expect not player.session.has_quit() and player.screen() == before
+}
+
 test "the game waits in a window that's too small, and goes on when it's enlarged" {
   var player = Player.new(each((79, 24), (80, 23), (1, 1), (0, 0)))
   player.watch(1s)
