@@ -7,6 +7,7 @@
 4. A full belt holds up whatever feeds it. Nothing holds more than it has room for.
 5. I'm paid for marbles that fit the order, once each, and for no others.
 6. I can't spend money that I don't have, or make any by building and removing things.
+7. Apart from Ctrl-C, no key ends my game except `y` in answer to the question.
 
 ## Other rules that a player would notice
 - Stone is free. A hopper that's still holding a lump turns the next one away, and that one doesn't count as delivered.
@@ -24,6 +25,7 @@
 - Taking a customer's next order first sells what's in their bins against the old one.
 - Replacing or removing a piece scraps the marbles that the new one has no room for.
 - The works stands still while a dialog is open or the window is too small.
+- `q` only ever asks, at any window size and over any dialog. Another `q` or a resize leaves the question open. `n` or Escape goes back to whatever it covered, which may be the help or the news of a win. A window that's too small shows the question in plain text, as far as it fits.
 - "Overloaded" marks a drum at 90% load, and a square that a neighbor's marbles have queued for during four of the last ten seconds, unless it's held up itself. If the queue goes all the way round a loop, it marks the whole loop. Standing behind a dead end or in a locked loop isn't queuing.
 - A marble counts as having come round again however long its lap took.
 - The reply to a key stays for four seconds, or until the next command.

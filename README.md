@@ -53,7 +53,7 @@ You start with one loop that serves the garden shop. Its first rails drop small 
 | `n` | Go to the next trouble, which is marked `!` |
 | Tab | Show the charts of all the machines |
 | Space, `t` | Pause, or change speed |
-| `?`, `q` | Help, or quit |
+| `?`, `q` | Help, or quit. Quitting asks first, and only `y` says yes |
 
 Coarse drums are quick and overshoot, while fine ones need many laps, which can fill a loop until it locks. Every ten seconds a cart sells what fits from each bin, and scraps the rest.
 

@@ -41,7 +41,8 @@ pub type App {
   pub readonly commands_given: Size = 0,
   // Whether the charts of all the machines are shown in place of the floor.
   pub readonly shows_report: Bool = false,
-  pub readonly dialog: Dialog? = none,
+  // The last of these covers the others.
+  open_dialogs: List<Dialog> = [],
   pub readonly is_paused: Bool = false,
   pub readonly speed: Size = 1,
   pub readonly frames_since_tick: Size = 0,
@@ -57,13 +58,14 @@ pub fn App.next_frame(edit self) {
     @frames_since_tick -= frames_per_tick
     was_won = @works.is_won()
     @works.tick()
-    if @works.is_won() and not was_won { @dialog = :won }
+    if @works.is_won() and not was_won { @open_dialogs.push(:won) }
   }
 }
 
 pub fn App.tile(self) -> read Tile { @works.floor.tiles[@cursor] }
-pub fn App.is_running(self) -> Bool { not @is_paused and @dialog is none }
-pub fn App.close_dialog(edit self) { @dialog = none }
+pub fn App.dialog(self) -> Dialog? { @open_dialogs.last() }
+pub fn App.is_running(self) -> Bool { not @is_paused and @dialog() is none }
+pub fn App.close_dialog(edit self) { _ = @open_dialogs.pop() }
 pub fn App.clear_notice(edit self) { @notice.clear() }
 
 pub fn App.obey(edit self, command: Command) {
@@ -107,7 +109,7 @@ fn App.carry_out(edit self, command: Command) {
         @cursor = @machines().first() else return
       }
     }
-    :open(dialog) => @dialog = dialog
+    :open(dialog) => @open_dialogs.push_unique(dialog)
     :pause => @is_paused = not @is_paused
     :next_speed => @speed = if @speed == top_speed { 1 } else { @speed * 2 }
   }

@@ -37,6 +37,12 @@ pub fn show(edit game: App, dialog: Dialog) {
   }
 }
 
+// For a window that's too small for the game. The keys come early, since the end may not fit.
+pub fn show_plain_question(edit game: App) {
+  ui.text("Close the works? y quits, and n goes back. The game isn't saved.")
+  handle_keys(edit game)
+}
+
 fn win_message(game: App) -> Text {
   floor = game.works.floor
   "In {ledger_view.clock(game.works.now)} you sold {floor.sold.with_commas()} marbles"
@@ -51,14 +57,18 @@ fn box(edit game: App, title: Str, text: Str) {
       ui.styled_text(paint.key_runs(line, Style {}, Style { bold: true }), wraps: false)
     }
 
-    if game.dialog == :quitting {
-      if ui.is_pressed(:char('y')) or ui.is_pressed(:char('q')) { ui.quit() }
-      if ui.is_pressed(:char('n')) { game.close_dialog() }
-    } else {
-      if ui.is_pressed(:enter) or ui.is_pressed(:char('?')) { game.close_dialog() }
-      if ui.is_pressed(:char('q')) { game.obey(:open(:quitting)) }
-    }
-
-    if ui.is_pressed(:escape) { game.close_dialog() }
+    handle_keys(edit game)
   })
+}
+
+fn handle_keys(edit game: App) {
+  if game.dialog() == :quitting {
+    if ui.is_pressed(:char('y')) { ui.quit() }
+    if ui.is_pressed(:char('n')) { game.close_dialog() }
+  } else {
+    if ui.is_pressed(:enter) or ui.is_pressed(:char('?')) { game.close_dialog() }
+    if ui.is_pressed(:char('q')) { game.obey(:open(:quitting)) }
+  }
+
+  if ui.is_pressed(:escape) { game.close_dialog() }
 }

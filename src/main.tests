@@ -19,9 +19,18 @@ test "q and then y quits, and the terminal is put back" {
   expect Stdout.out.contains("THE MARBLE WORKS")
 }
 
+test "the program outlasts a held q, and ends with status 0 at y, in a window of any size" {
+  run_as_written()
+  (Terminal.columns, Terminal.rows) = each((80, 24), (60, 20), (1, 1))
+  Stdin.after(1s, "yqqqqq")
+  Stdin.after(2s, "y")
+  started = Clock.monotonic()
+  expect main() == 0 and Clock.monotonic() - started >= 2s
+}
+
 test "Ctrl-C isn't a success" {
   run_as_written()
-  Stdin.after(1s, "\x03")
+  Stdin.after(1s, each("\x03", "q\x03"))
   expect main() == 130
 }
 

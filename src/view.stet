@@ -54,7 +54,7 @@ const bindings: List<(Key, Command)> = [
 // This runs again after every key or timer, so it changes the game only inside a handler.
 pub fn show(edit game: App) {
   ui.with_size((columns, rows) => {
-    if columns < screen_width or rows < least_height { return too_small() }
+    if columns < screen_width or rows < least_height { return too_small(edit game) }
 
     if game.is_running() and ui.every("frame", frame_time) { game.next_frame() }
     for (key, command) in bindings {
@@ -71,15 +71,17 @@ pub fn show(edit game: App) {
       ui.spacer()
     })
 
-    if game.dialog is some(dialog) { dialogs.show(edit game, dialog) }
+    if game.dialog() is some(dialog) { dialogs.show(edit game, dialog) }
   })
 }
 
-fn too_small() {
+fn too_small(edit game: App) {
+  if game.dialog() == :quitting { return dialogs.show_plain_question(edit game) }
+
   ui.text(
     "The Marble Works needs {screen_width} by {least_height}. Enlarge the window, or press q to quit."
   )
-  if ui.is_pressed(:char('q')) { ui.quit() }
+  if ui.is_pressed(:char('q')) { game.obey(:open(:quitting)) }
 }
 
 fn screen(edit game: App) {

@@ -235,7 +235,7 @@ test "help fits the screen, stops the clock, and takes the keys until it's close
 test "a stray q doesn't lose the game" {
   var player = Player.new()
   player.press("qn")
-  expect not player.session.has_quit() and player.game.dialog is none
+  expect not player.session.has_quit() and player.game.dialog() is none
   player.press("qy")
   expect player.session.has_quit()
 }
