@@ -227,6 +227,34 @@ test "a tie goes to the first side, clockwise from the top" {
   expect winner(:bin(:jeweler), facing, rivals[..2]) == sides[1]
 }
 
+test "a junk chute shares itself between a belt and a hopper, whichever way it was laid" {
+  var floor = Floor.new()
+  lay(edit floor, 0, 1, :east, [:hopper(60), :belt])
+  lay(edit floor, 1, 2, :north, [:hopper(60)])
+  lay(edit floor, 2, 0, :south, [:hopper(60)])
+  lay(edit floor, 2, 1, each(Direction.all), [:scrap])
+  var works = Works.new(floor, 1)
+  works.run_for(120)
+  (belt, hopper) = (works.gauges[grid.at(1, 1)], works.gauges[grid.at(2, 0)])
+  expect (belt.count(:passed), hopper.count(:passed)) == (50, 50)
+}
+
+test "marbles enter a bin by how long they've waited and then clockwise, however it was laid" {
+  (head_start, expected) =
+    each((0, [Direction.north, :east, :south, :west]), (1, [Direction.south, :north, :east, :west]))
+  var floor = Floor.new()
+  floor.place(grid.at(5, 3), :bin(:gardener), each(Direction.all))
+  for side in Direction.all {
+    since = if side is :south { 1 - head_start } else { 1 }
+    put(edit floor, grid.at(5 + side.across, 3 + side.down), :belt, side.opposite(), 180, since)
+  }
+
+  var works = Works { ..Works.new(floor, 1), now: 5 }
+  works.run_for(1)
+  entered = works.floor.tiles[grid.at(5, 3)].load
+  expect entered.map(rider => Direction.all[rider.marble.number]) == expected
+}
+
 test "the starter sends large marbles round again, and fills its first order by itself" {
   var works = Works.new(starter.one_loop(), each(1, 2, 3))
   works.run_for(48)
