@@ -154,11 +154,12 @@ fn wanted_square(floor: Floor, from: Int, now: Int) -> Int? {
 // The square whose marble has the right of way into this one.
 fn feeder(floor: Floor, to: Int, now: Int) -> Int? {
   (across, down) = step(floor.tiles[to].facing)
+  has_behind = floor.tiles[to].piece is not :bin(_) | :scrap
   var best: Int? = none
   for side in clockwise {
     from = neighbor(to, step(side)) else continue
     if wanted_square(floor, from, now) != to { continue }
-    if step(side) == (-across, -down) { return from }
+    if has_behind and step(side) == (-across, -down) { return from }
     if best is some(rival) and floor.tiles[rival].load[0].since <= floor.tiles[from].load[0].since {
       continue
     }

@@ -55,13 +55,16 @@ pub spec fn next_square(floor: Floor, from: Spot) -> Spot? {
   if takes_from(floor.tiles[to], way.opposite()) { to } else { none }
 }
 
-// Whether one tile's marble goes before its rival's, into a piece that faces this way. The one from
-// straight behind goes first, then the one that has been on its tile longest, and then the one
-// whose side comes first, clockwise from the north.
-spec fn goes_before(tile: Tile, rival: Tile, facing: Direction) -> Bool {
+// Whether one tile's marble goes before its rival's, into `target`. The one from straight behind
+// goes first, except into a bin or a junk chute. Then comes the one that has been on its tile
+// longest, and then the one whose side comes first, clockwise from the north.
+spec fn goes_before(tile: Tile, rival: Tile, target: Tile) -> Bool {
   way = heading(tile) else return false
   rival_way = heading(rival) else return true
-  if way == facing or rival_way == facing { return way == facing }
+  if target.piece is not :bin(_) | :scrap and (way == target.facing or rival_way == target.facing) {
+    return way == target.facing
+  }
+
   if tile.load[0].since != rival.load[0].since { return tile.load[0].since < rival.load[0].since }
   Int(way.opposite()) < Int(rival_way.opposite())
 }
@@ -74,7 +77,7 @@ pub spec fn wants(floor: Floor, now: Size, from: Spot, to: Spot) -> Bool {
 pub spec fn moves(floor: Floor, now: Size, from: Spot, to: Spot) -> Bool {
   wants(floor, now, from, to) and not is_full(floor.tiles[to]) and every rival in 0..grid.spots {
     if rival != from and wants(floor, now, rival, to) {
-      goes_before(floor.tiles[from], floor.tiles[rival], floor.tiles[to].facing)
+      goes_before(floor.tiles[from], floor.tiles[rival], floor.tiles[to])
     }
   }
 }

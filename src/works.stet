@@ -209,6 +209,20 @@ fn Works.next_feeder(self, to: Spot) -> Spot? {
   feeders.min_by(from => (behind != from, @floor.tiles[from].load[0].since))
 }
 
+// The way that a bin or a junk chute was laid or turned never changes which marble enters it, or
+// any other square.
+pub proof fn hidden_facings_are_ignored(one: Works, other: Works, to: Spot) {
+  require one.now == other.now
+  require every spot, tile in one.floor.tiles {
+    twin = other.floor.tiles[spot]
+    twin.piece == tile.piece
+      and twin.load == tile.load
+      and (twin.facing == tile.facing or tile.piece is :bin(_) | :scrap)
+  }
+
+  claim one.next_feeder(to) == other.next_feeder(to)
+}
+
 fn Works.move_on(edit self, from: Spot, to: Spot) {
   proved require rules.next_square(@floor, from) == to and not rules.is_full(@floor.tiles[to])
 

@@ -192,13 +192,13 @@ fn winner(middle: Piece, facing: Direction, rivals: [Rival]) -> Direction? {
 }
 
 test "a marble from straight behind goes first, however long another has waited" {
-  facing = each(Direction.all)
+  (what, facing) = (each(Piece.belt, :drum(:fine)), each(Direction.all))
   beside = Rival { side: each(facing.left(), facing.right()), ticks: 90 }
   behind = facing.opposite()
-  expect winner(:belt, facing, [beside, Rival { side: behind, ticks: 2 }]) == behind
+  expect winner(what, facing, [beside, Rival { side: behind, ticks: 2 }]) == behind
 
   // It doesn't keep the square until it's ready for it.
-  expect winner(:belt, facing, [beside, Rival { side: behind, ticks: 1 }]) == beside.side
+  expect winner(what, facing, [beside, Rival { side: behind, ticks: 1 }]) == beside.side
 }
 
 test "from the sides, the marble that has been on its own square longest goes first" {
