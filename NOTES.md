@@ -8,6 +8,7 @@
 5. I'm paid for marbles that fit the order, once each, and for no others.
 6. I can't spend money that I don't have, or make any by building and removing things.
 7. Apart from Ctrl-C, no key ends my game except `y` in answer to the question.
+8. The way that a bin or junk chute was laid or turned never changes which marble enters it.
 
 ## Other rules that a player would notice
 - Stone is free. A hopper that's still holding a lump turns the next one away, and that one doesn't count as delivered.
@@ -15,7 +16,7 @@
 - A marble exactly as wide as the gap rolls on. To match, an order for 17–21 mm takes 17.0 and not 21.0, so rails at 17 and 21 sort for it exactly.
 - A marble waits if it's facing a wall, bare floor, a hopper or another piece's way out.
 - When several marbles are ready to enter one square, the one from straight behind goes first. After it comes the one that has been on its own square longest. A tie goes to the one from above, and then from the right, from below and from the left.
-- Bins and junk chutes have a "straight behind" too, though no arrow shows it. They face the way of the piece that they replaced, or on bare floor the way that the last piece was laid or turned, and they can be turned like any other.
+- Bins and junk chutes have no "straight behind", and take from all four sides alike. They keep a facing only to hand it to a piece that's built over them. It's that of the piece that they replaced, or on bare floor the way that the last piece was laid or turned, and they can be turned like any other.
 - Tumbling in a drum counts as time on that square, as crossing it and being held up there do.
 - A marble's time on a square carries over when the piece is replaced, even by a drum. So a drum that's built over a marble that has waited three seconds can shave it at once.
 - A marble takes two ticks to cross a square. A drum keeps it for three seconds, and shaves it as it leaves. One that would be under 6 mm crumbles, and is scrapped.

@@ -71,6 +71,7 @@ These hold for any floor. Those under "Each tick" are claimed of the tick that t
 - A marble on rails either waits or moves one square: down if the opening is wider than it, and otherwise straight on.
 - A marble whose next square is full, or won't take it, stays where it is, and so do those behind it. That holds on the cart's tick too.
 - A marble moves just when it has stayed its time, its next square has room, and it has the right of way that NOTES.md describes. Worn rails keep it longer, and each marble wears them.
+- The way that a bin or a junk chute faces never changes which marble is chosen to enter it.
 - Only a drum changes a marble, by an amount in its grit's range. A marble leaves the floor only with the cart, down a junk chute, or by crumbling in a drum that could have left it under 6 mm.
 - An empty hopper gets a lump whenever one is due, and lumps appear nowhere else.
 

@@ -205,7 +205,26 @@ fn Works.next_feeder(self, to: Spot) -> Spot? {
   if not tile.has_room() { return none }
 
   feeders = grid.neighbors(to).filter(from => @is_ready(from) and @floor.destination(from) == to)
-  behind = grid.beside(to, tile.facing.opposite())
+
+  // Bins and junk chutes take from all four sides alike.
+  behind = if tile.piece is :bin(_) | :scrap {
+    none
+  } else {
+    grid.beside(to, tile.facing.opposite())
+  }
+
+  prove every from in 0..grid.spots { feeders.has(from) == rules.wants(@floor, @now, from, to) }
+  prove every from in feeders {
+    (behind == from)
+      == (tile.piece is not :bin(_) | :scrap and rules.heading(@floor.tiles[from]) == tile.facing)
+  }
+
+  prove every side: Direction {
+    if grid.beside(to, side) is some(from) and rules.wants(@floor, @now, from, to) {
+      rules.heading(@floor.tiles[from]) == side.opposite()
+    }
+  }
+
   feeders.min_by(from => (behind != from, @floor.tiles[from].load[0].since))
 }
 
@@ -221,6 +240,18 @@ pub proof fn hidden_facings_are_ignored(one: Works, other: Works, to: Spot) {
   }
 
   claim one.next_feeder(to) == other.next_feeder(to)
+
+  prove every from in 0..grid.spots {
+    rules.heading(one.floor.tiles[from]) == rules.heading(other.floor.tiles[from])
+  }
+
+  prove every from in 0..grid.spots {
+    rules.wants(one.floor, one.now, from, to) == rules.wants(other.floor, other.now, from, to)
+  }
+
+  prove every from in 0..grid.spots {
+    rules.moves(one.floor, one.now, from, to) == rules.moves(other.floor, other.now, from, to)
+  }
 }
 
 fn Works.move_on(edit self, from: Spot, to: Spot) {
