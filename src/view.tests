@@ -185,6 +185,30 @@ test "trouble is announced, and n takes the cursor to it" {
   expect player.game.cursor == grid.at(3, 1) and not player.screen().contains("n: go")
 }
 
+// The two rows of cells that a square of the floor takes up, in a window of 80 by 24.
+fn Player.square(edit self, spot: grid.Spot) -> List<Text> {
+  (left, top) = (4 * grid.column_of(spot), 1 + 2 * grid.row_of(spot))
+  screen = @screen()
+  screen.lines()[top..top + 2]
+    .map(line => line.char_list()[left..left + 4].map(cell => "{cell}").join(""))
+}
+
+test "a bin of misfits still shows whose it is, and what it earns" {
+  var player = Player.new()
+  player.press(each("v>+", "v>+v"))
+  player.skip(74s)
+  square = player.square(grid.at(6, 2))
+  expect square[0].contains("!") and square[0].contains("B") and square[1] == "$0  "
+}
+
+test "troubled rails that face left still show their arrow, their lump and their gap" {
+  var player = Player.new()
+  player.press("<<<<<xvvv>>>har")
+  player.skip(10s)
+  lump = player.game.tile().load[0].marble
+  expect player.square(player.game.cursor) == ["←!{lump.width / 10}", "▲13 "]
+}
+
 test "a locked loop still shows which way it runs, and n and e clear it" {
   var player = Player.new()
   player.press("<<<<<+++++++")
