@@ -35,7 +35,16 @@ pub fn draw(edit frame: Frame, game: App) {
 
   for alert in advice.alerts(game.works) {
     (column, row) = corner(alert.spot)
-    frame.put(column, row, "!", bold(paint.night, paint.alarm))
+    frame.put(column + mark_column(tiles[alert.spot]), row, "!", bold(paint.night, paint.alarm))
+  }
+}
+
+// Where the mark goes in a square's top row, so that it hides nothing that's needed for the mend.
+fn mark_column(tile: Tile) -> Int {
+  match tile.piece {
+    :bin(_) => tile_width - 1              // the far end of the heap
+    :rail(_) if tile.facing is :west => 1  // the marble's dot, after the arrow
+    :bare | :hopper(_) | :belt | :drum(_) | :rail(_) | :scrap => 0
   }
 }
 
