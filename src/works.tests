@@ -295,6 +295,30 @@ test "taking one customer's next order leaves the other customers' bins alone" {
   expect works.cash == 150 + [2, 3, 4][Int(customer)]
 }
 
+// A customer's account, once this order and those before it are filled.
+fn filled_account(customer: Customer, stage: orders.Stage) -> Account {
+  var account = Account.new(customer)
+  for _ in 0..=stage {
+    if account.is_filled() { account.take_next_order() }
+    _ = account.buy(List.filled(account.order().count, account.order().low))
+  }
+
+  account
+}
+
+test "taking the garden shop's fourth order pays for each of its bins under the third" {
+  var floor = Floor.new()
+  fill(edit floor, 0, :bin(:gardener), :east, [180, 190, 200], :south)
+  fill(edit floor, 1, :bin(:gardener), :east, [195], :south)
+  var works = Works.new(floor, 1)
+  works.accounts[0] = filled_account(:gardener, 2)
+
+  expect works.take_next_order(:gardener)
+  expect works.cash == 150 + 6 and works.floor.sold == 2 and works.floor.scrapped == 2
+  account = works.account(:gardener)
+  expect account.stage == 3 and account.shipped == 0 and account.order().count == 50
+}
+
 test "the game is won by the twelfth order, and not before" {
   var works = Works.new(Floor.new(), 1)
   for customer in Customer.all {
