@@ -9,6 +9,7 @@
 6. I can't spend money that I don't have, or make any by building and removing things.
 7. Apart from Ctrl-C, no key ends my game except `y` in answer to the question.
 8. The way that a bin or junk chute was laid or turned never changes which marble enters it.
+9. Taking a next order pays me exactly what that customer's bins were worth under the old one.
 
 ## Other rules that a player would notice
 - Stone is free. A hopper that's still holding a lump turns the next one away, and that one doesn't count as delivered.
@@ -23,7 +24,7 @@
 - A run of rails is a straight line of sections that face the same way. No section can be set narrower than the one before it, and widening one pushes open those after it. Wear can still leave a section wider than the next.
 - Rails open by 0.1 mm for every 30 marbles, up to 1.5 mm, and take a tick longer to cross at each 0.5 mm. Mending costs $1 for each 0.2 mm or part of it, and the same is taken off their refund.
 - Each misfit takes $2 off its bin's load, but a load never costs the player money.
-- Taking a customer's next order first sells what's in their bins against the old one.
+- Taking a customer's next order first sells what's in their bins against the old one. Each bin is a load of its own.
 - Replacing or removing a piece scraps the marbles that the new one has no room for.
 - The works stands still while a dialog is open or the window is too small.
 - `q` only ever asks, at any window size and over any dialog. Another `q` or a resize leaves the question open. `n` or Escape goes back to whatever it covered, which may be the help or the news of a win. A window that's too small shows the question in plain text, as far as it fits.

@@ -77,16 +77,16 @@ These hold for any floor. Those under "Each tick" are claimed of the tick that t
 
 **Money**
 - The cart counts as sold just the marbles that fit the order of the bin that they're in. Each load pays exactly their price, or half of it once the order is filled, less the charge for misfits. The bonus comes only with the load that fills the order.
-- Taking a customer's next order sells their own bins against the old one. It touches no other square, and no other customer's order.
+- Taking a customer's next order sells their own bins against the old one, and adds exactly the sum of those loads' pay to your cash. It touches no other square, and no other customer's order.
 - Your cash plus the resale value of your pieces only rises when marbles are sold. Building, removing, adjusting and mending leave it just as it was, and a change that you can't afford is refused.
 
 The proofs take the tables of prices and orders, and what a piece resells for, from the code that they check. They say nothing about a call that panics.
 
 ## What's only tested
-- That the cash from a tick, or from taking a next order, is the sum of its loads' pay, that an order keeps its progress from tick to tick, and that the drums' shaves are uneven. An independent audit works out each marble's place and the cash after a tick, on random floors and under random commands, and so checks the proved rules a second way.
+- That the cash from a tick is the sum of its loads' pay, that an order keeps its progress from tick to tick, and that the drums' shaves are uneven. An independent audit works out each marble's place and the cash after a tick or a next order, on random floors and under random commands, and so checks the proved rules a second way.
 - That each command makes the change that was asked for, that runs of rails widen, which squares `e` empties, and resale values.
 - That the screen shows the counts, the cash and the orders that were worked out.
-- The charts, the warnings, the keys, the clock and winning. One test wins a whole game by its keys.
+- The charts, the warnings and what their marks cover, the keys and the question before quitting, the clock and winning. One test wins a whole game by its keys.
 
 ## What's checked as the game runs
 Overflow, indexes and ranges that the compiler couldn't prove safe, such as that cash is never negative.

@@ -69,6 +69,17 @@ pub fn App.close_dialog(edit self) { _ = @open_dialogs.pop() }
 pub fn App.clear_notice(edit self) { @notice.clear() }
 
 pub fn App.obey(edit self, command: Command) {
+  // Taking a next order pays exactly what that customer's bins were worth under the old one.
+  spec before = old @works
+  claim if command is :next_order(customer) {
+    @works.cash - before.cash
+      == if before.account(customer).has_next_order() {
+        before.owed_for(customer, before.floor.tiles)
+      } else {
+        0
+      }
+  }
+
   @commands_given += 1
   @clear_notice()
   scrapped = @works.floor.scrapped

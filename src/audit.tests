@@ -4,7 +4,7 @@ import ./app { Command }
 import ./floor { Floor, Tile }
 import ./grid { Direction }
 import ./marble { Marble }
-import ./piece { Piece }
+import ./piece { Customer, Piece }
 import ./rail { Rail }
 import ./works { Works }
 
@@ -54,9 +54,24 @@ pub fn audit_command(before: Works, after: Works, command: Command, cursor: Int)
     expect spot == cursor or (tile.piece.kind() == was.piece.kind() and tile.facing == was.facing)
   }
 
-  if command is not :next_order(_) {
+  if command is :next_order(customer)
+      and after.account(customer).stage > before.account(customer).stage {
+    expect after.cash == before.cash + surplus_pay(before, customer)
+  } else {
     expect worth(after) == worth(before) and after.floor.sold == before.floor.sold
   }
+}
+
+// What a customer whose order is filled pays for all their bins.
+fn surplus_pay(factory: Works, customer: Customer) -> Int {
+  order = factory.account(customer).order()
+  var total = 0
+  for tile in factory.floor.tiles.filter(tile => tile.piece == :bin(customer)) {
+    fits = tile.load.count(rider => order.low <= rider.marble.width < order.high)
+    total += max(fits * (order.price / 2) - 2 * (tile.load.size - fits), 0)
+  }
+
+  total
 }
 
 // The locked loop that a square is in, or else just that square.

@@ -331,6 +331,11 @@ fn Works.collect(edit self, spot: Spot, customer: Customer) {
     other == customer or @account(other) == (old self).account(other)
   }
 
+  // An order that's filled stays just as it is.
+  claim if (old self).account(customer).is_filled() {
+    @account(customer) == (old self).account(customer)
+  }
+
   // Money comes in only for marbles that fit, and they leave the floor as they're paid for.
   claim @floor.sold - old @floor.sold == (old @floor).tiles[spot].load.count(
     rider => (old self).account(customer).order().fits(rider.marble.width)
@@ -361,6 +366,15 @@ fn Works.collect(edit self, spot: Spot, customer: Customer) {
   @gauges[spot].note_pay(receipt.pay, @now)
   @floor.clear(spot, sold: receipt.sold)
   @cash += receipt.pay + receipt.bonus
+}
+
+// What a customer owes for their own bins among these tiles, if their order is already filled.
+pub spec fn Works.owed_for(self, customer: Customer, tiles: [Tile]) -> Int {
+  tiles.sum(tile => if tile.piece == :bin(customer) {
+    @account(customer).owes(@saleable(tile), tile.load.size - @saleable(tile))
+  } else {
+    0
+  })
 }
 
 // Returns false if the customer has no new order yet. Their bins are collected first, since what's
@@ -395,8 +409,15 @@ pub fn Works.take_next_order(edit self, customer: Customer) -> Bool {
       })
   }
 
+  // They pay exactly what those bins were worth under it.
+  claim if result {
+    @cash - old @cash == (old self).owed_for(customer, (old @floor).tiles)
+  }
+
   if not @account(customer).has_next_order() { return false }
   for spot in 0..grid.spots {
+    invariant @account(customer) == account
+    invariant @cash - old @cash == (old self).owed_for(customer, (old @floor).tiles[..spot])
     invariant every later in spot..grid.spots { @floor.tiles[later] == (old @floor).tiles[later] }
     invariant @floor.sold - old @floor.sold
       == (old @floor).tiles[..spot].sum(tile => if tile.piece == :bin(customer) {

@@ -1,4 +1,4 @@
-import ./audit { audit_tick }
+import ./audit { audit_command, audit_tick }
 import ./starter { lay }
 
 fn Works.run_for(edit self, seconds: Size) {
@@ -317,6 +317,29 @@ test "taking the garden shop's fourth order pays for each of its bins under the 
   expect works.cash == 150 + 6 and works.floor.sold == 2 and works.floor.scrapped == 2
   account = works.account(:gardener)
   expect account.stage == 3 and account.shipped == 0 and account.order().count == 50
+}
+
+test "every next order pays what that customer's bins were worth, whatever they hold" (seed: u32) {
+  set_time_limit(120s)
+  var rng = random.new(seed)
+  for customer in Customer.all {
+    for stage in 0..orders.orders_each {
+      account = filled_account(customer, stage)
+      order = account.order()
+      var floor = Floor.new()
+      for spot in 0..grid.columns {
+        widths =
+          List.filled_by(rng.below(13), _ => Width(rng.between(order.low - 5, order.high + 5)))
+        fill(edit floor, spot, :bin(Customer.all[rng.below(3)]), :east, widths, :south)
+      }
+
+      var works = Works.new(floor, 1)
+      works.accounts[Int(customer)] = account
+      before = copy works
+      expect works.take_next_order(customer) == (stage < 3)
+      audit_command(before, works, :next_order(customer), 0)
+    }
+  }
 }
 
 test "the game is won by the twelfth order, and not before" {
