@@ -52,8 +52,16 @@ fn main() {
   wait_for(terminal, edit screen, "on belts".pad_end(19) + "97")
   terminal.add(" ".bytes)
   wait_for(terminal, edit screen, "PAUSED")
-  terminal.add("q".bytes)
+
+  // A held q only asks, and the question outlasts a resize.
+  terminal.add("qqqqq".bytes)
   wait_for(terminal, edit screen, "Close the works?")
+  if Exec.resize(terminal, 20, 60) is not :done { panic("it couldn't be resized") }
+  wait_for(terminal, edit screen, "Close the works? y quits")
+  terminal.add("\x1b".bytes)
+  wait_for(terminal, edit screen, "needs 80 by 24")
+  terminal.add("qq".bytes)
+  wait_for(terminal, edit screen, "Close the works? y quits")
   terminal.add("y".bytes)
 
   // Read to the end, since it can't end while the terminal's buffer is full.
