@@ -10,6 +10,9 @@
 7. Apart from Ctrl-C, no key ends my game except `y` in answer to the question.
 8. The way that a bin or junk chute was laid or turned never changes which marble enters it.
 9. Taking a next order pays me exactly what that customer's bins were worth under the old one.
+10. A game that's saved and reopened goes on exactly as if I had never left. No lump, marble or dollar is gained, lost or redrawn.
+11. However the program is stopped, my save is a whole earlier one or a whole newer one. Only that game's own play, or `--delete`, ever changes it.
+12. Every rule that holds in a new game holds in a reopened one.
 
 ## Other rules that a player would notice
 - Stone is free. A hopper that's still holding a lump turns the next one away, and that one doesn't count as delivered.
@@ -32,3 +35,10 @@
 - A troubled square shows its `!` within that square. The mark never covers a customer's letter, a facing arrow, the rails' triangle, a setting, a drum's count, a bin's earnings or the size of a marble at rest.
 - A marble counts as having come round again however long its lap took.
 - The reply to a key stays for four seconds, or until the next command.
+- The welcome back takes the place of the row of prices, so that it hides no warning. It stays until the first command.
+- A save is also tried every five seconds, and before Ctrl-Z suspends the game. Play doesn't wait for the disk, but the question before quitting does, so that what it says is true.
+- A game that's just as its save has it counts as saved, even on a full disk.
+- Quitting tries once more to save, and that try decides the status after `y`. If it fails after Ctrl-C or a signal, the reason is printed and the status is the usual one.
+- If "Not saved" has no room in the top line, the figures there close up. A window that's too small shows it above its message, if it has two rows.
+- A save breaks the game's rules if its counts don't add up, a square is overfull, a marble is in two places, a setting is one that no key gives, a run of rails narrows, or anything is dated after the clock. So does one with more lumps, progress or money than its clock and its sales could have brought.
+- A game that's open in another terminal is refused for that first, with status 1, even with `--seed`. An unreadable save counts as already saved.
