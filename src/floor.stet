@@ -1,5 +1,6 @@
 // Where every piece and every marble is. Only this module can move a marble, so the rules that are
 // claimed here hold whatever the rest of the program does.
+import bytes { Bytes }
 import ./grid { Direction, Spot }
 import ./marble { Marble, Width }
 import ./piece { Kind, Piece }
@@ -36,8 +37,10 @@ pub type Floor {
   // No marble ever grows, or comes back once it has left.
   claim every method { none_grew(old self, self) }
 
-pub spec fn Floor.copies_of(self, number: Size) -> Int {
-  @tiles.sum(tile => tile.load.count(rider => rider.marble.number == number))
+pub spec fn Floor.copies_of(self, number: Size) -> Int { copies_among(@tiles, number) }
+
+spec fn copies_among(tiles: [Tile], number: Size) -> Int {
+  tiles.sum(tile => tile.load.count(rider => rider.marble.number == number))
 }
 
 // The width of the marble with this number, wherever it is, or 0 if it isn't on the floor.
@@ -60,6 +63,66 @@ pub spec fn only_changed(before: Floor, after: Floor, spot: Spot) -> Bool {
 }
 
 pub fn Floor.new() -> Floor { Floor { tiles: List.filled(grid.spots, Tile {}) } }
+
+// A floor as a save describes it, which may break any of the claims above.
+pub data Inventory { tiles: List<Tile>, delivered: Size, sold: Size, scrapped: Size }
+
+Inventory is Bytes
+pub Floor is Bytes
+
+pub Floor is StandIn {
+  is_lossless = true
+
+  fn stand_in(self) -> Inventory {
+    Inventory { tiles: @tiles, delivered: @delivered, sold: @sold, scrapped: @scrapped }
+  }
+
+  fn from_stand_in(take inventory: Inventory) -> Floor? {
+    Inventory { tiles, delivered, sold, scrapped } = take inventory
+    if tiles.size != grid.spots { return none }
+    if tiles.any(tile => tile.load.size > tile.piece.kind().room) { return none }
+    if delivered != tiles.sum(tile => tile.load.size) + sold + scrapped { return none }
+    if not has_distinct_marbles(tiles, delivered) { return none }
+    Floor { tiles, delivered, sold, scrapped }
+  }
+}
+
+// No floor that the game can make is refused.
+pub proof fn floor_reads_back(floor: Floor) {
+  claim bytes.try_decode<Floor>(bytes.encode(floor)) == floor
+}
+
+// Whether each marble is one that was delivered, and is in just one place.
+fn has_distinct_marbles(tiles: [Tile], delivered: Size) -> Bool {
+  claim result == every number: Size {
+    copies_among(tiles, number) <= if number < delivered { 1 } else { 0 }
+  }
+
+  var seen = Set<Size>()
+  for spot, tile in tiles {
+    invariant every number in seen { number < delivered }
+    invariant every number: Size {
+      copies_among(tiles[..spot], number) == if seen.has(number) { 1 } else { 0 }
+    }
+
+    for place, rider in tile.load {
+      invariant every number in seen { number < delivered }
+      invariant every number: Size {
+        copies_among(tiles[..spot], number)
+            + tile.load[..place].count(earlier => earlier.marble.number == number)
+          == if seen.has(number) { 1 } else { 0 }
+      }
+
+      if rider.marble.number >= delivered or not seen.add(rider.marble.number) {
+        prove copies_among(tiles, rider.marble.number)
+          > if rider.marble.number < delivered { 1 } else { 0 }
+        return false
+      }
+    }
+  }
+
+  true
+}
 
 // Where the lumps are, as the player is told.
 pub data Tally { on_belts: Int, in_machines: Int, in_bins: Int, sold: Int, scrapped: Int }

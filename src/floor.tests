@@ -68,3 +68,40 @@ test "a marble that crumbles, or whose piece is taken away, is counted as scrap"
   floor.place(bin, :bare, :south)
   expect floor.scrapped == 4 and floor.delivered == 4 and floor.sold == 0
 }
+
+// Has a marble in each of two bins and on the belt, and has sold one and scrapped one.
+fn stocked_sorter() -> Floor {
+  var floor = sorter()
+  for width in [100, 100, 150, 200, 250] { _ = roll(edit floor, width) }
+  floor.clear(grid.at(1, 1), sold: 1)
+  floor
+}
+
+fn read_back(inventory: Inventory) -> Floor? { bytes.try_decode<Floor>(bytes.encode(inventory)) }
+
+test "a floor is read back as it was written" {
+  floor = stocked_sorter()
+  expect bytes.try_decode<Floor>(bytes.encode(floor)) == floor
+  expect read_back(floor.stand_in()) == floor
+}
+
+type Forgery = extra_lump | extra_sale | crowded_belt | on_bare_floor | twin | undelivered | short
+
+test "a floor that breaks a rule isn't read" {
+  var forged = stocked_sorter().stand_in()
+  (belt, bin) = (grid.at(4, 0), grid.at(2, 1))
+  match each(Forgery.all) {
+    :extra_lump => forged.delivered += 1
+    :extra_sale => forged.sold += 1
+    :crowded_belt => {
+      rider = forged.tiles[bin].load.remove(0)
+      forged.tiles[belt].load.push(rider)
+    }
+    :on_bare_floor => forged.tiles[belt].piece = :bare
+    :twin => forged.tiles[bin].load = forged.tiles[belt].load
+    :undelivered => forged.tiles[belt].load[0].marble = Marble.new(forged.delivered, 250)
+    :short => _ = forged.tiles.pop()
+  }
+
+  expect read_back(forged) is none
+}

@@ -1,4 +1,5 @@
 // A piece of stone, from the rough lump to the finished marble.
+import bytes { Bytes }
 
 // Every length is in tenths of a millimeter. Stone that's ground below `smallest` crumbles.
 pub const smallest = 60
@@ -11,6 +12,8 @@ pub type Width = Int where smallest <= it <= largest
 pub type Marble { pub readonly number: Size, pub readonly width: Width, pub readonly grinds: Size }
   // A marble never grows larger.
   claim every method { @width <= old @width and @number == old @number }
+
+pub Marble is Bytes
 
 pub fn Marble.new(number: Size, width: Width) -> Marble { Marble { number, width, grinds: 0 } }
 
