@@ -1,4 +1,5 @@
 // A game in progress, and what the player can do to it. This module knows nothing about the screen.
+import bytes { Bytes }
 import ./advice { Alert }
 import ./floor { Tile, none_grew }
 import ./grid { Direction, Spot }
@@ -51,6 +52,35 @@ pub type App {
   claim every method { none_grew(old @works.floor, @works.floor) }
 
 pub fn App.new(seed: Int) -> App { App { works: Works.new(starter.one_loop(), seed) } }
+
+// All of a game that's kept from one sitting to the next.
+pub data Progress {
+  works: Works,
+  cursor: Spot,
+  heading: Direction,
+  speed: Size,
+  frames_since_tick: Size,
+}
+
+pub Progress is Bytes { is_saved = true }
+
+pub fn App.progress(self) -> Progress {
+  Progress {
+    works: @works,
+    cursor: @cursor,
+    heading: @heading,
+    speed: @speed,
+    frames_since_tick: @frames_since_tick,
+  }
+}
+
+pub fn App.reopen(take progress: Progress) -> App {
+  claim identical(result.progress(), old progress)
+  claim result.is_paused and not result.shows_report and result.dialog() is none
+
+  Progress { works, cursor, heading, speed, frames_since_tick } = take progress
+  App { works, cursor, heading, speed, frames_since_tick, is_paused: true }
+}
 
 pub fn App.next_frame(edit self) {
   @frames_since_tick += @speed

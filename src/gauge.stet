@@ -1,4 +1,5 @@
 // What has happened on one square in the last minute. The charts are drawn from these.
+import bytes { Bytes }
 import ./grid { Spot }
 import ./marble { Marble, Width }
 import ./piece
@@ -27,6 +28,8 @@ pub type Gauge {
   // The numbers of the marbles that have been here. A lap can take longer than a reading is kept.
   visitors: List<Size> = [],
 }
+
+pub Gauge is Bytes
 
 pub fn Gauge.new() -> Gauge { Gauge {} }
 

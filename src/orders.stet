@@ -1,4 +1,5 @@
 // What the customers want, and what they pay for a bin of marbles. Money is in whole dollars.
+import bytes { Bytes }
 import ./marble { Width }
 import ./piece { Customer }
 
@@ -41,6 +42,8 @@ pub type Account {
   pub readonly shipped: Size = 0,
 }
   claim @shipped <= @order().count
+
+pub Account is Bytes
 
 pub fn Account.new(customer: Customer) -> Account { Account { customer } }
 pub fn Account.order(self) -> Order { book(@customer, @stage) }

@@ -1,6 +1,7 @@
 // The running factory: its floor, its customers, its money and its clock.
 part building
 
+import bytes { Bytes }
 import random
 import ./floor { Floor, Tile, none_grew, only_changed }
 import ./gauge { Fate, Gauge }
@@ -32,6 +33,8 @@ pub type Works {
     @floor.sold >= old @floor.sold
       and (@floor.sold > old @floor.sold or @worth() <= (old self).worth())
   }
+
+pub Works is Bytes
 
 pub fn Works.new(take floor: Floor, seed: Int) -> Works {
   Works {

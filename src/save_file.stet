@@ -1,0 +1,39 @@
+// The bytes of a save: a signature, the format's number, the game, and a CRC-32 of all of those.
+import bytes
+import crc
+import ./app { Progress }
+
+const signature = "The Marble Works\n"
+
+// Raise this when an older program could no longer read what's saved. The bytes around the game
+// have to stay as they are, so that it can tell a later format from damage.
+const format_number: u8 = 1
+
+const checksum_size = 4
+
+pub table Flaw | message: LogLine {
+  damaged      | "it's cut short or corrupted"
+  later_format | "it was saved by a later version of the game"
+  breaks_rules | "it describes a works that breaks the game's rules"
+}
+
+pub fn encode(progress: Progress) -> List<u8> { wrap(format_number, bytes.encode(progress)) }
+
+pub fn decode(saved: [u8]) -> Progress {
+  (number, contents) = unwrap(saved) else fail Flaw.damaged
+  if number != format_number { fail Flaw.later_format }
+  bytes.try_decode<Progress>(contents) else fail Flaw.breaks_rules
+}
+
+fn wrap(number: u8, contents: [u8]) -> List<u8> {
+  body = signature.bytes + [number] + contents
+  body + crc.crc32(0, body).le_bytes()
+}
+
+// Returns the format's number and the game's bytes, or none if the save isn't whole.
+fn unwrap(saved: [u8]) -> (u8, [u8])? {
+  body = try saved.slice(0, saved.size - checksum_size)
+  if saved.le32(body.size) != crc.crc32(0, body) { return none }
+  rest = try body.strip_prefix(signature)
+  (try rest.first(), rest[1..])
+}
