@@ -1,4 +1,5 @@
 import ./audit { audit_command, audit_rails, audit_tick }
+import ./soundness { is_sound }
 
 test "the player is told when a change scraps marbles" {
   var game = App.new(1)
@@ -54,6 +55,7 @@ fn play_audited(edit game: App, commands: [Command]) {
     game.obey(command)
     audit_command(before, game.works, command, cursor)
     audit_rails(game.works.floor)
+    expect is_sound(game.progress())
     for _ in 0..3 {
       before = game.works
       game.works.tick()
@@ -86,6 +88,7 @@ test "rails widen along their run, however they're laid, turned and set" (steps:
     })
 
     audit_rails(game.works.floor)
+    expect is_sound(game.progress())
   }
 }
 

@@ -45,7 +45,7 @@ fn Works.refit(edit self, spot: Spot, what: Piece, facing: Direction) {
 }
 
 // The section that comes just before this square in a straight run of rails.
-fn Works.rail_behind(self, spot: Spot, facing: Direction) -> Rail? {
+pub fn Works.rail_behind(self, spot: Spot, facing: Direction) -> Rail? {
   tile = @floor.tiles[try grid.beside(spot, facing.opposite())]
   if tile.facing == facing and tile.piece is :rail(section) { section } else { none }
 }

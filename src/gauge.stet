@@ -65,6 +65,18 @@ pub fn Gauge.forget_gone(edit self, on_floor: Set<Size>) {
   @visitors.retain(number => on_floor.has(number))
 }
 
+// Whether a works could have these records at this tick. It has delivered this many lumps, and
+// been paid at most `most_paid`.
+pub fn Gauge.is_possible(self, now: Size, delivered: Size, most_paid: Int) -> Bool {
+  @readings.all(reading => 0 <= now - reading.at < piece.ticks_per_minute)
+    and @payments.all(payment => 0 <= now - payment.at < piece.ticks_per_minute)
+    and @hold_ups.all(hold_up => 0 <= now - hold_up.at < watched_ticks)
+    and @hold_ups.size <= watched_ticks
+    and @readings.all(reading => reading.number < delivered)
+    and @visitors.all(number => number < delivered)
+    and @payments.sum(payment => i128(payment.dollars)) <= most_paid
+}
+
 pub fn Gauge.count(self, fate: Fate) -> Size { @readings.count(reading => reading.fate == fate) }
 pub fn Gauge.income(self) -> Int { @payments.sum(payment => payment.dollars) }
 pub fn Gauge.percent_held_up(self) -> Int { 100 * @hold_ups.size / watched_ticks }

@@ -53,6 +53,15 @@ pub fn Account.orders_filled(self) -> Size {
   @stage + if @is_filled() { 1 } else { 0 }
 }
 
+// The marbles that have gone toward all of this customer's orders so far.
+pub fn Account.shipped_in_all(self) -> Int {
+  List.filled_by(@stage, stage => Int(book(@customer, stage).count)).sum() + @shipped
+}
+
+pub fn Account.bonuses_paid(self) -> Int {
+  List.filled_by(@orders_filled(), stage => Int(book(@customer, stage).bonus)).sum()
+}
+
 pub fn Account.has_next_order(self) -> Bool { @is_filled() and @stage + 1 < orders_each }
 
 pub fn Account.take_next_order(edit self) {

@@ -2,6 +2,7 @@
 import bytes
 import crc
 import ./app { Progress }
+import ./soundness { is_sound }
 
 const signature = "The Marble Works\n"
 
@@ -17,12 +18,18 @@ pub table Flaw | message: LogLine {
   breaks_rules | "it describes a works that breaks the game's rules"
 }
 
-pub fn encode(progress: Progress) -> List<u8> { wrap(format_number, bytes.encode(progress)) }
+// Fails for a game that couldn't be reopened, so that it never takes the place of one that can.
+pub fn encode(progress: Progress) -> List<u8> {
+  if not is_sound(progress) { fail Flaw.breaks_rules }
+  wrap(format_number, bytes.encode(progress))
+}
 
 pub fn decode(saved: [u8]) -> Progress {
   (number, contents) = unwrap(saved) else fail Flaw.damaged
   if number != format_number { fail Flaw.later_format }
-  bytes.try_decode<Progress>(contents) else fail Flaw.breaks_rules
+  progress = bytes.try_decode<Progress>(contents) else fail Flaw.breaks_rules
+  if not is_sound(progress) { fail Flaw.breaks_rules }
+  progress
 }
 
 fn wrap(number: u8, contents: [u8]) -> List<u8> {

@@ -1,4 +1,13 @@
+import bytes { Bytes }
+import random
 import ./app { App, Command }
+import ./floor { Inventory, Rider }
+import ./gauge { Gauge }
+import ./grid
+import ./marble { Marble }
+import ./orders { Account }
+import ./rail { Rail }
+import ./works { Works }
 
 fn run_for(edit game: App, frames: Size) {
   for _ in 0..frames { game.next_frame() }
@@ -69,4 +78,105 @@ test "a save in a later format is told apart from a damaged one" {
   contents = bytes.encode(opening().progress())
   expect decode(wrap(1, contents)).works.cash == 294
   expect decode(wrap(2, contents)) fails :later_format
+}
+
+// This is written just as a Works is, but anything can be put in it.
+data ForgedWorks {
+  floor: Inventory,
+  accounts: [Account; 3],
+  cash: Size,
+  now: Size,
+  gauges: List<Gauge>,
+  rng: random.Rng,
+}
+
+data Forged is Bytes {
+  works: ForgedWorks,
+  cursor: Int,
+  heading: grid.Direction,
+  speed: Size,
+  frames_since_tick: Size,
+}
+
+fn forged_opening() -> Forged {
+  bytes.try_decode<Forged>(bytes.encode(opening().progress())) else panic("the types differ")
+}
+
+fn Forged.saved(self) -> List<u8> { wrap(format_number, bytes.encode(self)) }
+
+type Forgery =
+  | extra_lump
+  | two_on_a_belt
+  | marble_from_the_future
+  | marble_that_grew
+  | marble_never_ground
+  | odd_feed
+  | odd_gap
+  | narrowing_rails
+  | swapped_customers
+  | order_without_sales
+  | money_from_nowhere
+  | free_hoppers
+  | lumps_from_nowhere
+  | endless_clock
+  | chart_from_the_future
+  | stale_chart
+  | unknown_visitor
+  | endless_hold_up
+  | unearned_income
+  | missing_gauge
+  | cursor_off_the_floor
+  | odd_speed
+  | overdue_tick
+
+fn Forged.tamper(edit self, forgery: Forgery) {
+  edit factory = @works
+  edit tiles = factory.floor.tiles
+  (belt, drum, first_rails) = (grid.at(1, 1), grid.at(3, 1), grid.at(5, 1))
+  (stone, now) = (tiles[drum].load[0].marble, factory.now)
+  match forgery {
+    :extra_lump => factory.floor.delivered += 1
+    :two_on_a_belt => {
+      expect tiles[drum].load.size == 2 and tiles[belt].load.is_empty()
+      tiles[belt].load = replace(edit tiles[drum].load, [])
+    }
+    :marble_from_the_future => tiles[drum].load[0].since = now + 1
+    :marble_that_grew => {
+      tiles[drum].load[0].marble = Marble.new(stone.number, 299)
+      expect tiles[drum].load[0].marble.grind(0)
+    }
+    :marble_never_ground => tiles[drum].load[0].marble = Marble.new(stone.number, 219)
+    :odd_feed => tiles[grid.at(0, 1)].piece = :hopper(26)
+    :odd_gap => tiles[first_rails].piece = :rail(Rail { gap: 171 })
+    :narrowing_rails => tiles[first_rails].piece = :rail(Rail { gap: 215 })
+    :swapped_customers => factory.accounts.swap(0, 1)
+    :order_without_sales => _ = factory.accounts[2].buy([100])
+    :money_from_nowhere => factory.cash += 100
+    :free_hoppers => tiles[grid.at(0, 6)].piece = :hopper(20)
+    :lumps_from_nowhere => {
+      factory.floor.delivered += 1_000_000
+      factory.floor.scrapped += 1_000_000
+    }
+    :endless_clock => (factory.now, factory.gauges) = (Size.largest(), List.filled(98, Gauge.new()))
+    :chart_from_the_future => factory.gauges[belt].note(stone, :passed, now + 1)
+    :stale_chart => factory.gauges[belt].note(stone, :passed, now - 300)
+    :unknown_visitor => factory.gauges[belt].note(Marble.new(31, 250), :passed, now)
+    :endless_hold_up => for _ in 0..51 { factory.gauges[belt].note_hold_up(none, now) }
+    :unearned_income => factory.gauges[belt].note_pay(Size.largest(), now)
+    :missing_gauge => _ = factory.gauges.pop()
+    :cursor_off_the_floor => @cursor = 98
+    :odd_speed => @speed = 3
+    :overdue_tick => @frames_since_tick = 4
+  }
+}
+
+test "a save that's well formed but breaks a rule is refused" {
+  var forged = forged_opening()
+  expect forged.saved() == encode(opening().progress())
+  forged.tamper(each(Forgery.all))
+  expect decode(forged.saved()) fails :breaks_rules
+}
+
+test "a game that couldn't be reopened isn't saved" {
+  expect encode(Progress { ..opening().progress(), speed: 3 }) fails :breaks_rules
 }

@@ -1,5 +1,6 @@
 import ./advice
 import ./grid
+import ./soundness { is_sound }
 
 // A game on a screen with no terminal.
 type Player { game: App, session: ui.Session }
@@ -494,6 +495,7 @@ test "one well-kept loop can fill every order, and that wins the game" {
         expect player.game.works.now < 60 * piece.ticks_per_minute
         player.press("m>m<")
         player.skip(30s)
+        expect is_sound(player.game.progress())
       }
     }
   }

@@ -1,0 +1,64 @@
+// The rules that a saved game is held to, beyond those that its types claim, which are tested as
+// it's read. Play has to keep all of these: a game that breaks one can't be saved or reopened.
+import ./app { Progress }
+import ./floor { Rider }
+import ./grid { Spot }
+import ./marble
+import ./piece { Customer, Grit }
+import ./rail
+import ./starter
+import ./works { Works, resale }
+
+// This takes centuries at top speed. Below it, no count or sum can overflow.
+const unreachable_tick = 1 << 40
+
+pub fn is_sound(progress: Progress) -> Bool {
+  factory = progress.works
+  progress.speed is 1 | 2 | 4 | 8
+    and progress.frames_since_tick < app.frames_per_tick
+    and factory.now < unreachable_tick
+    and factory.floor.delivered <= grid.spots * factory.now
+    and factory.accounts.map(account => account.customer) == Customer.all
+    and factory.accounts.sum(account => account.shipped_in_all()) <= factory.floor.sold
+    and worth(factory) <= worth(Works.new(starter.one_loop(), 0)) + most_paid(factory)
+    and has_sound_squares(factory)
+}
+
+fn worth(factory: Works) -> Int {
+  factory.cash + factory.floor.tiles.sum(tile => resale(tile.piece))
+}
+
+// The most that the marbles sold so far can have brought in. No order pays less than the last.
+fn most_paid(factory: Works) -> Int {
+  top_price = factory.accounts.map(account => account.order().price).max() else 0
+  factory.floor.sold * top_price + factory.accounts.sum(account => account.bonuses_paid())
+}
+
+fn has_sound_squares(factory: Works) -> Bool {
+  for spot, tile in factory.floor.tiles {
+    is_sound_here = has_sound_setting(factory, spot)
+      and tile.load.all(rider => is_sound_rider(rider, factory.now))
+      and factory.gauges[spot].is_possible(factory.now, factory.floor.delivered, most_paid(factory))
+    if not is_sound_here { return false }
+  }
+
+  true
+}
+
+fn has_sound_setting(factory: Works, spot: Spot) -> Bool {
+  tile = factory.floor.tiles[spot]
+  match tile.piece {
+    :hopper(feed) => feed % piece.feed_notch == 0
+    :rail(section) => section.gap % rail.notch == 0
+      and (factory.rail_behind(spot, tile.facing) is not some(before) or before.gap <= section.gap)
+    :bare | :belt | :drum(_) | :bin(_) | :scrap => true
+  }
+}
+
+// It has arrived by now, and its trips through drums could have left a lump this size.
+fn is_sound_rider(rider: Rider, now: Size) -> Bool {
+  stone = rider.marble
+  rider.since <= now
+    and stone.width <= marble.largest - stone.grinds * Grit.fine.least
+    and stone.width >= marble.smallest_lump - stone.grinds * Grit.coarse.most
+}
