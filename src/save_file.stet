@@ -18,6 +18,10 @@ pub table Flaw | message: LogLine {
   breaks_rules | "it describes a works that breaks the game's rules"
 }
 
+pub Flaw is Shown {
+  fn text(self) -> LogLine { @message }
+}
+
 // Fails for a game that couldn't be reopened, so that it never takes the place of one that can.
 pub fn encode(progress: Progress) -> List<u8> {
   if not is_sound(progress) { fail Flaw.breaks_rules }

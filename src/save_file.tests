@@ -7,7 +7,6 @@ import ./grid
 import ./marble { Marble }
 import ./orders { Account }
 import ./rail { Rail }
-import ./works { Works }
 
 fn run_for(edit game: App, frames: Size) {
   for _ in 0..frames { game.next_frame() }

@@ -1,0 +1,240 @@
+// These tests start, stop and reopen the real main on a simulated machine, where several copies of
+// it can share one disk.
+import file_details
+import extra/tui
+import server/scenarios {
+  CommandResult, HostProcess, becomes_true, read_file_bytes, run_command, start_command, wait,
+  write_file,
+}
+import ./main as program
+
+const main_save = "/home/me/.local/state/marble-works/main.save"
+const down = "\x1b[B"
+const left = "\x1b[D"
+
+fn on_a_machine(scene: fn()) {
+  scenarios.run(program.main, autostart: false, settings: ["HOME=/home/me"], scene)
+}
+
+// A run of the program on a terminal of its own.
+type Sitting {
+  process: HostProcess,
+  pane: tui.Pane = tui.Pane.new(80, 24, 0),
+  bytes_seen: Size = 0,
+}
+
+fn Sitting.new(arguments: Str = "") -> Sitting {
+  var sitting = Sitting { process: start_command(arguments, has_terminal: true) }
+  sitting.wait_for("THE MARBLE WORKS")
+  sitting
+}
+
+fn Sitting.screen(edit self) -> Text {
+  output = @process.terminal_output()
+  _ = @pane.push(output.bytes[@bytes_seen..])
+  @bytes_seen = output.size
+  @pane.frame(0).text()
+}
+
+// Looks at every frame, since at top speed the clock shows each second for just two or three.
+fn Sitting.wait_for(edit self, text: Str, time: Duration = 1s) {
+  for _ in 0..time.ms() / 50 {
+    if @screen().contains(text) { return }
+    wait(50ms)
+  }
+
+  expect @screen().contains(text)
+}
+
+fn Sitting.press(edit self, keys: Str, expected: Str) {
+  @process.type_text(keys)
+  @wait_for(expected)
+}
+
+// Lets the works run for about this long, and pauses it when the clock shows `clock`.
+fn Sitting.pause_at(edit self, clock: Str, after: Duration) {
+  wait(after - 1s)
+  @wait_for("orders   {clock} ", 2s)
+  @press(" ", "{clock}   PAUSED")
+}
+
+fn Sitting.quit(edit self) {
+  @press("q", "Close the works?")
+  @process.type_text("y")
+  expect @process.wait_for_exit(1s) == 0
+}
+
+// The floor, the orders, the counts, the chart and the warning.
+fn Sitting.works_shown(edit self) -> Text { @screen().lines()[..22].join("\n") }
+
+fn Sitting.shows(edit self, texts: [Str]) {
+  for text in texts { expect @screen().contains(text) }
+}
+
+// One of the counts beside the floor.
+fn count(title: Str, number: Int) -> Text { title + "{number}".pad_start(21 - title.size) }
+
+fn play_the_opening() -> Sitting {
+  var sitting = Sitting.new("--seed 1")
+  sitting.press("{down}b+", "Bin for B")
+  sitting.pause_at("1:14", after: 74s)
+  sitting
+}
+
+fn save_the_opening() -> List<u8> {
+  var sitting = play_the_opening()
+  sitting.quit()
+  read_file_bytes(main_save) else panic("it wasn't saved")
+}
+
+// Expects the program to end with this status and say why, without taking over the screen.
+fn expect_refusal(arguments: Str, status: Int, reason: Str) {
+  process = start_command(arguments, has_terminal: true)
+  expect process.wait_for_exit(1s) == status
+  expect process.stderr().contains(reason) and not process.terminal_output().contains("\x1b[?1049h")
+}
+
+test "a game comes back as it was left, however often, and goes on as if it never was"
+    with scenarios {
+  set_time_limit(120s)
+  on_a_machine(() => {
+    var sitting = play_the_opening()
+    left_at = sitting.works_shown()
+    for _ in 0..4 {
+      sitting.quit()
+      wait(1h)
+      sitting = Sitting.new()
+      wait(2s)
+      expect sitting.works_shown() == left_at
+    }
+
+    sitting.shows(["$294 ", "1:14   PAUSED", count("sold", 24), count("scrapped", 0)])
+    sitting.shows(["Filled! Next: key 1", " 4/20", "Bin for B", "$24 $80"])
+    sitting.press("\x1b[A", "Rails, 17 mm")
+    sitting.shows(["Worn 0.1 "])
+    sitting.press("\x1b[C", "Rails, 21 mm")
+    sitting.shows(["Worn 0.1 "])
+
+    sitting.press(" ", "×1")
+    sitting.pause_at("2:00", after: 46s)
+    sitting.shows(["$342 ", "delivered     50", count("sold", 44), count("scrapped", 0), " 6/20"])
+  })
+}
+
+test "a locked loop is still locked, and marked, when it's reopened" with scenarios {
+  set_time_limit(120s)
+  on_a_machine(() => {
+    var sitting = Sitting.new("--seed 1")
+    sitting.press("{left}{left}-ttt", "×8")
+    sitting.pause_at("5:22", after: 40s)
+    left_at = sitting.works_shown()
+    sitting.quit()
+
+    sitting = Sitting.new()
+    expect sitting.works_shown() == left_at
+    sitting.shows(["Gridlock: ", "!", "$222 ", "19/20", "delivered     40", count("on belts", 12)])
+    sitting.shows([count("in machines", 7), count("sold", 19), count("scrapped", 2)])
+    sitting.press("e", "Scrapped 17 marbles.")
+  })
+}
+
+test "Ctrl-C, a signal and a closed terminal each save the game as they end it" with scenarios {
+  set_time_limit(120s)
+  (way, status) = each(("Ctrl-C", 130), ("SIGTERM", 143), ("hangup", 129))
+  on_a_machine(() => {
+    var sitting = play_the_opening()
+    sitting.press("{down}j", "$289 ")
+    left_at = sitting.works_shown()
+    match way {
+      "Ctrl-C" => sitting.process.type_text("\x03")
+      "SIGTERM" => sitting.process.signal(:term)
+      else => sitting.process.signal(:hup)
+    }
+
+    expect sitting.process.wait_for_exit(1s) == status
+    sitting = Sitting.new()
+    expect sitting.works_shown() == left_at
+  })
+}
+
+test "a bad name, or a seed for a saved game, is refused and changes nothing" with scenarios {
+  set_time_limit(120s)
+  on_a_machine(() => {
+    saved = save_the_opening()
+    expect_refusal("--seed 2", 2, "with --game, or remove this one with --delete")
+    for name in ["../x", "Main", "''", "a".repeat(21), "-x", "a.b", "é"] {
+      expect_refusal("--game={name}", 2, "--game")
+    }
+
+    for name in ["try-2", "7", "a".repeat(20)] {
+      var other = Sitting.new("--game {name} --seed 2")
+      other.shows(["$150 ", "0:00   ×1"])
+      other.quit()
+    }
+
+    expect read_file_bytes(main_save) == saved
+  })
+}
+
+test "a game can be open in only one terminal, and others play beside it" with scenarios {
+  set_time_limit(120s)
+  on_a_machine(() => {
+    var first = Sitting.new()
+    first.press(" {down}{down}j", "$145 ")
+    shown = first.screen()
+    expect_refusal("", 1, "open in another terminal")
+    var other = Sitting.new("--game other")
+    other.press("{down}{down}g", "$90 ")
+    expect first.screen() == shown
+
+    first.quit()
+    other.quit()
+    (first, other) = (Sitting.new(), Sitting.new("--game other"))
+    first.shows(["$145 "])
+    other.shows(["$90 "])
+  })
+}
+
+test "a damaged save is refused, and left byte for byte as it was" with scenarios {
+  set_time_limit(120s)
+  on_a_machine(() => {
+    saved = save_the_opening()
+    var changed = copy saved
+    changed[saved.size / 2] ^= 1
+    for damaged in [List<u8>(), copy saved[..saved.size - 1], changed] {
+      write_file(main_save, damaged)
+      expect_refusal("", 1, "cut short or corrupted")
+      expect_refusal("--seed 1", 2, "already saved")
+      expect read_file_bytes(main_save) == damaged
+    }
+  })
+}
+
+test "games are kept under XDG_STATE_HOME, unless that's empty" with scenarios {
+  set_time_limit(120s)
+  (setting, path) = each(("/state", "/state/marble-works/main.save"), ("", main_save))
+  on_a_machine(() => {
+    var sitting = Sitting.new("XDG_STATE_HOME={setting}")
+    sitting.quit()
+    expect read_file_bytes(path) is not none
+    expect scenarios.count_files_containing("The Marble Works") == 1
+  })
+}
+
+test "a folder that can't be made or used is refused" with scenarios {
+  set_time_limit(120s)
+  on_a_machine(() => {
+    write_file("/file", "")
+    expect_refusal("XDG_STATE_HOME=/file", 1, "/file")
+    expect_refusal("HOME=", 1, "neither XDG_STATE_HOME nor HOME is set")
+
+    // The lock file is there already, so nothing has to be created until the first save.
+    var sitting = Sitting.new()
+    sitting.quit()
+    scenarios.main_host().run_function(() => {
+      file_details.chmod("/home/me/.local/state/marble-works", 0o555) catch _ { panic("no folder") }
+    })
+
+    expect_refusal("", 1, "access is denied")
+  })
+}
