@@ -25,22 +25,31 @@ const help = """
   [h      ]  hopper                  [space]  pause
   [x      ]  remove, for a refund    [t    ]  change speed
 
-  Press [enter] to play.
+  The game is saved as you go, and when you quit. Press [enter] to play.
   """
 
-pub fn show(edit game: App, dialog: Dialog) {
+pub fn show(edit game: App, dialog: Dialog, save_failure: Text?) {
   match dialog {
     :help => box(edit game, "How to play", help)
     :won => box(edit game, "Every order is filled!", win_message(game))
     :quitting =>
-      box(edit game, "Close the works?", "The game isn't saved. [y] quits, and [n] goes back.")
+      box(edit game, "Close the works?", "{save_news(save_failure)}\n[y] quits, and [n] goes back.")
   }
 }
 
 // For a window that's too small for the game. The keys come early, since the end may not fit.
-pub fn show_plain_question(edit game: App) {
-  ui.text("Close the works? y quits, and n goes back. The game isn't saved.")
+pub fn show_plain_question(edit game: App, save_failure: Text?) {
+  ui.text("Close the works? y quits, and n goes back.")
+  ui.text(save_news(save_failure))
   handle_keys(edit game)
+}
+
+fn save_news(failure: Text?) -> Text {
+  if failure is some(reason) {
+    "The game couldn't be saved: {reason}."
+  } else {
+    "The game is saved."
+  }
 }
 
 fn win_message(game: App) -> Text {

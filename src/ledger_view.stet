@@ -1,5 +1,5 @@
 // Draws the money, the orders and the count of where every lump has gone.
-import extra/tui { Frame }
+import extra/tui { Frame, Run }
 import ./app { App }
 import ./marble { millimeters }
 import ./orders { Account }
@@ -10,17 +10,41 @@ import ./works { Works }
 // Three rows for each order, and six for the counts.
 pub const height = 15
 
-pub fn draw_header(edit frame: Frame, game: App) {
+pub const not_saved = "Not saved"
+
+pub fn draw_header(edit frame: Frame, game: App, has_save_failed: Bool) {
+  var line = header(game, has_save_failed, is_tight: false)
+  if has_save_failed and width_of(line.0) + width_of(line.1) > frame.columns {
+    line = header(game, has_save_failed, is_tight: true)
+  }
+
+  (left, right) = line
   paint.fill(edit frame, paint.panel)
-  frame.put(1, 0, "THE MARBLE WORKS", bold(paint.stone, paint.panel))
-  frame.put(20, 0, "${game.works.cash.with_commas()}", bold(paint.gold, paint.panel))
-  frame.append("  +${game.works.income()}/min", ink(paint.steel, paint.panel))
+  frame.put_row(0, 0, left)
+  frame.put_row(frame.columns - width_of(right), 0, right)
+}
+
+// The two ends of the top line. A tight one has single spaces between its figures.
+fn header(game: App, has_save_failed: Bool, is_tight: Bool) -> (List<Run>, List<Run>) {
+  (wide, narrow) = if is_tight { (" ", " ") } else { ("   ", "  ") }
+  var left: List<Run> = [
+    Run { text: " THE MARBLE WORKS{wide}", style: bold(paint.stone, paint.panel) },
+    Run { text: cash(game.works), style: bold(paint.gold, paint.panel) },
+    Run { text: "{narrow}+${game.works.income()}/min", style: ink(paint.steel, paint.panel) },
+  ]
+  if has_save_failed {
+    left.push(Run { text: "{narrow}{not_saved} ", style: bold(paint.alarm, paint.panel) })
+  }
 
   pace = if game.is_paused { "PAUSED" } else { "×{game.speed}" }
-  filled = "{game.works.orders_filled()}/{orders.order_count} orders"
-  status = "{filled}   {clock(game.works.now)}   {pace} "
-  put_right(edit frame, 0, status, ink(paint.chalk, paint.panel))
+  status = "{orders_filled(game.works)}{wide}{clock(game.works.now)}{wide}{pace} "
+  (left, [Run { text: status, style: ink(paint.chalk, paint.panel) }])
 }
+
+fn width_of(runs: [Run]) -> Int { runs.sum(run => run.text.char_count()) }
+fn cash(factory: Works) -> Text { "${factory.cash.with_commas()}" }
+
+fn orders_filled(factory: Works) -> Text { "{factory.orders_filled()}/{orders.order_count} orders" }
 
 pub fn clock(ticks: Size) -> Text {
   seconds = ticks / piece.ticks_per_second

@@ -2,11 +2,11 @@
 import cli
 import io
 import screen_io { ScreenIo }
+import system
 import terminal
-import extra/term_ui as ui
 import ./app { App }
+import ./autosave
 import ./shelf { Name, Slot }
-import ./view
 
 // Grind and sort marbles for your customers.
 data Options {
@@ -21,19 +21,17 @@ const default_game: Name = "main"
 // How long the program has to finish after a signal such as SIGTERM.
 const time_to_stop = 5s
 
-// Takes over the terminal, runs the view until it ends, saves the game, and then puts the terminal
-// back. Returns the exit status.
+// Takes over the terminal, plays until the game is closed, and then puts the terminal back. The
+// last save comes before that, so that a second Ctrl-C can't cut it short. Returns the exit status.
 fn run_on_screen(edit app: App, slot: Slot) -> u8 {
   (status, received) = terminal.full_screen(time_to_stop, screen => with ScreenIo = screen.io() {
-    options = ui.Options { uses_mouse: false }
-    ending = ui.run(edit app, options, (edit draft, edit provider) => with ui.View = edit provider {
-      view.show(edit draft)
-    })
+    (ending, failure) = autosave.play(edit app, slot)
+    if failure is some(reason) {
+      Log.line("marble-works: the game couldn't be saved: {system.unquoted_line(reason)}")
+    }
 
-    // The keyboard is still taken over, so a second Ctrl-C can't cut this short.
-    save_status = save_on_leaving(app, slot)
     match ending {
-      :quit => save_status
+      :quit => if failure is none { u8(0) } else { 1 }
       :interrupted => 130  // as a shell reports Ctrl-C
     }
   })
@@ -41,14 +39,6 @@ fn run_on_screen(edit app: App, slot: Slot) -> u8 {
   // If a signal stopped the program, it exits by that signal once main has returned.
   if received is some(signal) { Signals.exit_with_signal(signal) }
   status
-}
-
-fn save_on_leaving(app: App, slot: Slot) -> u8 {
-  as_cleanup(() => slot.save(app.progress())) catch e {
-    return io.report(1, "marble-works: the game couldn't be saved: {e}")
-  }
-
-  0
 }
 
 fn play(name: Name, seed: Int?) -> u8 {

@@ -101,6 +101,13 @@ fn forged_opening() -> Forged {
   bytes.try_decode<Forged>(bytes.encode(opening().progress())) else panic("the types differ")
 }
 
+// The opening, with any cash and any clock.
+pub fn forged_progress(cash: Size, now: Size) -> Progress {
+  var forged = forged_opening()
+  (forged.works.cash, forged.works.now) = (cash, now)
+  bytes.try_decode<Progress>(bytes.encode(forged)) else panic("the types differ")
+}
+
 fn Forged.saved(self) -> List<u8> { wrap(format_number, bytes.encode(self)) }
 
 type Forgery =

@@ -53,4 +53,10 @@ pub fn reserve(name: Name) -> Slot {
 
 pub fn Slot.has_save(self) -> Bool { io.exists(@path) }
 pub fn Slot.load(self) -> Progress { save_file.decode(io.read(@path)) }
-pub fn Slot.save(self, progress: Progress) { io.save(@path, save_file.encode(progress)) }
+
+// With `if_changed`, this writes nothing if the file already holds just this game.
+pub fn Slot.save(self, progress: Progress, if_changed: Bool) {
+  contents = save_file.encode(progress)
+  is_up_to_date = if_changed and ((io.read(@path) == contents) catch _ { false })
+  if not is_up_to_date { io.save(@path, contents) }
+}

@@ -3,8 +3,8 @@
 import file_details
 import extra/tui
 import server/scenarios {
-  CommandResult, HostProcess, becomes_true, read_file_bytes, run_command, start_command, wait,
-  write_file,
+  CommandResult, HostProcess, becomes_true, read_file_bytes, run_command, set_disk_fault,
+  start_command, wait, write_file,
 }
 import ./main as program
 
@@ -59,7 +59,7 @@ fn Sitting.pause_at(edit self, clock: Str, after: Duration) {
 }
 
 fn Sitting.quit(edit self) {
-  @press("q", "Close the works?")
+  @press("q", "The game is saved.")
   @process.type_text("y")
   expect @process.wait_for_exit(1s) == 0
 }
@@ -236,5 +236,134 @@ test "a folder that can't be made or used is refused" with scenarios {
     })
 
     expect_refusal("", 1, "access is denied")
+  })
+}
+
+fn Sitting.kill(edit self) {
+  @process.signal(:kill)
+  expect @process.wait_for_exit(1s) == 137
+}
+
+test "a killed game reopens at once, with every change from ten seconds before" with scenarios {
+  set_time_limit(120s)
+  (keys, size) = each(("", (80, 24)), ("?", (80, 24)), ("", (60, 20)))
+  on_a_machine(() => {
+    var sitting = play_the_opening()
+    wait(11s)
+    sitting.press("{down}j{keys}", "$289 ")
+    sitting.process.resize(size.0, size.1)
+    wait(10s)
+    sitting.kill()
+    sitting = Sitting.new()
+    sitting.shows(["$289 ", "Junk chute", "1:14   PAUSED"])
+  })
+}
+
+test "the game is safe from a power cut as soon as the question says that it's saved"
+    with scenarios {
+  on_a_machine(() => {
+    var sitting = Sitting.new()
+    set_disk_fault(:slow(200ms))
+    sitting.press("{down}{down}jq", "The game is saved.")
+    scenarios.power_loss()
+    sitting = Sitting.new()
+    sitting.shows(["$145 "])
+  })
+}
+
+test "a slow disk holds up neither the clock nor the keys" with scenarios {
+  on_a_machine(() => {
+    var sitting = Sitting.new()
+    set_disk_fault(:slow(2s))
+    wait(5500ms)
+    sitting.press("{down}{down}j", "$145 ")
+    wait(10s)
+    sitting.shows(["0:15   ×1"])
+    expect read_file_bytes(main_save) is not none
+  })
+}
+
+test "a game that's suspended has been saved" with scenarios {
+  on_a_machine(() => {
+    var sitting = Sitting.new()
+    sitting.press("{down}{down}j", "$145 ")
+    sitting.process.type_text("\x1a")
+    wait(1s)
+    sitting.kill()
+    sitting = Sitting.new()
+    sitting.shows(["$145 "])
+  })
+}
+
+// Reopens the opening, fills the disk, and buys a junk chute.
+fn play_on_a_full_disk() -> Sitting {
+  var sitting = Sitting.new()
+  set_disk_fault(:full)
+  sitting.press("{down}j", "$289 ")
+  sitting.wait_for("Not saved", 10s)
+  sitting
+}
+
+test "on a full disk the last good save stays, and quitting says why it failed" with scenarios {
+  set_time_limit(120s)
+  (keys, status) = each(("y", 1), ("\x03", 130))
+  on_a_machine(() => {
+    saved = save_the_opening()
+    var sitting = play_on_a_full_disk()
+    sitting.press(" ", "×1")
+    sitting.wait_for("1:15   ×1", 2s)
+    expect scenarios.consistently(6s, () => sitting.screen().contains("Not saved"))
+    sitting.press("q", "The game couldn't be saved: the disk is full.")
+    sitting.process.type_text(keys)
+    expect sitting.process.wait_for_exit(1s) == status
+    expect sitting.process.stderr().contains("couldn't be saved: the disk is full")
+    expect read_file_bytes(main_save) == saved
+  })
+}
+
+test "Not saved goes within ten seconds once there's room" with scenarios {
+  set_time_limit(120s)
+  on_a_machine(() => {
+    _ = save_the_opening()
+    var sitting = play_on_a_full_disk()
+    sitting.press("q", "The game couldn't be saved")
+    sitting.process.type_text("n")
+    set_disk_fault(:ok)
+    wait(10s)
+    expect not sitting.screen().contains("Not saved")
+    sitting.kill()
+    sitting = Sitting.new()
+    sitting.shows(["$289 "])
+  })
+}
+
+test "a game that hasn't changed isn't written again, unless its save has gone" with scenarios {
+  on_a_machine(() => {
+    var sitting = Sitting.new()
+    sitting.press(" q", "The game is saved.")
+    changes = scenarios.main_host().edit_disk((edit disk) => disk.changes_tried)
+    wait(1m)
+    expect scenarios.main_host().edit_disk((edit disk) => disk.changes_tried) == changes
+    scenarios.remove_file(main_save)
+    sitting.process.type_text("n")
+    sitting.quit()
+    expect read_file_bytes(main_save) is not none
+  })
+}
+
+test "however a save is cut short, the game reopens as it was before it or after" with scenarios {
+  set_time_limit(120s)
+  changes_that_work = each(0..10)
+  on_a_machine(() => {
+    var sitting = Sitting.new()
+    sitting.press(" {down}{down}jq", "The game is saved.")
+    sitting.press("ng", "$90 ")
+    scenarios.main_host().edit_disk((edit disk) => disk.power_loss_after = changes_that_work)
+    sitting.press("q", "Close the works?")
+    is_saved = sitting.screen().contains("The game is saved.")
+    scenarios.power_loss()
+    sitting = Sitting.new()
+    expect sitting.screen().contains("$90 ")
+      or (sitting.screen().contains("$145 ") and not is_saved)
   })
 }

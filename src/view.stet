@@ -52,9 +52,13 @@ const bindings: List<(Key, Command)> = [
 ]
 
 // This runs again after every key or timer, so it changes the game only inside a handler.
-pub fn show(edit game: App) {
+// `save_failure` is why the last try to save the game failed, if it did.
+pub fn show(edit game: App, save_failure: Text?) {
   ui.with_size((columns, rows) => {
-    if columns < screen_width or rows < least_height { return too_small(edit game) }
+    if columns < screen_width or rows < least_height {
+      if save_failure is not none and rows > 1 { ui.label(ledger_view.not_saved) }
+      return too_small(edit game, save_failure)
+    }
 
     if game.is_running() and ui.every("frame", frame_time) { game.next_frame() }
     for (key, command) in bindings {
@@ -66,17 +70,17 @@ pub fn show(edit game: App) {
       ui.column(
         width: :fixed(screen_width),
         height: :fixed(min(rows, most_height)),
-        () => screen(edit game),
+        () => screen(edit game, has_save_failed: save_failure is not none),
       )
       ui.spacer()
     })
 
-    if game.dialog() is some(dialog) { dialogs.show(edit game, dialog) }
+    if game.dialog() is some(dialog) { dialogs.show(edit game, dialog, save_failure) }
   })
 }
 
-fn too_small(edit game: App) {
-  if game.dialog() == :quitting { return dialogs.show_plain_question(edit game) }
+fn too_small(edit game: App, save_failure: Text?) {
+  if game.dialog() == :quitting { return dialogs.show_plain_question(edit game, save_failure) }
 
   ui.text(
     "The Marble Works needs {screen_width} by {least_height}. Enlarge the window, or press q to quit."
@@ -84,8 +88,11 @@ fn too_small(edit game: App) {
   if ui.is_pressed(:char('q')) { game.obey(:open(:quitting)) }
 }
 
-fn screen(edit game: App) {
-  ui.canvas(height: :fixed(1), (edit frame) => ledger_view.draw_header(edit frame, game))
+fn screen(edit game: App, has_save_failed: Bool) {
+  ui.canvas(
+    height: :fixed(1),
+    (edit frame) => ledger_view.draw_header(edit frame, game, has_save_failed),
+  )
   if game.shows_report {
     ui.canvas((edit frame) => report_view.draw(edit frame, game))
   } else {

@@ -1,9 +1,10 @@
 import ./advice
 import ./grid
+import ./save_file { forged_progress }
 import ./soundness { is_sound }
 
 // A game on a screen with no terminal.
-type Player { game: App, session: ui.Session }
+type Player { game: App, session: ui.Session, save_failure: Text? = none }
 
 fn Player.new(size: (Int, Int) = (80, 24)) -> Player {
   var player = Player { game: App.new(1), session: ui.Session.new(size) }
@@ -12,7 +13,9 @@ fn Player.new(size: (Int, Int) = (80, 24)) -> Player {
 }
 
 fn Player.screen(edit self) -> Text {
-  @session.render((edit provider) => with ui.View = edit provider { show(edit @game) }).text()
+  @session
+    .render((edit provider) => with ui.View = edit provider { show(edit @game, @save_failure) })
+    .text()
 }
 
 // The arrow keys are written ^ < v >.
@@ -158,7 +161,7 @@ test "the cursor is highlighted, and stops at the walls" {
   var player = Player.new()
   player.press("<<<<<<<<^^^v")
   frame = player.session.render((edit provider) => with ui.View = edit provider {
-    show(edit player.game)
+    show(edit player.game, none)
   })
 
   expect ui.highlighted_text(frame).contains("25/m")
@@ -528,4 +531,41 @@ test "every reply stays for four seconds, whatever came before it" {
   expect not player.game.notice.is_empty()
   player.watch(200ms)
   expect player.game.notice.is_empty()
+}
+
+test "the question says whether the game is saved, and why not, in a window of either size" {
+  var player = Player.new(each((80, 24), (79, 24)))
+  player.press("q")
+  expect player.screen().contains("The game is saved.")
+  player.save_failure = "it broke"
+  expect player.screen().contains("The game couldn't be saved: it broke.")
+  expect not player.screen().contains("is saved")
+}
+
+test "help says that the game is saved" {
+  var player = Player.new()
+  player.press("?")
+  expect player.screen().contains("The game is saved as you go")
+}
+
+test "Not saved is in the top line under any dialog, in the report and in a small window" {
+  var player = Player.new(each((80, 24), (200, 60), (60, 20), (20, 2)))
+  player.press(each("", "\t"))
+  if each(false, true) { player.game.obey(:open(each(app.Dialog.all))) }
+  player.save_failure = "it broke"
+  expect player.screen().lines()[0].contains("Not saved")
+  player.save_failure = none
+  expect not player.screen().contains("Not saved")
+}
+
+test "Not saved hides nothing, even beside a fortune and a long clock" {
+  (cash, minutes) = each((294, 1), (99_999, 100), (99_999_999, 9_999))
+  var player = Player.new()
+  player.game = App.reopen(forged_progress(cash, minutes * piece.ticks_per_minute))
+  before = player.screen()
+  player.save_failure = "it broke"
+  after = player.screen()
+  expect after.lines()[1..] == before.lines()[1..]
+  expect after.lines()[0].words().list().join(" ")
+    == before.lines()[0].words().list().join(" ").replace("/min", "/min Not saved")
 }
