@@ -41,6 +41,11 @@ fn header(game: App, has_save_failed: Bool, is_tight: Bool) -> (List<Run>, List<
   (left, [Run { text: status, style: ink(paint.chalk, paint.panel) }])
 }
 
+// How far a game has got, for the list of saved games.
+pub fn summary(factory: Works) -> Text {
+  "{orders_filled(factory)}  {cash(factory)}  {clock(factory.now)}"
+}
+
 fn width_of(runs: [Run]) -> Int { runs.sum(run => run.text.char_count()) }
 fn cash(factory: Works) -> Text { "${factory.cash.with_commas()}" }
 

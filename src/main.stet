@@ -6,15 +6,22 @@ import system
 import terminal
 import ./app { App }
 import ./autosave
+import ./ledger_view
 import ./shelf { Name, Slot }
 
 // Grind and sort marbles for your customers.
 data Options {
-  game: Name?,  // the game to start or carry on, if it isn't main
-  seed: Int?,   // get the same lumps and shavings in a new game, until you play differently
+  game: Name?,         // the game to start or carry on, if it isn't main
+  seed: Int?,          // get the same lumps and shavings in a new game, until you play differently
+  list: Bool,          // list the saved games
+  delete: List<Name>,  // remove a saved game
 }
+  where not list or (game is none and seed is none and delete.is_empty()),
+    "--list takes no other option",
+    delete.is_empty() or (game is none and seed is none and delete.size == 1),
+    "--delete takes no other option"
 
-Options is cli.Cli { game as "--game NAME" }
+Options is cli.Cli { game as "--game NAME", delete as "--delete NAME" }
 
 const default_game: Name = "main"
 
@@ -62,8 +69,37 @@ fn play(name: Name, seed: Int?) -> u8 {
   }
 }
 
+fn list_games() -> u8 {
+  for name in shelf.names() {
+    found = shelf.peek(name) catch _ {
+      Console.print("{name}  unreadable")
+      continue
+    }
+
+    if found is some(progress) {
+      Console.print("{name}  {ledger_view.summary(progress.works)}")
+    }
+  }
+
+  0
+}
+
+fn delete_game(name: Name) -> u8 {
+  shelf.delete(name)
+  Console.print("Deleted {name}.")
+  0
+}
+
 pub fn main() -> u8 {
   options = cli.read<Options>("marble-works") catch e { return cli.report(e) }
+  if options.list {
+    return list_games() catch e { io.report(1, "marble-works: can't list the games: {e}") }
+  }
+
+  if options.delete is [doomed] {
+    return delete_game(doomed) catch e { io.report(1, "marble-works: can't delete {doomed}: {e}") }
+  }
+
   name = options.game else default_game
   play(name, options.seed) catch e { io.report(1, "marble-works: can't open {name}: {e}") }
 }

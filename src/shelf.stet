@@ -6,6 +6,7 @@ import ./app { Progress }
 import ./save_file
 
 const longest_name = 20
+const save_suffix = ".save"
 
 pub type Name = Text
   where is_name(it),
@@ -17,13 +18,14 @@ fn is_name(text: Str) -> Bool {
     and text.bytes.all(byte => byte is 'a'..='z' | '0'..='9' | '-')
 }
 
-pub type Obstacle = no_home | open_elsewhere
+pub type Obstacle = no_home | open_elsewhere | no_such_game
 
 pub Obstacle is Shown {
   fn text(self) -> LogLine {
     match self {
       :no_home => "neither XDG_STATE_HOME nor HOME is set"
       :open_elsewhere => "it's open in another terminal"
+      :no_such_game => "there's no saved game of that name"
     }
   }
 }
@@ -32,6 +34,35 @@ fn folder() -> Path {
   settings.path("XDG_STATE_HOME/marble-works")
     else settings.path("HOME/.local/state/marble-works")
     else fail Obstacle.no_home
+}
+
+fn save_path(name: Name) -> Path { "{folder()}/{name}{save_suffix}" }
+
+// The saved games, in ASCII order.
+pub fn names() -> List<Name> {
+  files = io.list_names(folder()) catch io.Error { reason: :missing, .. } { return [] }
+
+  // The files' own order won't do, since a-b.save comes before a.save.
+  files.filter_map(file => Name.of(try file.strip_suffix(save_suffix))).sorted()
+}
+
+// Reads a game even if it's open, which is safe because a save replaces the whole file at once.
+// Returns none if it has been deleted.
+pub fn peek(name: Name) -> Progress? {
+  saved = io.read(save_path(name)) catch e {
+    if not io.exists(save_path(name)) { return none }
+    fail e
+  }
+
+  save_file.decode(saved)
+}
+
+pub fn delete(name: Name) {
+  // Looking first leaves no lock file behind for a name that's mistyped.
+  if not io.exists(save_path(name)) { fail Obstacle.no_such_game }
+  slot = reserve(name)
+  if not slot.has_save() { fail Obstacle.no_such_game }
+  io.remove(slot.path)
 }
 
 // The sole right to change one game's save. It lasts until it's dropped, or the program ends in
@@ -48,7 +79,7 @@ pub fn reserve(name: Name) -> Slot {
     fail Obstacle.open_elsewhere
   }
 
-  Slot { path: "{games}/{name}.save", lock }
+  Slot { path: save_path(name), lock }
 }
 
 pub fn Slot.has_save(self) -> Bool { io.exists(@path) }

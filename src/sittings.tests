@@ -9,6 +9,7 @@ import server/scenarios {
 import ./main as program
 
 const main_save = "/home/me/.local/state/marble-works/main.save"
+const opening_line = "main  1/12 orders  $294  1:14\n"
 const down = "\x1b[B"
 const left = "\x1b[D"
 
@@ -87,6 +88,12 @@ fn save_the_opening() -> List<u8> {
   read_file_bytes(main_save) else panic("it wasn't saved")
 }
 
+fn listing() -> Text {
+  result = run_command("--list")
+  expect result.exit_code == 0 and result.stderr == ""
+  result.stdout
+}
+
 // Expects the program to end with this status and say why, without taking over the screen.
 fn expect_refusal(arguments: Str, status: Int, reason: Str) {
   process = start_command(arguments, has_terminal: true)
@@ -102,6 +109,7 @@ test "a game comes back as it was left, however often, and goes on as if it neve
     left_at = sitting.works_shown()
     for _ in 0..4 {
       sitting.quit()
+      expect listing() == opening_line
       wait(1h)
       sitting = Sitting.new()
       wait(2s)
@@ -164,6 +172,7 @@ test "a bad name, or a seed for a saved game, is refused and changes nothing" wi
     expect_refusal("--seed 2", 2, "with --game, or remove this one with --delete")
     for name in ["../x", "Main", "''", "a".repeat(21), "-x", "a.b", "é"] {
       expect_refusal("--game={name}", 2, "--game")
+      expect_refusal("--delete={name}", 2, "--delete")
     }
 
     for name in ["try-2", "7", "a".repeat(20)] {
@@ -181,8 +190,11 @@ test "a game can be open in only one terminal, and others play beside it" with s
   on_a_machine(() => {
     var first = Sitting.new()
     first.press(" {down}{down}j", "$145 ")
+    wait(10s)
     shown = first.screen()
     expect_refusal("", 1, "open in another terminal")
+    expect_refusal("--delete main", 1, "open in another terminal")
+    expect listing() == "main  0/12 orders  $145  0:00\n"
     var other = Sitting.new("--game other")
     other.press("{down}{down}g", "$90 ")
     expect first.screen() == shown
@@ -205,8 +217,13 @@ test "a damaged save is refused, and left byte for byte as it was" with scenario
       write_file(main_save, damaged)
       expect_refusal("", 1, "cut short or corrupted")
       expect_refusal("--seed 1", 2, "already saved")
+      expect listing() == "main  unreadable\n"
       expect read_file_bytes(main_save) == damaged
     }
+
+    expect run_command("--delete main") == CommandResult { stdout: "Deleted main.\n" }
+    var sitting = Sitting.new()
+    sitting.shows(["$150 ", "0:00   ×1"])
   })
 }
 
@@ -226,6 +243,7 @@ test "a folder that can't be made or used is refused" with scenarios {
   on_a_machine(() => {
     write_file("/file", "")
     expect_refusal("XDG_STATE_HOME=/file", 1, "/file")
+    expect_refusal("XDG_STATE_HOME=/file --list", 1, "/file")
     expect_refusal("HOME=", 1, "neither XDG_STATE_HOME nor HOME is set")
 
     // The lock file is there already, so nothing has to be created until the first save.
@@ -317,7 +335,7 @@ test "on a full disk the last good save stays, and quitting says why it failed" 
     sitting.process.type_text(keys)
     expect sitting.process.wait_for_exit(1s) == status
     expect sitting.process.stderr().contains("couldn't be saved: the disk is full")
-    expect read_file_bytes(main_save) == saved
+    expect read_file_bytes(main_save) == saved and listing() == opening_line
   })
 }
 
@@ -331,9 +349,8 @@ test "Not saved goes within ten seconds once there's room" with scenarios {
     set_disk_fault(:ok)
     wait(10s)
     expect not sitting.screen().contains("Not saved")
-    sitting.kill()
-    sitting = Sitting.new()
-    sitting.shows(["$289 "])
+    expect listing() == "main  1/12 orders  $289  1:14\n"
+    sitting.quit()
   })
 }
 
@@ -365,5 +382,61 @@ test "however a save is cut short, the game reopens as it was before it or after
     sitting = Sitting.new()
     expect sitting.screen().contains("$90 ")
       or (sitting.screen().contains("$145 ") and not is_saved)
+  })
+}
+
+test "games are listed and deleted by name, with no terminal" with scenarios {
+  set_time_limit(120s)
+  on_a_machine(() => {
+    expect listing() == ""
+    saved = save_the_opening()
+    var sitting = Sitting.new("--game try-2 --seed 2")
+    sitting.quit()
+    expect listing() == opening_line + "try-2  0/12 orders  $150  0:00\n"
+
+    for options in ["--list --game main", "--list --seed 1", "--list --delete main"] {
+      expect_refusal(options, 2, "--list takes no other option")
+    }
+
+    for option in ["--game main", "--seed 1", "--delete try-2"] {
+      expect_refusal("--delete main {option}", 2, "--delete takes no other option")
+    }
+
+    expect run_command("--delete try-2") == CommandResult { stdout: "Deleted try-2.\n" }
+    expect_refusal("--delete try-2", 1, "no saved game")
+    expect listing() == opening_line and read_file_bytes(main_save) == saved
+  })
+}
+
+test "the list is in ASCII order of name, and leaves out other files" with scenarios {
+  on_a_machine(() => {
+    for file in ["a-b.save", "a.save", "a0.save", "9.save", "10.save"] {
+      write_file("/state/marble-works/{file}", "")
+    }
+
+    for file in ["notes", "b.lock", "B.save", ".save", "c.save.bak", "-d.save", "old/e.save"] {
+      write_file("/state/marble-works/{file}", "")
+    }
+
+    expect run_command("XDG_STATE_HOME=/state --list").stdout
+      == ["10", "9", "a", "a-b", "a0"].map(name => "{name}  unreadable\n").join("")
+  })
+}
+
+test "a run with no terminal saves nothing" with scenarios {
+  on_a_machine(() => {
+    expect run_command("--seed 1").exit_code == 1 and listing() == ""
+  })
+}
+
+test "a listing or a second deletion sees a game before it's deleted, or not at all"
+    with scenarios {
+  rival = each("--list", "--delete main")
+  on_a_machine(() => {
+    var sitting = Sitting.new()
+    sitting.quit()
+    scenarios.check_concurrent(rival, "--delete main", reads: ["--list"], busy: [
+      "open in another terminal",
+    ])
   })
 }
