@@ -38,6 +38,8 @@ pub type App {
   pub readonly heading: Direction = :east,
   // The reply to the last command.
   pub readonly notice: Text = "",
+  // What a reopened game says until the first command.
+  pub readonly welcome: Text = "",
   // This tells one reply from the next, even if their words are the same.
   pub readonly commands_given: Size = 0,
   // Whether the charts of all the machines are shown in place of the floor.
@@ -74,12 +76,13 @@ pub fn App.progress(self) -> Progress {
   }
 }
 
-pub fn App.reopen(take progress: Progress) -> App {
+pub fn App.reopen(take progress: Progress, name: Str) -> App {
   claim identical(result.progress(), old progress)
   claim result.is_paused and not result.shows_report and result.dialog() is none
 
   Progress { works, cursor, heading, speed, frames_since_tick } = take progress
-  App { works, cursor, heading, speed, frames_since_tick, is_paused: true }
+  welcome = "Welcome back to {name}. Press Space to carry on."
+  App { works, cursor, heading, speed, frames_since_tick, welcome, is_paused: true }
 }
 
 pub fn App.next_frame(edit self) {
@@ -112,6 +115,7 @@ pub fn App.obey(edit self, command: Command) {
 
   @commands_given += 1
   @clear_notice()
+  @welcome.clear()
   scrapped = @works.floor.scrapped
   @carry_out(command) catch refusal { @notice = explain(refusal) }
 

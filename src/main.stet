@@ -59,7 +59,7 @@ fn play(name: Name, seed: Int?) -> u8 {
   }
 
   var app = if is_saved {
-    App.reopen(slot.load())
+    App.reopen(slot.load(), name)
   } else {
     App.new(seed else Random.below(1 << 32))
   }

@@ -20,7 +20,7 @@ fn opening() -> App {
   game
 }
 
-fn reopened(game: App) -> App { App.reopen(decode(encode(game.progress()))) }
+fn reopened(game: App) -> App { App.reopen(decode(encode(game.progress())), "main") }
 
 test "a game that's reopened after every command goes on just as one that was never left" (
   seed: Int,

@@ -140,6 +140,7 @@ test "a locked loop is still locked, and marked, when it's reopened" with scenar
 
     sitting = Sitting.new()
     expect sitting.works_shown() == left_at
+    sitting.shows(["Welcome back to main."])
     sitting.shows(["Gridlock: ", "!", "$222 ", "19/20", "delivered     40", count("on belts", 12)])
     sitting.shows([count("in machines", 7), count("sold", 19), count("scrapped", 2)])
     sitting.press("e", "Scrapped 17 marbles.")

@@ -100,7 +100,7 @@ fn screen(edit game: App, has_save_failed: Bool) {
   }
 
   message_line(edit game)
-  ui.canvas(height: :fixed(2), (edit frame) => draw_keys(edit frame))
+  ui.canvas(height: :fixed(2), (edit frame) => draw_keys(edit frame, game))
 }
 
 fn floor_screen(game: App) {
@@ -145,9 +145,16 @@ fn draw_message(edit frame: Frame, game: App) {
   }
 }
 
-fn draw_keys(edit frame: Frame) {
+fn draw_keys(edit frame: Frame, game: App) {
   paint.fill(edit frame)
-  paint.put_keys(edit frame, 0, 0, shop())
+
+  // In the message line, the welcome would hide a warning.
+  if game.welcome.is_empty() {
+    paint.put_keys(edit frame, 0, 0, shop())
+  } else {
+    frame.put(1, 0, game.welcome, paint.bold(paint.gold))
+  }
+
   paint.put_keys(
     edit frame,
     0,

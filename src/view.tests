@@ -482,6 +482,17 @@ fn Player.set_up_for(edit self, customer: piece.Customer) {
   @press("^<")
 }
 
+// Reopens a game that was closed with the news of its win showing.
+fn expect_no_second_win(won: App) {
+  var player = Player.new()
+  player.game = App.reopen(save_file.decode(save_file.encode(won.progress())), "main")
+  expect ledger_view.summary(player.game.works).starts_with("12/12 orders")
+  expect player.screen().contains("PAUSED") and player.game.dialog() is none
+  player.press(" ")
+  player.skip(1m)
+  expect player.game.is_running() and player.game.works.now == won.works.now + 300
+}
+
 test "one well-kept loop can fill every order, and that wins the game" {
   set_time_limit(120s)
   var player = Player.new()
@@ -504,6 +515,7 @@ test "one well-kept loop can fill every order, and that wins the game" {
   }
 
   expect player.screen().contains("Every order is filled!")
+  expect_no_second_win(player.game)
   player.press("\r")
   player.skip(30s)
   expect player.game.is_running() and player.screen().contains("12/12 orders")
@@ -561,11 +573,25 @@ test "Not saved is in the top line under any dialog, in the report and in a smal
 test "Not saved hides nothing, even beside a fortune and a long clock" {
   (cash, minutes) = each((294, 1), (99_999, 100), (99_999_999, 9_999))
   var player = Player.new()
-  player.game = App.reopen(forged_progress(cash, minutes * piece.ticks_per_minute))
+  player.game = App.reopen(forged_progress(cash, minutes * piece.ticks_per_minute), "main")
   before = player.screen()
   player.save_failure = "it broke"
   after = player.screen()
   expect after.lines()[1..] == before.lines()[1..]
   expect after.lines()[0].words().list().join(" ")
     == before.lines()[0].words().list().join(" ").replace("/min", "/min Not saved")
+}
+
+test "a reopened game welcomes the player back by its name, until the first command" {
+  var player = Player.new()
+  expect not player.screen().contains("Welcome")
+  name = each("main", "a".repeat(20))
+  player.game = App.reopen(player.game.progress(), name)
+  player.watch(10s)
+  expect player.screen().contains("Welcome back to {name}. Press Space to carry on.")
+  expect player.game.works.now == 0
+  player.press(" ")
+  player.watch(1s)
+  expect not player.screen().contains("Welcome") and player.screen().contains("wasd belt $2")
+  expect player.game.works.now == 5
 }
