@@ -41,7 +41,8 @@ pub type Account {
   pub readonly stage: Stage = 0,
   pub readonly shipped: Size = 0,
 }
-  claim @shipped <= @order().count
+  // A reader tests this of each account that it reads, which it can't do by way of a method.
+  claim @shipped <= book(@customer, @stage).count
 
 pub Account is Bytes
 

@@ -5,7 +5,7 @@ import ./floor { Inventory, Rider }
 import ./gauge { Gauge }
 import ./grid
 import ./marble { Marble }
-import ./orders { Account }
+import ./piece { Customer }
 import ./rail { Rail }
 
 fn run_for(edit game: App, frames: Size) {
@@ -82,12 +82,14 @@ test "a save in a later format is told apart from a damaged one" {
 // This is written just as a Works is, but anything can be put in it.
 data ForgedWorks {
   floor: Inventory,
-  accounts: [Account; 3],
+  accounts: [ForgedAccount; 3],
   cash: Size,
   now: Size,
   gauges: List<Gauge>,
   rng: random.Rng,
 }
+
+data ForgedAccount { customer: Customer, stage: Int, shipped: Size }
 
 data Forged is Bytes {
   works: ForgedWorks,
@@ -121,6 +123,8 @@ type Forgery =
   | narrowing_rails
   | swapped_customers
   | order_without_sales
+  | overfilled_order
+  | fifth_order
   | money_from_nowhere
   | free_hoppers
   | lumps_from_nowhere
@@ -156,7 +160,12 @@ fn Forged.tamper(edit self, forgery: Forgery) {
     :odd_gap => tiles[first_rails].piece = :rail(Rail { gap: 171 })
     :narrowing_rails => tiles[first_rails].piece = :rail(Rail { gap: 215 })
     :swapped_customers => factory.accounts.swap(0, 1)
-    :order_without_sales => _ = factory.accounts[2].buy([100])
+    :order_without_sales => factory.accounts[2].shipped = 1
+    :overfilled_order => {
+      (factory.accounts[0].shipped, factory.accounts[1].shipped) = (21, 0)
+      factory.cash = 0  // The order no longer counts as filled, so its bonus has to go.
+    }
+    :fifth_order => factory.accounts[0].stage = 4
     :money_from_nowhere => factory.cash += 100
     :free_hoppers => tiles[grid.at(0, 6)].piece = :hopper(20)
     :lumps_from_nowhere => {
