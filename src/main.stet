@@ -9,6 +9,9 @@ import ./autosave
 import ./ledger_view
 import ./shelf { Name, Slot }
 
+// There are no other ways to change a file.
+claim never uses files except [files.read, shelf.reserve, shelf.delete, Slot.save]
+
 // Grind and sort marbles for your customers.
 data Options {
   game: Name?,         // the game to start or carry on, if it isn't main
@@ -49,6 +52,11 @@ fn run_on_screen(edit app: App, slot: Slot) -> u8 {
 }
 
 fn play(name: Name, seed: Int?) -> u8 {
+  // Nothing is played, and so nothing is saved, over a save that couldn't be loaded.
+  claim before run_on_screen(_, _) { Slot.has_save returned false or Slot.load returned _ }
+  claim never uses Slot.save except [run_on_screen]
+  claim shelf.delete never called
+
   slot = shelf.reserve(name)
   is_saved = slot.has_save()
   if is_saved and seed is not none {
@@ -70,6 +78,8 @@ fn play(name: Name, seed: Int?) -> u8 {
 }
 
 fn list_games() -> u8 {
+  claim never uses files except [files.read]
+
   for name in shelf.names() {
     found = shelf.peek(name) catch _ {
       Console.print("{name}  unreadable")

@@ -24,16 +24,35 @@ pub Flaw is Shown {
 
 // Fails for a game that couldn't be reopened, so that it never takes the place of one that can.
 pub fn encode(progress: Progress) -> List<u8> {
-  if not is_sound(progress) { fail Flaw.breaks_rules }
-  wrap(format_number, bytes.encode(progress))
+  saved = wrap(format_number, bytes.encode(progress))
+  _ = decode(saved)
+  saved
 }
 
 pub fn decode(saved: [u8]) -> Progress {
+  claim if succeeds { is_sound(result) }
+
   (number, contents) = unwrap(saved) else fail Flaw.damaged
   if number != format_number { fail Flaw.later_format }
   progress = bytes.try_decode<Progress>(contents) else fail Flaw.breaks_rules
   if not is_sound(progress) { fail Flaw.breaks_rules }
   progress
+}
+
+// Changing any one byte of a save is noticed.
+pub fn shows_damage(number: u8, contents: [u8], at: Size, byte: u8) -> Bool {
+  claim result
+
+  var saved = wrap(number, contents)
+  if at >= saved.size or saved[at] == byte { return true }
+  spec body = saved[..saved.size - checksum_size]
+  if at < saved.size - checksum_size {
+    proof crc.crc32_shows_change(0, body, at, byte)
+  }
+
+  saved[at] = byte
+  prove if at < body.size { saved[..body.size] == body.with_item_at(at, byte) }
+  unwrap(saved) is none
 }
 
 fn wrap(number: u8, contents: [u8]) -> List<u8> {

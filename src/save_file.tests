@@ -40,6 +40,7 @@ test "a game that's reopened after every command goes on just as one that was ne
     broken.obey(command)
     run_for(edit steady, frames % 32)
     run_for(edit broken, frames % 32)
+    expect broken.works.floor == steady.works.floor and broken.works.gauges == steady.works.gauges
     expect bytes.encode(broken.progress()) == bytes.encode(steady.progress())
   }
 }
