@@ -14,15 +14,14 @@ claim never uses files except [files.read, shelf.reserve, shelf.delete, Slot.sav
 
 // Grind and sort marbles for your customers.
 data Options {
-  game: Name?,         // the game to start or carry on, if it isn't main
-  seed: Int?,          // get the same lumps and shavings in a new game, until you play differently
-  list: Bool,          // list the saved games
-  delete: List<Name>,  // remove a saved game
+  game: Name?,    // the game to start or carry on, if it isn't main
+  seed: Int?,     // get the same lumps and shavings in a new game, until you play differently
+  list: Bool,     // list the saved games
+  delete: Name?,  // remove a saved game
 }
-  where not list or (game is none and seed is none and delete.is_empty()),
+  where not list or (game is none and seed is none and delete is none),
     "--list takes no other option",
-    delete.is_empty() or (game is none and seed is none and delete.size == 1),
-    "--delete takes no other option"
+    delete is none or (game is none and seed is none), "--delete takes no other option"
 
 Options is cli.Cli { game as "--game NAME", delete as "--delete NAME" }
 
@@ -106,7 +105,9 @@ pub fn main() -> u8 {
     return list_games() catch e { io.report(1, "marble-works: can't list the games: {e}") }
   }
 
-  if options.delete is [doomed] {
+  if options.delete is some(doomed) {
+    // Otherwise only the last of two would count.
+    _ = cli.read<Options>("marble-works", reject_repeats: true) catch e { return cli.report(e) }
     return delete_game(doomed) catch e { io.report(1, "marble-works: can't delete {doomed}: {e}") }
   }
 

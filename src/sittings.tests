@@ -399,9 +399,11 @@ test "games are listed and deleted by name, with no terminal" with scenarios {
       expect_refusal(options, 2, "--list takes no other option")
     }
 
-    for option in ["--game main", "--seed 1", "--delete try-2"] {
+    for option in ["--game main", "--seed 1"] {
       expect_refusal("--delete main {option}", 2, "--delete takes no other option")
     }
+
+    expect_refusal("--delete main --delete try-2", 2, "--delete was given twice")
 
     expect run_command("--delete try-2") == CommandResult { stdout: "Deleted try-2.\n" }
     expect_refusal("--delete try-2", 1, "no saved game")
