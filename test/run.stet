@@ -31,7 +31,10 @@ fn longest_belt() -> Text {
   keys
 }
 
-fn main() {
+// Games are saved in the folder that this script starts in.
+fn variables() -> List<exec.EnvVar> { [exec.EnvVar { name: "XDG_STATE_HOME", value: "." }] }
+
+fn start() -> (exec.Child, net.ConnId) {
   program = settings.program("PROGRAM") else panic("PROGRAM isn't set")
   options = exec.Start {
     input: :terminal,
@@ -39,12 +42,58 @@ fn main() {
     rows: 24,
     columns: 80,
     input_permit: exec.any_input(),
-    settings: [exec.EnvVar { name: "XDG_STATE_HOME", value: "." }],
+    settings: variables(),
   }
 
-  // To pass arguments, write "{program} ARG" in place of `program`.
   :started(child) = exec.start(program, options) else panic("it didn't start")
   terminal = Exec.stream(child, :input) else panic("it has no terminal")
+  (child, terminal)
+}
+
+fn listing() -> Text {
+  path = settings.text("PROGRAM") else panic("PROGRAM isn't set")
+  exec.output("{path} --list", exec.Start { settings: variables() })
+}
+
+fn main() {
+  fill_the_floor_and_quit()
+  if not listing().starts_with("main  0/12 orders  $") { panic("it listed {listing()}") }
+  kill_while_open()
+  close_the_terminal()
+}
+
+// Reopens the full floor, and waits for it to be drawn.
+fn reopen(edit screen: tui.Pane) -> (exec.Child, net.ConnId) {
+  (child, terminal) = start()
+  wait_for(terminal, edit screen, "Welcome back to main.")
+  wait_for(terminal, edit screen, "on belts".pad_end(19) + "97")
+  (child, terminal)
+}
+
+fn kill_while_open() {
+  var screen = tui.Pane.new(80, 24, 0)
+  (child, _terminal) = reopen(edit screen)
+  (rival, rival_terminal) = start()
+  while tasks.limit_waits(10s, () => rival_terminal.next()) is not none {}
+  if exec.wait_for_end(rival) is not :exited(1) { panic("the game was opened twice") }
+  if exec.stop(child, :kill, 10s) is not :killed(9) { panic("it wasn't killed") }
+}
+
+fn close_the_terminal() {
+  var screen = tui.Pane.new(80, 24, 0)
+  before = listing()
+  (child, terminal) = reopen(edit screen)
+  terminal.add("x".bytes)
+  wait_for(terminal, edit screen, "Scrapped 1 marble.")
+  _ = Net.close(terminal)
+  if exec.wait_for_end(child) is not :killed(1) { panic("it didn't end by the hangup") }
+
+  after = listing()
+  if after == before or not after.starts_with("main  0/12") { panic("it listed {after}") }
+}
+
+fn fill_the_floor_and_quit() {
+  (child, terminal) = start()
   var screen = tui.Pane.new(80, 24, 0)
   wait_for(terminal, edit screen, "THE MARBLE WORKS")
   terminal.add("ttt".bytes)
