@@ -37,7 +37,7 @@
 - The reply to a key stays for four seconds, or until the next command.
 - The welcome back takes the place of the row of prices, so that it hides no warning. It stays until the first command.
 - A save is also tried every five seconds, and before Ctrl-Z suspends the game. Play doesn't wait for the disk, but the question before quitting does, so that what it says is true.
-- A game that's just as its save has it counts as saved, even on a full disk.
+- A game that hasn't changed since a good save isn't written again, so it counts as saved even on a full disk.
 - Quitting tries once more to save, and that try decides the status after `y`. If it fails after Ctrl-C or a signal, the reason is printed and the status is the usual one.
 - If "Not saved" has no room in the top line, the figures there close up. A window that's too small shows it above its message, if it has two rows.
 - A save breaks the game's rules if its counts don't add up, a square is overfull, a marble is in two places, a setting is one that no key gives, a run of rails narrows, or anything is dated after the clock. So does one with more lumps, progress or money than its clock and its sales could have brought.

@@ -32,10 +32,28 @@ arrows move  x remove  tab charts  space pause  t speed  ? help  q quit
 ## Running it
 
     stet build
-    tmp/main             # a new game
-    tmp/main --seed 1    # the same lumps and shavings, until you play differently
+    tmp/main                          # start the game called main, or carry on with it
+    tmp/main --game try-2             # the same for another game
+    tmp/main --game try-3 --seed 1    # a new game whose lumps and shavings the seed decides
+    tmp/main --list                   # a line for each saved game
+    tmp/main --delete try-2
 
-It needs a UTF-8 terminal of at least 80 by 24, and looks best with 256 colors. Games aren't saved.
+To play, it needs a UTF-8 terminal of at least 80 by 24, and looks best with 256 colors.
+
+## Saved games
+A game is saved within ten seconds of any change, when the question before quitting opens, and on Ctrl-C, SIGTERM or a closed terminal. It reopens paused, just as you left it, with the same lumps and shavings still to come. Space carries on.
+
+A name is 1 to 20 lowercase letters, digits or hyphens, and doesn't begin with a hyphen. An unused one starts a new game, and `--seed` is only for that. `--list` and `--delete` need no terminal, and take no other option.
+
+If a save fails, the last good one stays and play goes on. "Not saved" is in the top line until a later try succeeds, and `q` says why.
+
+Games are in `$XDG_STATE_HOME/marble-works`, or `~/.local/state/marble-works` if that variable is unset or empty. Each is a file, `NAME.save`. The empty `NAME.lock` beside it is how a second terminal is kept out. It's left there, even by `--delete`, and never keeps a game shut once its program has ended.
+
+| Status | Why |
+|-|-|
+| 1 | The game is open in another terminal, there's none to delete, the folder or the terminal can't be used, or you quit with `y` and it couldn't be saved |
+| 1 | The save is cut short, corrupted, from a later format or breaks the game's rules. It's left as it is, and listed as `unreadable`, until you delete it |
+| 2 | A bad name, options that don't go together, or `--seed` for a game that's already saved |
 
 ## Playing
 You start with one loop that serves the garden shop. Its first rails drop small marbles into a junk chute, though the toymaker would buy them. So press Down, `b` and `+` to put a bin for B there.
@@ -60,7 +78,7 @@ Coarse drums are quick and overshoot, while fine ones need many laps, which can 
 The chart shows the sizes that left the piece under the cursor in the last minute, above the sizes that customers want. Orange marbles have come round again, so a lot of orange is a busy loop. Red ones slipped through worn rails or were scrapped, and gold ones were sold. Each bin shows what it earned in that minute, bonuses aside.
 
 ## What's proved
-These hold for any floor. Those under "Each tick" are claimed of the tick that the game runs, against the rules in src/rules.stet.
+These hold for any floor, in a new game or a reopened one. Those under "Each tick" are claimed of the tick that the game runs, against the rules in src/rules.stet.
 
 **Marbles**
 - No tick, frame or command makes any marble larger, or brings back one that has left. No marble is in two places.
@@ -80,6 +98,12 @@ These hold for any floor. Those under "Each tick" are claimed of the tick that t
 - Taking a customer's next order sells their own bins against the old one, and adds exactly the sum of those loads' pay to your cash. It touches no other square, and no other customer's order.
 - Your cash plus the resale value of your pieces only rises when marbles are sold. Building, removing, adjusting and mending leave it just as it was, and a change that you can't afford is refused.
 
+**Saved games**
+- A floor is read back from its bytes just as it was written, with every piece, marble and count. One whose counts don't add up, or that has a square overfull or a marble in two places, is never read.
+- The works, cursor, heading and speed that were read are the ones that play goes on with, paused on the floor with no dialog.
+- Changing any one byte of a save is noticed.
+- Play starts only if no save was found or the one that's there has loaded, and nothing is saved before that. Playing never deletes a game, and `--list` changes no file.
+
 The proofs take the tables of prices and orders, and what a piece resells for, from the code that they check. They say nothing about a call that panics.
 
 ## What's only tested
@@ -87,6 +111,11 @@ The proofs take the tables of prices and orders, and what a piece resells for, f
 - That each command makes the change that was asked for, that runs of rails widen, which squares `e` empties, and resale values.
 - That the screen shows the counts, the cash and the orders that were worked out.
 - The charts, the warnings and what their marks cover, the keys and the question before quitting, the clock and winning. One test wins a whole game by its keys.
+- That the rest of a save is read back as it was written, so that the game goes on just as one that was never left. A test reopens it after every one of a run of random commands.
+- When the game is saved, that a kill, a power cut or a full disk leaves a whole save, that a save that's cut short is refused, the lock, and the options. These run the whole program on a simulated machine, and a script kills the built one and closes its terminal.
+- That play always keeps the further rules that a save is held to, in src/soundness.stet.
 
 ## What's checked as the game runs
 Overflow, indexes and ranges that the compiler couldn't prove safe, such as that cash is never negative.
+
+Every save is checked against src/soundness.stet as it's opened. It's also read back and checked before it's written, so one that couldn't be reopened counts as a failed save.
