@@ -100,24 +100,14 @@ fn has_distinct_marbles(tiles: [Tile], delivered: Size) -> Bool {
 
   var seen = Set<Size>()
   for spot, tile in tiles {
-    invariant every number in seen { number < delivered }
-    invariant every number: Size {
-      copies_among(tiles[..spot], number) == if seen.has(number) { 1 } else { 0 }
-    }
-
     for place, rider in tile.load {
-      invariant every number in seen { number < delivered }
       invariant every number: Size {
         copies_among(tiles[..spot], number)
             + tile.load[..place].count(earlier => earlier.marble.number == number)
           == if seen.has(number) { 1 } else { 0 }
       }
 
-      if rider.marble.number >= delivered or not seen.add(rider.marble.number) {
-        prove copies_among(tiles, rider.marble.number)
-          > if rider.marble.number < delivered { 1 } else { 0 }
-        return false
-      }
+      if rider.marble.number >= delivered or not seen.add(rider.marble.number) { return false }
     }
   }
 

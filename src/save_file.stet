@@ -51,7 +51,6 @@ pub fn shows_damage(number: u8, contents: [u8], at: Size, byte: u8) -> Bool {
   }
 
   saved[at] = byte
-  prove if at < body.size { saved[..body.size] == body.with_item_at(at, byte) }
   unwrap(saved) is none
 }
 
