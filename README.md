@@ -100,8 +100,8 @@ These hold for any floor, in a new game or a reopened one. Those under "Each tic
 
 **Saved games**
 - A floor is read back from its bytes just as it was written, with every piece, marble and count. One whose counts don't add up, or that has a square overfull or a marble in two places, is never read.
-- The works, cursor, heading and speed that were read are the ones that play goes on with, paused on the floor with no dialog.
-- Changing any one byte of a save is noticed.
+- Reopening keeps the works, cursor, heading and speed that were read, and leaves the game paused on the floor with no dialog.
+- Changing any one byte of a save makes it fail its checksum.
 - Play starts only if no save was found or the one that's there has loaded, and nothing is saved before that. Playing never deletes a game, and `--list` changes no file.
 
 The proofs take the tables of prices and orders, and what a piece resells for, from the code that they check. They say nothing about a call that panics.

@@ -70,6 +70,9 @@ pub fn delete(name: Name) {
 pub type Slot { path: Path, lock: io.Lock }
 
 pub fn reserve(name: Name) -> Slot {
+  claim never uses files except [files.read, io.make_folders, io.lock]
+  claim if succeeds { io.lock returned _ }
+
   games = folder()
   io.make_folders(games)
   if FileInfo.check_access(games, :write) is :failed(reason) { fail io.error(games, reason) }
@@ -87,6 +90,9 @@ pub fn Slot.load(self) -> Progress { save_file.decode(io.read(@path)) }
 
 // With `if_changed`, this writes nothing if the file already holds just this game.
 pub fn Slot.save(self, progress: Progress, if_changed: Bool) {
+  // io.save replaces a file all at once, or not at all.
+  claim never uses files except [files.read, io.save]
+
   contents = save_file.encode(progress)
   is_up_to_date = if_changed and ((io.read(@path) == contents) catch _ { false })
   if not is_up_to_date { io.save(@path, contents) }
