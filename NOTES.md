@@ -1,5 +1,9 @@
 # Notes
 
+## Open questions
+- Should `u` ever be refused? It's meant to work however long ago the change was made, but rails that have worn since fetch less than they cost, so the cash may not cover the piece that they replaced. Rule 6 wins: `u` says what it costs, and the change can be undone once there's enough.
+- Should `u` bring back the marbles that a change scrapped, or the chart of a piece that it removed? For now it puts back only pieces and money.
+
 ## Rules that must always hold
 1. A marble drops at the first opening that's wider than it. If the way down is blocked it waits there, and never rolls past.
 2. A marble never grows larger.
@@ -13,6 +17,8 @@
 10. A game that's saved and reopened goes on exactly as if I had never left. No lump, marble or dollar is gained, lost or redrawn.
 11. However the program is stopped, my save is a whole earlier one or a whole newer one. Only that game's own play, or `--delete`, ever changes it.
 12. Every rule that holds in a new game holds in a reopened one.
+13. Straight after a change, `u` leaves every piece and my cash exactly as they were before it.
+14. A game in which I never press `u` plays just as it would if there were no such key.
 
 ## Other rules that a player would notice
 - Stone is free. A hopper that's still holding a lump turns the next one away, and that one doesn't count as delivered.
@@ -29,6 +35,11 @@
 - Each misfit takes $2 off its bin's load, but a load never costs the player money.
 - Taking a customer's next order first sells what's in their bins against the old one. Each bin is a load of its own.
 - Replacing or removing a piece scraps the marbles that the new one has no room for.
+- Turning a bin or a junk chute is a change that `u` undoes, though it doesn't show. `x` on bare floor isn't one.
+- `u` replaces a piece as building does. It scraps the marbles that there's no room for, and adds that to its reply. Another kind of piece starts a new chart.
+- `u` doesn't take away wear. Rails keep what they've gained since the change, and undoing a mend adds back what it took off. Rails that were removed come back as worn as they were.
+- `u` buys and sells pieces at what they'd fetch now. So undoing a mend pays back what it takes off the rails' refund, but never more than the mend cost.
+- The changes that `u` can undo are saved with the game. A save from before there was a `u` opens with none.
 - The works stands still while a dialog is open or the window is too small.
 - `q` only ever asks, at any window size and over any dialog. Another `q` or a resize leaves the question open. `n` or Escape goes back to whatever it covered, which may be the help or the news of a win. A window that's too small shows the question in plain text, as far as it fits.
 - "Overloaded" marks a drum at 90% load, and a square that a neighbor's marbles have queued for during four of the last ten seconds, unless it's held up itself. If the queue goes all the way round a loop, it marks the whole loop. Standing behind a dead end or in a locked loop isn't queuing.
@@ -40,5 +51,5 @@
 - A game that hasn't changed since a good save isn't written again, so it counts as saved even on a full disk.
 - Quitting tries once more to save, and that try decides the status after `y`. If it fails after Ctrl-C or a signal, the reason is printed and the status is the usual one.
 - If "Not saved" has no room in the top line, the figures there close up. A window that's too small shows it above its message, if it has two rows.
-- A save breaks the game's rules if its counts don't add up, a square is overfull, a marble is in two places, a setting is one that no key gives, a run of rails narrows, or anything is dated after the clock. So does one with more lumps, progress or money than its clock and its sales could have brought.
+- A save breaks the game's rules if its counts don't add up, a square is overfull, a marble is in two places, a setting is one that no key gives, a run of rails narrows, or anything is dated after the clock. So does one with more lumps, progress or money than its clock and its sales could have brought, or with more than ten changes to undo, or one that would put back such a setting or such a run.
 - A game that's open in another terminal is refused for that first, with status 1, even with `--seed`. An unreadable save counts as already saved.
