@@ -1,4 +1,4 @@
-// Changing the works as it runs. Every change of a piece goes through `refit`.
+// Changing the works as it runs. Every change of a piece goes through `refit`, unless it's an undo.
 part of works
 
 pub type Refusal =

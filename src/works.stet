@@ -1,5 +1,5 @@
 // The running factory: its floor, its customers, its money and its clock.
-part building
+part building, undoing
 
 import bytes { Bytes }
 import random
