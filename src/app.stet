@@ -5,11 +5,15 @@ import ./floor { Tile, none_grew }
 import ./grid { Direction, Spot }
 import ./piece { Customer, Kind }
 import ./starter
-import ./works { Refusal, Works }
+import ./works { Change, Refusal, Works }
 
 // At normal speed a tick takes this many frames.
 pub const frames_per_tick = 4
 const top_speed = 8
+
+// The changes that can still be undone, with the latest last.
+const longest_history = 10
+pub type History = List<Change> where it.size <= longest_history
 
 // The works stands still while one of these is open.
 pub type Dialog = help | quitting | won
@@ -36,6 +40,7 @@ pub type App {
   pub readonly cursor: Spot = grid.at(5, 1),
   // A piece that's built on bare floor faces the way that the last was laid.
   pub readonly heading: Direction = :east,
+  history: History = [],
   // The reply to the last command.
   pub readonly notice: Text = "",
   // What a reopened game says until the first command.
@@ -62,6 +67,7 @@ pub data Progress {
   heading: Direction,
   speed: Size,
   frames_since_tick: Size,
+  history: History = [],
 }
 
 pub Progress is Bytes { is_saved = true }
@@ -73,6 +79,7 @@ pub fn App.progress(self) -> Progress {
     heading: @heading,
     speed: @speed,
     frames_since_tick: @frames_since_tick,
+    history: @history,
   }
 }
 
@@ -80,9 +87,9 @@ pub fn App.reopen(take progress: Progress, name: Str) -> App {
   claim identical(result.progress(), old progress)
   claim result.is_paused and not result.shows_report and result.dialog() is none
 
-  Progress { works, cursor, heading, speed, frames_since_tick } = take progress
+  Progress { works, cursor, heading, speed, frames_since_tick, history } = take progress
   welcome = "Welcome back to {name}. Press Space to carry on."
-  App { works, cursor, heading, speed, frames_since_tick, welcome, is_paused: true }
+  App { works, cursor, heading, speed, frames_since_tick, history, welcome, is_paused: true }
 }
 
 pub fn App.next_frame(edit self) {
@@ -117,12 +124,19 @@ pub fn App.obey(edit self, command: Command) {
   @clear_notice()
   @welcome.clear()
   scrapped = @works.floor.scrapped
+  change = Change { spot: @cursor, before: @works.layout(), is_mending: command is :mend }
   @carry_out(command) catch refusal { @notice = explain(refusal) }
+  if not @works.has_layout(change.before) { @remember(change) }
 
   lost = @works.floor.scrapped - scrapped
   if lost > 0 {
     @notice = "{@notice} Scrapped {lost.with_noun("marble", "marbles")}.".trim()
   }
+}
+
+fn App.remember(edit self, take change: Change) {
+  if @history.size == longest_history { _ = @history.remove(0) }
+  @history.push(change)
 }
 
 fn App.carry_out(edit self, command: Command) {

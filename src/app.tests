@@ -98,3 +98,22 @@ test "a new order is announced even if the last load had a misfit" {
   game.obey(:next_order(:gardener))
   expect game.notice == "New order from Garden shop. Check your rails. Scrapped 1 marble."
 }
+
+test "only a command that changes a piece is remembered, with the square where it was given" {
+  var game = locked_game()
+  for command in [
+    Command.sweep,
+    :next_order(:gardener),
+    :lay(:east),  // These rails already face that way.
+    :build(:rail),
+    :move(:south),
+    :flip,  // This is refused.
+    :move(:south),
+    :lay(:south),
+    :build(:bare),
+  ] {
+    game.obey(command)
+  }
+
+  expect game.history.map(change => change.spot) == [grid.at(6, 3)]
+}

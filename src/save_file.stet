@@ -8,7 +8,10 @@ const signature = "The Marble Works\n"
 
 // Raise this when an older program could no longer read what's saved. The bytes around the game
 // have to stay as they are, so that it can tell a later format from damage.
-const format_number: u8 = 1
+const format_number: u8 = 2
+
+// This had no history of changes, and is read as a game with nothing to undo.
+const first_format: u8 = 1
 
 const checksum_size = 4
 
@@ -33,10 +36,16 @@ pub fn decode(saved: [u8]) -> Progress {
   claim if succeeds { is_sound(result) }
 
   (number, contents) = unwrap(saved) else fail Flaw.damaged
-  if number != format_number { fail Flaw.later_format }
+  if number != format_number and number != first_format { fail Flaw.later_format }
   progress = bytes.try_decode<Progress>(contents) else fail Flaw.breaks_rules
   if not is_sound(progress) { fail Flaw.breaks_rules }
   progress
+}
+
+// Whether a save holds just the game that `encoded` does, even if it's in an earlier format.
+pub fn is_same_game(saved: [u8], encoded: [u8]) -> Bool {
+  saved == encoded
+    or (saved.get(signature.size) == first_format and encode(decode(saved)) == encoded)
 }
 
 // Changing any one byte of a save is noticed.

@@ -7,6 +7,7 @@ import ./grid
 import ./marble { Marble }
 import ./piece { Customer }
 import ./rail { Rail }
+import ./works { Fitting }
 
 fn run_for(edit game: App, frames: Size) {
   for _ in 0..frames { game.next_frame() }
@@ -76,8 +77,23 @@ test "a save with any one byte changed is damaged" {
 
 test "a save in a later format is told apart from a damaged one" {
   contents = bytes.encode(opening().progress())
-  expect decode(wrap(1, contents)).works.cash == 294
-  expect decode(wrap(2, contents)) fails :later_format
+  expect decode(wrap(2, contents)).works.cash == 294
+  expect decode(wrap(3, contents)) fails :later_format
+}
+
+// The program wrote this before it had an undo, at 0:16 of the opening.
+pub const first_format_save: [u8] = embed "../test/format_1.save"
+
+test "a save in the first format opens just as it was, with no changes to undo" {
+  progress = decode(first_format_save)
+  var game = App.new(1)
+  for command in [Command.move(:south), :build(:bin), :turn_up] { game.obey(command) }
+  run_for(edit game, progress.works.now * app.frames_per_tick)
+  expect progress.history.is_empty() and progress.works.cash == 130
+  expect progress.works.floor.delivered > 0 and progress.works.floor == game.works.floor
+
+  expect is_same_game(first_format_save, encode(progress))
+  expect not is_same_game(first_format_save, encode(Progress { ..progress, cursor: 0 }))
 }
 
 // This is written just as a Works is, but anything can be put in it.
@@ -92,12 +108,15 @@ data ForgedWorks {
 
 data ForgedAccount { customer: Customer, stage: Int, shipped: Size }
 
+data ForgedChange { spot: Int, before: List<Fitting>, is_mending: Bool }
+
 data Forged is Bytes {
   works: ForgedWorks,
   cursor: Int,
   heading: grid.Direction,
   speed: Size,
   frames_since_tick: Size,
+  history: List<ForgedChange>,
 }
 
 fn forged_opening() -> Forged {
@@ -139,6 +158,11 @@ type Forgery =
   | cursor_off_the_floor
   | odd_speed
   | overdue_tick
+  | eleven_changes
+  | change_off_the_floor
+  | undo_to_a_smaller_floor
+  | undo_to_an_odd_feed
+  | undo_to_narrowing_rails
 
 fn Forged.tamper(edit self, forgery: Forgery) {
   edit factory = @works
@@ -183,6 +207,11 @@ fn Forged.tamper(edit self, forgery: Forgery) {
     :cursor_off_the_floor => @cursor = 98
     :odd_speed => @speed = 3
     :overdue_tick => @frames_since_tick = 4
+    :eleven_changes => @history = List.filled(11, @history[0])
+    :change_off_the_floor => @history[0].spot = 98
+    :undo_to_a_smaller_floor => _ = @history[0].before.pop()
+    :undo_to_an_odd_feed => @history[1].before[grid.at(0, 1)].piece = :hopper(26)
+    :undo_to_narrowing_rails => @history[0].before[first_rails].piece = :rail(Rail { gap: 215 })
   }
 }
 

@@ -94,6 +94,7 @@ pub fn Slot.save(self, progress: Progress, if_changed: Bool) {
   claim never uses files except [files.read, io.save]
 
   contents = save_file.encode(progress)
-  is_up_to_date = if_changed and ((io.read(@path) == contents) catch _ { false })
+  is_up_to_date =
+    if_changed and (save_file.is_same_game(io.read(@path), contents) catch _ { false })
   if not is_up_to_date { io.save(@path, contents) }
 }

@@ -7,6 +7,7 @@ import server/scenarios {
   start_command, wait, write_file,
 }
 import ./main as program
+import ./save_file { first_format_save }
 
 const main_save = "/home/me/.local/state/marble-works/main.save"
 const opening_line = "main  1/12 orders  $294  1:14\n"
@@ -366,6 +367,19 @@ test "a game that hasn't changed isn't written again, unless its save has gone" 
     sitting.process.type_text("n")
     sitting.quit()
     expect read_file_bytes(main_save) is not none
+  })
+}
+
+test "a game from the first format isn't written again either, until it changes" with scenarios {
+  on_a_machine(() => {
+    write_file(main_save, first_format_save)
+    var sitting = Sitting.new()
+    sitting.quit()
+    expect read_file_bytes(main_save) == first_format_save
+    sitting = Sitting.new()
+    sitting.press("{down}j", "$125 ")
+    sitting.quit()
+    expect listing() == "main  0/12 orders  $125  0:16\n"
   })
 }
 

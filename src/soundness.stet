@@ -1,13 +1,13 @@
 // The rules that a saved game is held to, beyond those that its types claim, which are tested as
 // it's read. Play has to keep all of these: a game that breaks one can't be saved or reopened.
 import ./app { Progress }
-import ./floor { Rider }
+import ./floor { Floor, Rider }
 import ./grid { Spot }
 import ./marble
 import ./piece { Customer, Grit }
 import ./rail
 import ./starter
-import ./works { Works, resale }
+import ./works { Layout, Works, resale }
 
 // This takes centuries at top speed. Below it, no count or sum can overflow.
 const unreachable_tick = 1 << 40
@@ -22,6 +22,7 @@ pub fn is_sound(progress: Progress) -> Bool {
     and factory.accounts.sum(account => account.shipped_in_all()) <= factory.floor.sold
     and worth(factory) <= worth(Works.new(starter.one_loop(), 0)) + most_paid(factory)
     and has_sound_squares(factory)
+    and progress.history.all(change => is_sound_layout(change.before))
 }
 
 fn worth(factory: Works) -> Int {
@@ -43,6 +44,13 @@ fn has_sound_squares(factory: Works) -> Bool {
   }
 
   true
+}
+
+// An undo settles the money itself, so only the settings that it puts back could break a rule.
+fn is_sound_layout(layout: Layout) -> Bool {
+  var floor = Floor.new()
+  for spot, fitting in layout { floor.place(spot, fitting.piece, fitting.facing) }
+  has_sound_squares(Works.new(floor, 0))
 }
 
 fn has_sound_setting(factory: Works, spot: Spot) -> Bool {
