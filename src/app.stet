@@ -27,6 +27,7 @@ pub type Command =
   | turn_down
   | flip
   | mend
+  | undo
   | sweep
   | next_order(Customer)
   | go_to_trouble
@@ -126,7 +127,7 @@ pub fn App.obey(edit self, command: Command) {
   scrapped = @works.floor.scrapped
   change = Change { spot: @cursor, before: @works.layout(), is_mending: command is :mend }
   @carry_out(command) catch refusal { @notice = explain(refusal) }
-  if not @works.has_layout(change.before) { @remember(change) }
+  if command is not :undo and not @works.has_layout(change.before) { @remember(change) }
 
   lost = @works.floor.scrapped - scrapped
   if lost > 0 {
@@ -155,6 +156,7 @@ fn App.carry_out(edit self, command: Command) {
     :turn_down => @works.adjust(@cursor, -1)
     :flip => @works.flip(@cursor)
     :mend => @works.mend(@cursor)
+    :undo => @undo()
     :sweep => @works.sweep(@cursor)
     :next_order(customer) => @notice = if @works.take_next_order(customer) {
       "New order from {customer.title}. Check your rails."
@@ -172,6 +174,20 @@ fn App.carry_out(edit self, command: Command) {
     :pause => @is_paused = not @is_paused
     :next_speed => @speed = if @speed == top_speed { 1 } else { @speed * 2 }
   }
+}
+
+// If it's too dear, the change stays in the history, and can be undone later.
+fn App.undo(edit self) {
+  change = @history.last() else {
+    @notice = "Nothing to undo."
+    return
+  }
+
+  @works.undo(change)
+  @cursor = change.spot
+  @shows_report = false
+  @notice = "Undone."
+  _ = @history.pop()
 }
 
 // The cursor stops at the walls.

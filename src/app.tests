@@ -1,4 +1,4 @@
-import ./audit { audit_command, audit_rails, audit_tick }
+import ./audit { Deed, audit_command, audit_rails, audit_tick, audit_undo }
 import ./soundness { is_sound }
 
 test "the player is told when a change scraps marbles" {
@@ -48,12 +48,29 @@ fn locked_game() -> App {
   game
 }
 
-fn play_audited(edit game: App, commands: [Command]) {
+// The game has to have no changes to undo yet. `idle_ticks` pass unaudited after each command.
+fn play_audited(edit game: App, commands: [Command], idle_ticks: Size = 0) {
+  var changes = List<Deed>()
   for command in commands {
     var before = copy game.works
-    cursor = game.cursor
+    (cursor, heading, showed_report) = (game.cursor, game.heading, game.shows_report)
     game.obey(command)
-    audit_command(before, game.works, command, cursor)
+    deed = Deed { spot: cursor, before, after: game.works }
+    if command is not :undo {
+      if deed.is_change() { changes = changes.last_items(9) + [deed] }
+    } else if changes.last() is some(change) and audit_undo(change, deed) {
+      expect (game.cursor, game.heading, game.shows_report) == (change.spot, heading, false)
+      expect game.notice.starts_with("Undone.")
+      _ = changes.pop()
+    } else {
+      expect (game.cursor, game.heading, game.shows_report) == (cursor, heading, showed_report)
+      expect game.works.floor == before.floor and game.works.cash == before.cash
+      expect (game.notice == "Nothing to undo.") == changes.is_empty()
+    }
+
+    expect game.works.now == before.now
+    if command is :undo { expect game.works.accounts == before.accounts }
+    audit_command(before, game.works, command, if command is :undo { game.cursor } else { cursor })
     audit_rails(game.works.floor)
     expect is_sound(game.progress())
     for _ in 0..3 {
@@ -61,6 +78,8 @@ fn play_audited(edit game: App, commands: [Command]) {
       game.works.tick()
       audit_tick(before, game.works)
     }
+
+    for _ in 0..idle_ticks { game.works.tick() }
   }
 }
 
@@ -72,7 +91,7 @@ test "sweeping empties a locked loop from any of its squares, and elsewhere just
   }
 }
 
-type RailWork = section | ahead | back | step_back | wider | narrower | remove
+type RailWork = section | ahead | back | step_back | wider | narrower | remove | undo
 
 test "rails widen along their run, however they're laid, turned and set" (steps: List<RailWork>) {
   var game = App.new(1)
@@ -85,6 +104,7 @@ test "rails widen along their run, however they're laid, turned and set" (steps:
       :wider => :turn_up
       :narrower => :turn_down
       :remove => :build(:bare)
+      :undo => :undo
     })
 
     audit_rails(game.works.floor)
@@ -116,4 +136,43 @@ test "only a command that changes a piece is remembered, with the square where i
   }
 
   expect game.history.map(change => change.spot) == [grid.at(6, 3)]
+}
+
+// These come up often, and mostly leave the loop running.
+const upkeep: [Command] = [:mend, :mend, :undo, :undo, :turn_up, :turn_down, :build(:rail), :flip]
+
+test "changes are undone as far back as the last ten, however the rails have worn since" (
+  turns: [(u8, Command); 16],
+) {
+  set_time_limit(120s)
+  var game = App.new(1)
+  for _ in 0..900 { game.works.tick() }
+  commands = turns.map(((choice, other)) => upkeep.get(choice % 10) else other)
+  play_audited(edit game, commands + List.filled(11, Command.undo), idle_ticks: 100)
+}
+
+test "an undo that's too dear changes nothing, and can be tried again once there's enough" {
+  var game = App.new(1)
+  game.works.build(grid.at(4, 2), :hopper, :south)
+
+  // With no cash left, rails replace the drum. So nothing is sold, and the lumps wear the rails.
+  for command in [Command.move(:west), :move(:west), :build(:rail), :move(:north)] {
+    game.obey(command)
+  }
+
+  for _ in 0..300 { game.works.tick() }
+  floor = copy game.works.floor
+  game.obey(:undo)
+  expect game.notice == "That costs $46, which is more than you have." and game.works.cash == 45
+  expect game.works.floor == floor and game.cursor == grid.at(3, 0)
+
+  // The spare hopper pays for a new drum, which earns some money before those changes are undone.
+  for command in [Command.move(:east), :move(:south), :move(:south), :build(:bare), :move(:north)] {
+    game.obey(command)
+  }
+
+  for command in [Command.sweep, :build(:drum), :turn_up] { game.obey(command) }
+  for _ in 0..300 { game.works.tick() }
+  for _ in 0..4 { game.obey(:undo) }
+  expect game.tile().piece == :drum(:coarse) and game.cursor == grid.at(3, 1)
 }

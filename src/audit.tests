@@ -58,8 +58,51 @@ pub fn audit_command(before: Works, after: Works, command: Command, cursor: Int)
       and after.account(customer).stage > before.account(customer).stage {
     expect after.cash == before.cash + surplus_pay(before, customer)
   } else {
-    expect worth(after) == worth(before) and after.floor.sold == before.floor.sold
+    // `audit_undo` works out an undo's money.
+    expect (command is :undo or worth(after) == worth(before))
+      and after.floor.sold == before.floor.sold
   }
+}
+
+// The works just before and just after a command that was given at `spot`.
+pub data Deed { spot: Int, before: Works, after: Works }
+
+fn is_same_piece(one: Tile, other: Tile) -> Bool {
+  one.piece == other.piece and (one.facing == other.facing or one.piece is :bare)
+}
+
+pub fn Deed.is_change(self) -> Bool {
+  any spot in 0..98 {
+    not is_same_piece(@before.floor.tiles[spot], @after.floor.tiles[spot])
+  }
+}
+
+// Takes back just what `change` altered, and expects `undo` to have done the same. Returns false if
+// that's too dear, and then expects it to have done nothing.
+pub fn audit_undo(change: Deed, undo: Deed) -> Bool {
+  var tiles = copy undo.before.floor.tiles, refund = 0
+  for spot, was in change.before.floor.tiles {
+    (left, present) = (change.after.floor.tiles[spot], tiles[spot].piece)
+    if is_same_piece(was, left) { continue }
+    tiles[spot].facing = was.facing
+    tiles[spot].piece = match (was.piece, left.piece, present) {
+      (:rail(first), :rail(second), :rail(third)) =>
+        :rail(Rail { ..first, carried: min(first.carried + third.carried - second.carried, 450) })
+      else => was.piece
+    }
+
+    refund += value(present) - value(tiles[spot].piece)
+  }
+
+  cash = undo.before.cash + min(refund, change.before.cash - change.after.cash)
+  if cash < 0 {
+    expect undo.after.floor == undo.before.floor and undo.after.cash == undo.before.cash
+    return false
+  }
+
+  expect undo.after.cash == cash and worth(undo.after) <= worth(undo.before)
+  for spot, tile in tiles { expect is_same_piece(undo.after.floor.tiles[spot], tile) }
+  true
 }
 
 // What a customer whose order is filled pays for all their bins.
@@ -89,7 +132,11 @@ fn ring_or_square(floor: Floor, start: Int) -> List<Int> {
 
 // The player's cash, and what their pieces would fetch.
 fn worth(factory: Works) -> Int {
-  factory.cash + factory.floor.tiles.sum(tile => match tile.piece {
+  factory.cash + factory.floor.tiles.sum(tile => value(tile.piece))
+}
+
+fn value(what: Piece) -> Int {
+  match what {
     :bare => 0
     :hopper(_) => 150
     :belt => 2
@@ -97,7 +144,7 @@ fn worth(factory: Works) -> Int {
     :rail(section) => 15 - (section.carried / 30 + 1) / 2
     :bin(_) => 25
     :scrap => 5
-  })
+  }
 }
 
 pub fn audit_tick(before: Works, after: Works) {

@@ -59,6 +59,19 @@ test "a game reopens paused on the floor, with its cursor, its heading and its s
     == (game.cursor, :west, 2, 2)
 }
 
+test "changes are undone in a reopened game just as in one that was never left" {
+  var steady = opening()
+  for command in [Command.move(:north), :mend, :turn_up] { steady.obey(command) }
+  var broken = copy steady
+  for reply in ["Undone.", "Undone.", "Undone.", "Undone.", "Nothing to undo."] {
+    broken = reopened(broken)
+    steady.obey(:undo)
+    broken.obey(:undo)
+    expect broken.notice == reply
+    expect bytes.encode(broken.progress()) == bytes.encode(steady.progress())
+  }
+}
+
 test "a save that's cut short at any length, or has anything after it, is damaged" {
   saved = encode(opening().progress())
   for size in 0..saved.size { expect decode(saved[..size]) fails :damaged }
