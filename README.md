@@ -26,7 +26,7 @@ A factory game for the terminal. Rough lumps of stone arrive, and three customer
     ──────  10        15        20────────25──────── mm  Load ━━━───── 43%
  Nothing is jammed. Press ? to learn the works.
 wasd belt $2  g drum $60  r rails $15  b bin $25  j junk $5  h hopper $150
-arrows move  x remove  tab charts  space pause  t speed  ? help  q quit
+arrows move  x remove  u undo  tab charts  space pause  t speed  ? help  q quit
 ```
 
 ## Running it
@@ -66,12 +66,15 @@ You start with one loop that serves the garden shop. Its first rails drop small 
 | `x` | Remove a piece, for a refund |
 | `+` `-` | Set a hopper's feed, a drum's grit, the rails' gap or a bin's customer |
 | `f` `m` | Flip the side that rails drop to, or mend them |
+| `u` | Undo your last change to the floor, as far back as ten |
 | `e` | Scrap what's on a square, or in a locked loop |
 | `1` `2` `3` | Take a customer's next order. Until you do, they buy the last size at half price |
 | `n` | Go to the next trouble, which is marked `!` |
 | Tab | Show the charts of all the machines |
 | Space, `t` | Pause, or change speed |
 | `?`, `q` | Help, or quit. Quitting asks first, and only `y` says yes |
+
+A change is a key that builds, lays, turns, removes, sets, flips or mends a piece. `u` puts the pieces back, settles the money and takes the cursor there, even in a reopened game. It doesn't wind back the clock, the orders or the wear on rails, and scrapped marbles stay scrapped. Worn rails fetch less, so an undo can cost more than you have. Then it's refused until you can pay.
 
 Coarse drums are quick and overshoot, while fine ones need many laps, which can fill a loop until it locks. Every ten seconds a cart sells what fits from each bin, and scraps the rest.
 

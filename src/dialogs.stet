@@ -24,6 +24,7 @@ const help = """
   [j      ]  junk chute, for scrap   [tab  ]  charts of every machine
   [h      ]  hopper                  [space]  pause
   [x      ]  remove, for a refund    [t    ]  change speed
+  [u      ]  undo the last change, as far back as ten
 
   The game is saved as you go, and when you quit. Press [enter] to play.
   """

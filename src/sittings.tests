@@ -130,6 +130,20 @@ test "a game comes back as it was left, however often, and goes on as if it neve
   })
 }
 
+test "changes from an earlier sitting can be undone, and an undo is saved" with scenarios {
+  on_a_machine(() => {
+    var sitting = Sitting.new()
+    sitting.press("x{down}x", "$170 ")
+    for cash in ["$165 ", "$150 "] {
+      sitting.quit()
+      sitting = Sitting.new()
+      sitting.press("u", cash)
+    }
+
+    sitting.press("u", "Nothing to undo.")
+  })
+}
+
 test "a locked loop is still locked, and marked, when it's reopened" with scenarios {
   set_time_limit(120s)
   on_a_machine(() => {

@@ -39,6 +39,7 @@ const bindings: List<(Key, Command)> = [
   (:char('-'), :turn_down),
   (:char('f'), :flip),
   (:char('m'), :mend),
+  (:char('u'), :undo),
   (:char('e'), :sweep),
   (:char('1'), :next_order(:gardener)),
   (:char('2'), :next_order(:toymaker)),
@@ -159,7 +160,7 @@ fn draw_keys(edit frame: Frame, game: App) {
     edit frame,
     0,
     1,
-    "[arrows] move  [x] remove  [tab] charts  [space] pause  [t] speed  [?] help  [q] quit",
+    "[arrows] move  [x] remove  [u] undo  [tab] charts  [space] pause  [t] speed  [?] help  [q] quit",
   )
 }
 

@@ -595,3 +595,153 @@ test "a reopened game welcomes the player back by its name, until the first comm
   expect not player.screen().contains("Welcome") and player.screen().contains("wasd belt $2")
   expect player.game.works.now == 5
 }
+
+fn paused_player() -> Player {
+  var player = Player.new()
+  player.press(" ")
+  player
+}
+
+fn Player.reply(edit self) -> Text { @screen().lines()[21].trim() }
+
+// Presses u, and expects it to leave this much cash.
+fn Player.undo(edit self, cash: Int) {
+  @press("u")
+  expect @reply() == "Undone." and @screen().contains("THE MARBLE WORKS   ${cash} ")
+}
+
+fn Player.expect_nothing_to_undo(edit self) {
+  before = @screen()
+  @press("u")
+  expect @reply() == "Nothing to undo." and @screen().lines()[..21] == before.lines()[..21]
+}
+
+// The gaps of the starter's two sections of rails.
+fn Player.gaps(self) -> List<Int> {
+  @game.works.floor.tiles.filter_map(tile => if tile.piece is :rail(section) {
+    Int(section.gap)
+  } else {
+    none
+  })
+}
+
+test "u puts back rails that were removed" {
+  var player = paused_player()
+  player.press("x")
+  expect player.game.works.cash == 165
+  player.undo(150)
+  expect player.square(grid.at(5, 1)) == ["═══→", "▼17 "]
+  player.expect_nothing_to_undo()
+}
+
+test "u closes the rails that a change pushed open, as far back as ten changes" {
+  var player = paused_player()
+  player.press("+".repeat(11))
+  expect player.gaps() == [225, 225]
+  for (presses, gaps) in [(1, [220, 220]), (2, [210, 210]), (7, [175, 210])] {
+    for _ in 0..presses { player.undo(150) }
+    expect player.gaps() == gaps
+  }
+
+  player.expect_nothing_to_undo()
+  expect player.gaps() == [175, 210]
+}
+
+test "u goes back to the square, and brings back a replaced piece with its setting" {
+  var player = paused_player()
+  player.press("<<b+>>>")
+  expect player.game.works.cash == 185
+  player.undo(185)
+  expect player.game.cursor == grid.at(3, 1) and player.screen().contains("Bin for A")
+  player.undo(150)
+  expect player.game.tile().piece == :drum(:coarse) and player.game.tile().facing == :east
+}
+
+test "u takes up belts one at a time, passes over a refusal, and leaves the heading alone" {
+  var player = paused_player()
+  player.press("vvvddsah")
+  expect player.game.works.cash == 142 and player.reply().starts_with("That costs $150")
+  for (cash, column, row) in [(144, 7, 5), (146, 7, 4), (148, 6, 4), (150, 5, 4)] {
+    player.undo(cash)
+    expect player.game.cursor == grid.at(column, row) and player.game.tile().piece is :bare
+  }
+
+  player.press("g")
+  expect player.game.tile().piece is :drum(_) and player.game.tile().facing == :west
+}
+
+test "keys that change no piece aren't undone, and don't stand in the way" {
+  var player = paused_player()
+  player.press("f>>de1m")
+  player.undo(150)
+  expect player.game.cursor == grid.at(5, 1) and player.square(grid.at(5, 1))[1] == "▼17 "
+  player.expect_nothing_to_undo()
+}
+
+test "u undoes a mend, and changes from long ago, but not the clock or the orders" {
+  var player = paused_player()
+  player.press("vb+")
+  player.skip(74s)
+  expect player.game.works.cash == 294
+  player.press("^m")
+  expect player.game.works.cash == 293 and player.screen().contains("Not worn")
+  player.undo(294)
+  expect player.screen().contains("Worn 0.1 ")
+  player.undo(294)
+  expect player.screen().contains("Bin for A") and player.game.cursor == grid.at(5, 2)
+  player.undo(314)
+  screen = player.screen()
+  for text in ["Junk chute", "1:14   PAUSED", "Filled! Next: key 1", " 4/20"] {
+    expect screen.contains(text)
+  }
+
+  expect count_after(screen, "  sold") == 24
+}
+
+test "u goes from the charts back to the floor, unless there's nothing to undo" {
+  var player = paused_player()
+  player.press("\t")
+  player.expect_nothing_to_undo()
+  player.press("+?u\r")
+  expect player.game.shows_report and player.screen().contains("Rails, 17.5 mm")
+  player.undo(150)
+  expect player.game.cursor == grid.at(5, 1) and player.screen().contains("▼17 ▼21")
+}
+
+test "u does nothing under a dialog, or in a window that's too small" {
+  var player = paused_player()
+  player.press("x")
+  if each(true, false) {
+    player.game.obey(:open(each(app.Dialog.all)))
+    _ = player.screen()
+    player.press("u\x1b")
+  } else {
+    player.resize(each((79, 24), (80, 23)))
+    player.press("u")
+    player.resize((80, 24))
+  }
+
+  expect player.game.works.cash == 165
+  player.undo(150)
+}
+
+test "u works as the works runs, and says what it scrapped" {
+  var player = Player.new()
+  player.press("<b")
+  player.skip(19s)
+  expect player.game.tile().load.size == 4  // A belt has room for one of them.
+  player.press("u")
+  expect player.reply() == "Undone. Scrapped 3 marbles." and player.game.tile().piece is :belt
+  player.watch(1s)
+  expect player.game.works.now == 100
+}
+
+test "the row of keys and the help give u, and still fit" {
+  var player = Player.new()
+  expect player.screen().lines()[23].trim()
+    == "arrows move  x remove  u undo  tab charts  space pause  t speed  ? help  q quit"
+  player.press("?")
+  screen = player.screen()
+  expect screen.contains("u        undo the last change, as far back as ten")
+  expect screen.contains("How to play") and screen.contains("Press enter to play.")
+}
