@@ -101,9 +101,15 @@ These hold for any floor, in a new game or a reopened one. Those under "Each tic
 - Taking a customer's next order sells their own bins against the old one, and adds exactly the sum of those loads' pay to your cash. It touches no other square, and no other customer's order.
 - Your cash plus the resale value of your pieces only rises when marbles are sold. Building, removing, adjusting and mending leave it just as it was, and a change that you can't afford is refused.
 
+**Undo**
+- Straight after any command that changes a piece, an undo leaves every piece and your cash exactly as they were before it, and puts the cursor where it was given.
+- Just the commands that change a piece are remembered, and the last ten of those are kept.
+- However much later it comes, an undo never raises your cash plus the resale value of your pieces, and only undoing a mend can lower it. That never pays back more than the mend cost.
+- An undo takes no wear off rails that stay, loses only the marbles that a piece has no room for, and leaves the clock and the orders alone. One that's refused leaves the works as it was.
+
 **Saved games**
 - A floor is read back from its bytes just as it was written, with every piece, marble and count. One whose counts don't add up, or that has a square overfull or a marble in two places, is never read.
-- Reopening keeps the works, cursor, heading and speed that were read, and leaves the game paused on the floor with no dialog.
+- Reopening keeps the works, cursor, heading, speed and changes to undo that were read, and leaves the game paused on the floor with no dialog.
 - Changing any one byte of a save makes it fail its checksum.
 - Play starts only if no save was found or the one that's there has loaded, and nothing is saved before that. Playing never deletes a game, and `--list` changes no file.
 
@@ -112,6 +118,8 @@ The proofs take the tables of prices and orders, and what a piece resells for, f
 ## What's only tested
 - That the cash from a tick is the sum of its loads' pay, that an order keeps its progress from tick to tick, and that the drums' shaves are uneven. An independent audit works out each marble's place and the cash after a tick or a next order, on random floors and under random commands, and so checks the proved rules a second way.
 - That each command makes the change that was asked for, that runs of rails widen, which squares `e` empties, and resale values.
+- Just what an undo puts back and pays once the works has run on or other changes have been undone, and when it's too dear. The audit keeps its own history, and works that out under random commands.
+- That remembering changes makes no difference to a game with no `u`, and that a save from before there was a `u` still opens.
 - That the screen shows the counts, the cash and the orders that were worked out.
 - The charts, the warnings and what their marks cover, the keys and the question before quitting, the clock and winning. One test wins a whole game by its keys.
 - That the rest of a save is read back as it was written, so that the game goes on just as one that was never left. A test reopens it after every one of a run of random commands.

@@ -5,7 +5,7 @@ import ./floor { Tile, none_grew }
 import ./grid { Direction, Spot }
 import ./piece { Customer, Kind }
 import ./starter
-import ./works { Change, Refusal, Works }
+import ./works { Change, Fitting, Refusal, Works }
 
 // At normal speed a tick takes this many frames.
 pub const frames_per_tick = 4
@@ -121,6 +121,18 @@ pub fn App.obey(edit self, command: Command) {
       }
   }
 
+  // A change to any piece is remembered, and nothing else is.
+  claim if command is not :undo {
+    if @works.has_layout(before.layout()) {
+      @history == old @history
+    } else {
+      @history.last() is some(change)
+        and change.spot == old @cursor
+        and change.leads(before, @works)
+        and @history == (old @history).last_items(9) + [change]
+    }
+  }
+
   @commands_given += 1
   @clear_notice()
   @welcome.clear()
@@ -132,6 +144,32 @@ pub fn App.obey(edit self, command: Command) {
   lost = @works.floor.scrapped - scrapped
   if lost > 0 {
     @notice = "{@notice} Scrapped {lost.with_noun("marble", "marbles")}.".trim()
+  }
+}
+
+// Straight after a change, an undo leaves every piece and the cash exactly as they were before it,
+// with the cursor where it was made.
+pub fn is_undone_exactly(take game: App, command: Command) -> Bool {
+  claim result
+
+  (tiles, cash, cursor) = (copy game.works.floor.tiles, game.works.cash, game.cursor)
+  spec layout = game.works.layout()
+  game.obey(command)
+  is_change = any spot, tile in game.works.floor.tiles {
+    tile.piece != tiles[spot].piece
+      or (tile.piece is not :bare and tile.facing != tiles[spot].facing)
+  }
+
+  if command is :undo or not is_change { return true }
+  prove not game.works.has_layout(layout)
+  game.obey(:undo)
+  prove game.works.layout() == layout
+  prove every spot, tile in game.works.floor.tiles {
+    Fitting { piece: tile.piece, facing: tile.facing } == layout[spot]
+  }
+
+  game.works.cash == cash and game.cursor == cursor and every spot, tile in game.works.floor.tiles {
+    tile.piece == tiles[spot].piece and tile.facing == tiles[spot].facing
   }
 }
 

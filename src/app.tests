@@ -176,3 +176,21 @@ test "an undo that's too dear changes nothing, and can be tried again once there
   for _ in 0..4 { game.obey(:undo) }
   expect game.tile().piece == :drum(:coarse) and game.cursor == grid.at(3, 1)
 }
+
+test "with no undo, a game plays just as one that remembers no changes" (commands: List<Command>) {
+  set_time_limit(120s)
+  var game = App.new(1), forgetful = App.new(1)
+  for command in commands.filter(command => command is not :undo) {
+    game.obey(command)
+    forgetful.obey(command)
+    forgetful.history.clear()
+    for _ in 0..20 {
+      game.next_frame()
+      forgetful.next_frame()
+    }
+
+    expect bytes.encode(Progress { ..game.progress(), history: [] })
+      == bytes.encode(forgetful.progress())
+    expect game.notice == forgetful.notice
+  }
+}

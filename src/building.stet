@@ -21,6 +21,11 @@ pub fn resale(what: Piece) -> Int {
 
 spec fn Works.worth(self) -> Int { @cash + @floor.tiles.sum(tile => resale(tile.piece)) }
 
+// How many marbles have worn this piece, if it's rails.
+spec fn carried_by(what: Piece) -> Int? {
+  if what is :rail(section) { section.carried } else { none }
+}
+
 // Swaps one piece for another, and settles the difference in their values.
 fn Works.refit(edit self, spot: Spot, what: Piece, facing: Direction) {
   claim @worth() == (old self).worth()
@@ -34,6 +39,14 @@ fn Works.refit(edit self, spot: Spot, what: Piece, facing: Direction) {
 
   claim every other in 0..grid.spots {
     other == spot or @floor.tiles[other].load == (old @floor).tiles[other].load
+  }
+
+  // The rails that it pushes open are just as worn as they were.
+  claim if succeeds {
+    every other in 0..grid.spots {
+      placed = if other == spot { what } else { (old @floor).tiles[other].piece }
+      carried_by(@floor.tiles[other].piece) == carried_by(placed)
+    }
   }
 
   cost = resale(what) - resale(@floor.tiles[spot].piece)
@@ -53,6 +66,10 @@ pub fn Works.rail_behind(self, spot: Spot, facing: Direction) -> Rail? {
 // Opens any section from here on that's set narrower than the one before it.
 fn Works.widen_run_from(edit self, start: Spot) {
   claim @worth() == (old self).worth()
+  claim every other in 0..grid.spots {
+    carried_by(@floor.tiles[other].piece) == carried_by((old @floor).tiles[other].piece)
+  }
+
   claim every other in 0..grid.spots { @floor.tiles[other].load == (old @floor).tiles[other].load }
 
   facing = @floor.tiles[start].facing
@@ -70,6 +87,7 @@ fn Works.widen_run_from(edit self, start: Spot) {
 // piece is there already, it's only turned.
 pub fn Works.build(edit self, spot: Spot, kind: Kind, facing: Direction) {
   claim @worth() == (old self).worth()
+  claim keeps_wear(old @floor, @floor, none)
   claim if fails {
     identical(self, old self)
   } else {
@@ -105,6 +123,7 @@ fn Works.new_piece(self, spot: Spot, kind: Kind, facing: Direction) -> Piece {
 // Turns a piece's setting up or down by some notches.
 pub fn Works.adjust(edit self, spot: Spot, notches: i8) {
   claim @worth() == (old self).worth()
+  claim keeps_wear(old @floor, @floor, none)
 
   tile = @floor.tiles[spot]
   adjusted: Piece = match tile.piece {
@@ -129,6 +148,7 @@ pub fn Works.adjust(edit self, spot: Spot, notches: i8) {
 // Makes rails drop their marbles to the other side.
 pub fn Works.flip(edit self, spot: Spot) {
   claim @worth() == (old self).worth()
+  claim keeps_wear(old @floor, @floor, none)
 
   tile = @floor.tiles[spot]
   :rail(section) = tile.piece else fail Refusal.not_rails
@@ -138,6 +158,13 @@ pub fn Works.flip(edit self, spot: Spot) {
 
 pub fn Works.mend(edit self, spot: Spot) {
   claim @worth() == (old self).worth()
+  claim if fails {
+    identical(self, old self)
+  } else {
+    keeps_wear(old @floor, @floor, spot)
+      and (old @floor).tiles[spot].piece is :rail(section)
+      and old @cash - @cash == section.mending_cost()
+  }
 
   tile = @floor.tiles[spot]
   :rail(section) = tile.piece else fail Refusal.not_rails

@@ -29,9 +29,63 @@ fn Change.restored(self, spot: Spot, present: Piece) -> Piece {
   :rail(Rail { ..earlier, carried: section.carried }.worn_by(mended))
 }
 
+// Whether all the rails that are on both floors are just as worn, apart from any on `mended`, which
+// are as new.
+pub spec fn keeps_wear(before: Floor, after: Floor, mended: Spot?) -> Bool {
+  every spot in 0..grid.spots {
+    if before.tiles[spot].piece is :rail(earlier) and after.tiles[spot].piece is :rail(section) {
+      section.carried == if mended == spot { 0 } else { earlier.carried }
+    }
+  }
+}
+
+// What holds of the works just before and just after this change.
+pub spec fn Change.leads(self, before: Works, after: Works) -> Bool {
+  @before == before.layout()
+    and after.worth() == before.worth()
+    and keeps_wear(before.floor, after.floor, if @is_mending { @spot } else { none })
+    and if @is_mending {
+      before.floor.tiles[@spot].piece is :rail(section)
+        and before.cash - after.cash == section.mending_cost()
+    }
+}
+
 // Puts the pieces back as they were before a change, and settles the difference in their values.
 // Every later change has to have been undone already.
 pub fn Works.undo(edit self, change: Change) {
+  spec before = old self
+  claim if fails { identical(self, before) }
+  claim @now == before.now and @accounts == before.accounts and @floor.sold == before.floor.sold
+
+  // Only the marbles that a piece has no room for are lost.
+  claim if succeeds {
+    every spot, tile in @floor.tiles {
+      tile.piece == change.restored(spot, before.floor.tiles[spot].piece)
+        and tile.facing == change.before[spot].facing
+        and tile.load == before.floor.tiles[spot].load.first_items(tile.piece.kind().room)
+    }
+  }
+
+  // If nothing has happened since the change, every piece and the cash are just as they were.
+  claim every earlier: Works {
+    if change.leads(earlier, before) {
+      succeeds and @layout() == earlier.layout() and @cash == earlier.cash
+    }
+  }
+
+  // An undo is no way to mend rails, or to make money.
+  claim every spot, tile in @floor.tiles {
+    if before.floor.tiles[spot].piece is :rail(earlier) and tile.piece is :rail(section) {
+      section.carried >= earlier.carried
+    }
+  }
+
+  claim if change.is_mending and change.before[change.spot].piece is :rail(section) {
+    @worth() <= before.worth() and @cash - before.cash <= section.mending_cost()
+  } else {
+    @worth() == before.worth()
+  }
+
   pieces = List.filled_by(grid.spots, spot => change.restored(spot, @floor.tiles[spot].piece))
   var cost = pieces.sum(what => resale(what)) - @floor.tiles.sum(tile => resale(tile.piece))
 
@@ -43,6 +97,18 @@ pub fn Works.undo(edit self, change: Change) {
   if cost > @cash { fail Refusal.too_dear(cost) }
   @cash -= cost
   for spot, what in pieces {
+    invariant every done in 0..spot {
+      tile = @floor.tiles[done]
+      tile.piece == pieces[done]
+        and tile.facing == change.before[done].facing
+        and tile.load == before.floor.tiles[done].load.first_items(tile.piece.kind().room)
+    }
+
+    invariant every later in spot..grid.spots { @floor.tiles[later] == before.floor.tiles[later] }
+    invariant @floor.tiles.sum(tile => resale(tile.piece))
+      == pieces[..spot].sum(placed => resale(placed))
+        + before.floor.tiles[spot..].sum(tile => resale(tile.piece))
+
     if what.kind() != @floor.tiles[spot].piece.kind() { @gauges[spot] = Gauge.new() }
     @floor.place(spot, what, change.before[spot].facing)
   }
