@@ -60,6 +60,7 @@ fn main() {
   if not listing().starts_with("main  0/12 orders  $") { panic("it listed {listing()}") }
   kill_while_open()
   close_the_terminal()
+  undo_ten_changes()
 }
 
 // Reopens the full floor, and waits for it to be drawn.
@@ -90,6 +91,18 @@ fn close_the_terminal() {
 
   after = listing()
   if after == before or not after.starts_with("main  0/12") { panic("it listed {after}") }
+}
+
+// The last changes laid nine belts on bare floor and, in a later sitting, removed the last one.
+fn undo_ten_changes() {
+  var screen = tui.Pane.new(80, 24, 0)
+  (child, terminal) = start()
+  wait_for(terminal, edit screen, "Welcome back to main.")
+  terminal.add("u".repeat(10).bytes)
+  wait_for(terminal, edit screen, "on belts".pad_end(19) + "88")
+  terminal.add("u".bytes)
+  wait_for(terminal, edit screen, "Nothing to undo.")
+  if exec.stop(child, :kill, 10s) is not :killed(9) { panic("it wasn't killed") }
 }
 
 fn fill_the_floor_and_quit() {
