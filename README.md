@@ -103,7 +103,7 @@ These hold for any floor, in a new game or a reopened one. Those under "Each tic
 
 **Undo**
 - Straight after any command that changes a piece, an undo leaves every piece and your cash exactly as they were before it, and puts the cursor where it was given.
-- Just the commands that change a piece are remembered, and the last ten of those are kept.
+- Any other command is remembered just if it changes what stands on a square or the way that it faces, and the last ten of those are kept.
 - However much later it comes, an undo never raises your cash plus the resale value of your pieces, and only undoing a mend can lower it. That never pays back more than the mend cost.
 - An undo takes no wear off rails that stay, loses only the marbles that a piece has no room for, and leaves the clock and the orders alone. One that's refused leaves the works as it was.
 

@@ -123,7 +123,7 @@ pub fn App.obey(edit self, command: Command) {
 
   // A change to any piece is remembered, and nothing else is.
   claim if command is not :undo {
-    if @works.has_layout(before.layout()) {
+    if @works.layout() == before.layout() {
       @history == old @history
     } else {
       @history.last() is some(change)
@@ -139,7 +139,7 @@ pub fn App.obey(edit self, command: Command) {
   scrapped = @works.floor.scrapped
   change = Change { spot: @cursor, before: @works.layout(), is_mending: command is :mend }
   @carry_out(command) catch refusal { @notice = explain(refusal) }
-  if command is not :undo and not @works.has_layout(change.before) { @remember(change) }
+  if command is not :undo and @works.layout() != change.before { @remember(change) }
 
   lost = @works.floor.scrapped - scrapped
   if lost > 0 {
@@ -156,12 +156,11 @@ pub fn is_undone_exactly(take game: App, command: Command) -> Bool {
   spec layout = game.works.layout()
   game.obey(command)
   is_change = any spot, tile in game.works.floor.tiles {
-    tile.piece != tiles[spot].piece
-      or (tile.piece is not :bare and tile.facing != tiles[spot].facing)
+    tile.piece != tiles[spot].piece or tile.facing != tiles[spot].facing
   }
 
   if command is :undo or not is_change { return true }
-  prove not game.works.has_layout(layout)
+  prove game.works.layout() != layout
   game.obey(:undo)
   prove game.works.layout() == layout
   prove every spot, tile in game.works.floor.tiles {
@@ -189,6 +188,7 @@ fn App.carry_out(edit self, command: Command) {
       @heading = direction
       @move(direction)
     }
+    :build(:bare) if is_bare => {}  // Turning bare floor would count as a change.
     :build(kind) => @works.build(@cursor, kind, if is_bare { @heading } else { @tile().facing })
     :turn_up => @works.adjust(@cursor, 1)
     :turn_down => @works.adjust(@cursor, -1)

@@ -138,6 +138,11 @@ test "only a command that changes a piece is remembered, with the square where i
   expect game.history.map(change => change.spot) == [grid.at(6, 3)]
 }
 
+test "an undo touches no other square, even after bare floor has been removed" {
+  var game = App.new(1)
+  play_audited(edit game, [:lay(:south), :move(:south), :build(:bare), :undo, :undo])
+}
+
 // These come up often, and mostly leave the loop running.
 const upkeep: [Command] = [:mend, :mend, :undo, :undo, :turn_up, :turn_down, :build(:rail), :flip]
 

@@ -12,14 +12,6 @@ pub fn Works.layout(self) -> Layout {
   @floor.tiles.map(tile => Fitting { piece: tile.piece, facing: tile.facing })
 }
 
-// Whether every piece stands as it does in this layout. Bare floor isn't a piece, so it doesn't
-// matter which way that faces.
-pub fn Works.has_layout(self, layout: Layout) -> Bool {
-  every spot, tile in @floor.tiles {
-    tile.piece == layout[spot].piece and (tile.piece is :bare or tile.facing == layout[spot].facing)
-  }
-}
-
 // The piece that an undo leaves on a square that now has `present`. Rails that have stood there all
 // along keep the wear that they've gained since.
 fn Change.restored(self, spot: Spot, present: Piece) -> Piece {
