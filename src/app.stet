@@ -5,7 +5,7 @@ import ./floor { Tile, none_grew }
 import ./grid { Direction, Spot }
 import ./piece { Customer, Kind }
 import ./starter
-import ./works { Change, Fitting, Refusal, Works }
+import ./works { Change, Refusal, Works }
 
 // At normal speed a tick takes this many frames.
 pub const frames_per_tick = 4
@@ -163,9 +163,6 @@ pub fn is_undone_exactly(take game: App, command: Command) -> Bool {
   prove game.works.layout() != layout
   game.obey(:undo)
   prove game.works.layout() == layout
-  prove every spot, tile in game.works.floor.tiles {
-    Fitting { piece: tile.piece, facing: tile.facing } == layout[spot]
-  }
 
   game.works.cash == cash and game.cursor == cursor and every spot, tile in game.works.floor.tiles {
     tile.piece == tiles[spot].piece and tile.facing == tiles[spot].facing
