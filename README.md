@@ -81,14 +81,14 @@ Coarse drums are quick and overshoot, while fine ones need many laps, which can 
 The chart shows the sizes that left the piece under the cursor in the last minute, above the sizes that customers want. Orange marbles have come round again, so a lot of orange is a busy loop. Red ones slipped through worn rails or were scrapped, and gold ones were sold. Each bin shows what it earned in that minute, bonuses aside.
 
 ## What's proved
-These hold for any floor, in a new game or a reopened one. Those under "Each tick" are claimed of the tick that the game runs, against the rules in src/rules.stet.
+These hold for any floor, in a new game or a reopened one. Most are proved of one step of the works, such as a tick, a sale, a change or an undo. That the clock and your keys set off the right step, and do nothing more, is only tested.
 
 **Marbles**
 - No tick, frame or command makes any marble larger, or brings back one that has left. No marble is in two places.
 - The number of lumps delivered always equals those on the floor, plus those sold, plus those scrapped. The five counts that are worked out for the screen add up to it.
 - Nothing holds more than it has room for. Replacing a piece loses only the marbles that the new one has no room for.
 
-**Each tick**
+**Each tick** (a fifth of a second, whose rules are in src/rules.stet)
 - A marble on rails either waits or moves one square: down if the opening is wider than it, and otherwise straight on.
 - A marble whose next square is full, or won't take it, stays where it is, and so do those behind it. That holds on the cart's tick too.
 - A marble moves just when it has stayed its time, its next square has room, and it has the right of way that NOTES.md describes. Worn rails keep it longer, and each marble wears them.
@@ -97,19 +97,19 @@ These hold for any floor, in a new game or a reopened one. Those under "Each tic
 - An empty hopper gets a lump whenever one is due, and lumps appear nowhere else.
 
 **Money**
-- The cart counts as sold just the marbles that fit the order of the bin that they're in. Each load pays exactly their price, or half of it once the order is filled, less the charge for misfits. The bonus comes only with the load that fills the order.
-- Taking a customer's next order sells their own bins against the old one, and adds exactly the sum of those loads' pay to your cash. It touches no other square, and no other customer's order.
+- The cart counts as sold just the marbles that fit the order of the bin that they're in. Each bin's load pays exactly their price, or half of it once the order is filled, less the charge for misfits. The bonus comes only with the load that fills the order. That the cart's whole round adds just those sums to your cash is only tested.
+- Taking a customer's next order sells their own bins against the old one, and adds exactly the sum of those loads' pay to your cash. It touches no other square, and no other customer's order. When a next order is on offer is only tested.
 - Your cash plus the resale value of your pieces only rises when marbles are sold. Building, removing, adjusting and mending leave it just as it was, and a change that you can't afford is refused.
 
 **Undo**
 - Straight after any command that changes a piece, an undo leaves every piece and your cash exactly as they were before it, and puts the cursor where it was given.
-- Any other command is remembered just if it changes what stands on a square or the way that it faces, and the last ten of those are kept.
-- However much later it comes, an undo never raises your cash plus the resale value of your pieces, and only undoing a mend can lower it. That never pays back more than the mend cost.
-- An undo takes no wear off rails that stay, loses only the marbles that a piece has no room for, and leaves the clock and the orders alone. One that's refused leaves the works as it was.
+- Each change to a piece joins the list of your last ten, and other commands, apart from `u`, leave that list alone. That the list lasts while the works runs, and that each `u` takes just one change off it, is only tested.
+- However late it comes, an undo never raises your cash plus the resale value of your pieces. Only undoing a mend can lower that total, and it never pays back more than the mend cost.
+- Putting the pieces back takes no wear off rails that stay, loses only the marbles that a piece has no room for, and leaves the clock and the orders alone. If it's refused, the works stays as it was.
 
 **Saved games**
 - A floor is read back from its bytes just as it was written, with every piece, marble and count. One whose counts don't add up, or that has a square overfull or a marble in two places, is never read.
-- Reopening keeps the works, cursor, heading, speed and changes to undo that were read, and leaves the game paused on the floor with no dialog.
+- Reopening keeps all that was read from the save, and leaves the game paused on the floor with no dialog. That your cash, orders and everything else beyond the floor are read back correctly is only tested.
 - Changing any one byte of a save makes it fail its checksum.
 - Play starts only if no save was found or the one that's there has loaded, and nothing is saved before that. Playing never deletes a game, and `--list` changes no file.
 
