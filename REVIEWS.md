@@ -1,5 +1,36 @@
 # Reviews
 
+## 2027-01-07, second review, of 9875b03
+I looked where the review below didn't: at the warnings, the charts, the clock, winning and older saves. I found one small bug, in a warning, and none in the marbles, the money, undo or saving. The code hasn't changed since that review, so its bug is still open.
+
+Each input is a new game with `--seed 1`, paused at once. The arrow keys are written ^ < v >.
+
+### Bug: "Overloaded" marks a square that marbles have queued for as little as two seconds in ten
+It happens when marbles on rails wait at both of their ways out.
+
+**Input.** Press `<<x>>xvx>x^x<<<<<<+++++++>r`, then `+` 26 times, and then `>^h++++vsaaj`. A hopper at 60 a minute now feeds rails at 26 mm. Both of their ways out join a belt that a second hopper feeds at 40. Run to 0:13, pause, and press `n`.
+
+**Right answer.** No "Overloaded". NOTES.md gives it to a square that a neighbor's marbles have queued for during four of the last ten seconds. They've queued 2.2 seconds for the belt beyond the rails, and 2.2 for the one below. The screen doesn't show those times, so I read them from the gauges, in a test that pressed the same keys.
+
+**What it did.** The belt beyond the rails has a `!`, and "Overloaded: This can't keep up. Feed less, or add another drum." A second later the mark jumps to the other belt. In the first two minutes, neither queue ever reaches four seconds, but one of the belts is marked on 151 of the 600 ticks. The rails really are held up, so the owner may prefer to change the rule in NOTES.md.
+
+### For the owner to decide
+- **"Overloaded" always suggests another drum, and hides the warning that would help.**
+  - Press `<<<<<+++++++>>>>>>>sj^<<`, and run to 8:00. The first rails are so worn that they hold up the line. Their "Worn" warning has given way to "Feed less, or add another drum." I added one with `<g>`, for $58, and at 9:30 nothing had improved. Mending both sections instead, with `m>m<`, gave "Nothing is jammed."
+  - Press `<<x>>xvx>x^x<<<<<<+++++++>b>a>h++++++++<`, so that two hoppers fill one bin, and run to 1:00. It gets the same advice, and no "Misfits", though it scraps all 72 marbles a minute.
+- **A load can be over 100%.** Those worn rails show "Load 112%" at 8:00.
+- **Looking at the charts can move the cursor.** From a belt or bare floor, Tab and Tab again leaves it on the first machine. So `vvv`, Tab, Tab and `g` builds the drum over the only hopper. Neither README.md nor NOTES.md says that it moves.
+
+### What else I tried
+All of this went as it should, and was with the built program in tmux, apart from the last.
+- **A whole game,** won by its keys at 54:40. Keys do nothing behind the news of the win, `q` and `n` go back to it, and a reopened game doesn't repeat it.
+- **The clock.** It keeps real time at ×1 and ×8, even under a stream of keys. A paused game uses no processor time that I could measure.
+- **Older saves.** Twelve games of random play in the program from before `u` (10a8306). Each opened with the same screen and nothing to undo, and could be saved again.
+- **Typing ahead.** Keys sent in one write across the opening and closing of dialogs, and 40,000 keys in a row, after which it used under 5 MB.
+- **A shell's jobs.** Ctrl-Z and then `fg`, `bg`, `kill` or a resize. No game time passes, and nothing is lost.
+- **Terminals and options.** 16 colors, `NO_COLOR`, `TERM=dumb`, the C locale, negative and huge seeds, and repeated options.
+- **Warnings.** In a test, 150 random loops of five minutes each, with the "Overloaded" marks compared with the queues as NOTES.md words the rule. None differed.
+
 ## 2027-01-07, of e252af4
 I found one small bug, and none in the marbles, the money or undo.
 
