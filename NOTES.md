@@ -1,8 +1,7 @@
 # Notes
 
 ## Open questions
-- Should `u` ever be refused? It's meant to work however long ago the change was made, but rails that have worn since fetch less than they cost, so the cash may not cover the piece that they replaced. Rule 6 wins: `u` says what it costs, and the change can be undone once there's enough.
-- Should `u` bring back the marbles that a change scrapped, or the chart of a piece that it removed? For now it puts back only pieces and money.
+None.
 
 ## Rules that must always hold
 1. A marble drops at the first opening that's wider than it. If the way down is blocked it waits there, and never rolls past.
@@ -37,12 +36,14 @@
 - Replacing or removing a piece scraps the marbles that the new one has no room for.
 - Turning a bin or a junk chute is a change that `u` undoes, though it doesn't show. `x` on bare floor isn't one.
 - `u` replaces a piece as building does. It scraps the marbles that there's no room for, and adds that to its reply. Another kind of piece starts a new chart.
+- `u` brings back neither the marbles that a change scrapped nor the chart of a piece that it removed.
+- An undo that I can't pay for is refused, with what it costs, and kept for later.
 - `u` doesn't take away wear. Rails keep what they've gained since the change, and undoing a mend adds back what it took off. Rails that were removed come back as worn as they were.
-- `u` buys and sells pieces at what they'd fetch now. So undoing a mend pays back what it takes off the rails' refund, but never more than the mend cost.
+- `u` buys and sells pieces at what they'd fetch now. So undoing a mend pays back what it takes off the rails' refund, which may be nothing, and is never more than the mend cost.
 - The changes that `u` can undo are saved with the game. A save from before there was a `u` opens with none.
 - The works stands still while a dialog is open or the window is too small.
 - `q` only ever asks, at any window size and over any dialog. Another `q` or a resize leaves the question open. `n` or Escape goes back to whatever it covered, which may be the help or the news of a win. A window that's too small shows the question in plain text, as far as it fits.
-- "Overloaded" marks a drum at 90% load, and a square that a neighbor's marbles have queued for during four of the last ten seconds, unless it's held up itself. If the queue goes all the way round a loop, it marks the whole loop. Standing behind a dead end or in a locked loop isn't queuing.
+- "Overloaded" marks a drum at 90% load, and a square that a neighbor's marbles have queued for during four of the last ten seconds, unless it's held up itself. The time that marbles on rails queue at both ways out counts together, and the mark goes on the one that kept them longer. If the queue goes all the way round a loop, it marks the whole loop. Standing behind a dead end or in a locked loop isn't queuing.
 - A troubled square shows its `!` within that square. The mark never covers a customer's letter, a facing arrow, the rails' triangle, a setting, a drum's count, a bin's earnings or the size of a marble at rest.
 - A marble counts as having come round again however long its lap took.
 - The reply to a key stays for four seconds, or until the next command.
@@ -53,3 +54,4 @@
 - If "Not saved" has no room in the top line, the figures there close up. A window that's too small shows it above its message, if it has two rows.
 - A save breaks the game's rules if its counts don't add up, a square is overfull, a marble is in two places, a setting is one that no key gives, a run of rails narrows, or anything is dated after the clock. So does one with more lumps, progress or money than its clock and its sales could have brought, or with more than ten changes to undo, or one that would put back such a setting or such a run.
 - A game that's open in another terminal is refused for that first, with status 1, even with `--seed`. An unreadable save counts as already saved.
+- A save that's a link to another folder isn't opened, and is listed as `unreadable`. A link to the whole folder of games works.
