@@ -1,6 +1,7 @@
 // These tests start, stop and reopen the real main on a simulated machine, where several copies of
 // it can share one disk.
 import file_details
+import io
 import extra/tui
 import server/scenarios {
   CommandResult, HostProcess, becomes_true, read_file_bytes, run_command, set_disk_fault,
@@ -10,9 +11,11 @@ import ./main as program
 import ./save_file { first_format_save }
 
 const main_save = "/home/me/.local/state/marble-works/main.save"
+const main_lock = "/home/me/.local/state/marble-works/main.lock"
 const opening_line = "main  1/12 orders  $294  1:14\n"
 const down = "\x1b[B"
 const left = "\x1b[D"
+const right = "\x1b[C"
 
 fn on_a_machine(scene: fn()) {
   scenarios.run(program.main, autostart: false, settings: ["HOME=/home/me"], scene)
@@ -469,5 +472,50 @@ test "a listing or a second deletion sees a game before it's deleted, or not at 
     scenarios.check_concurrent(rival, "--delete main", reads: ["--list"], busy: [
       "open in another terminal",
     ])
+  })
+}
+
+// Starts a game, pauses it at once, removes the first rails, and saves that.
+fn save_without_rails() -> Sitting {
+  var sitting = Sitting.new("--seed 1")
+  sitting.press(" xq", "The game is saved.")
+  sitting.press("n", "$165 ")
+  sitting
+}
+
+test "a folder of games that's deleted in play is made again, and keeps others out as before"
+    with scenarios {
+  on_a_machine(() => {
+    var sitting = save_without_rails()
+    scenarios.main_host().run_function(() => {
+      io.remove_tree("/home/me/.local/state/marble-works") catch _ { panic("it wasn't deleted") }
+    })
+
+    expect listing() == ""
+    wait(10s)
+    expect listing() == "main  0/12 orders  $165  0:00\n"
+    expect not sitting.screen().contains("Not saved")
+    expect_refusal("", 1, "open in another terminal")
+    sitting.quit()
+  })
+}
+
+test "what a second terminal saved while the lock was gone is left alone" with scenarios {
+  on_a_machine(() => {
+    var first = save_without_rails()
+    first.process.type_text("\x1a")
+    wait(1s)
+    scenarios.remove_file(main_lock)
+    var second = Sitting.new()
+    second.press("{right}x", "$180 ")
+    second.quit()
+
+    first.process.signal(:cont)
+    first.press("u", "$150 ")
+    first.wait_for("Not saved", 10s)
+    first.press("q", "The game couldn't be saved: another terminal has saved different play.")
+    first.process.type_text("y")
+    expect first.process.wait_for_exit(1s) == 1
+    expect listing() == "main  0/12 orders  $180  0:00\n"
   })
 }
