@@ -519,3 +519,54 @@ test "what a second terminal saved while the lock was gone is left alone" with s
     expect listing() == "main  0/12 orders  $180  0:00\n"
   })
 }
+
+test "wherever a save is held up, only one of two terminals gets its own play saved"
+    with scenarios {
+  set_time_limit(120s)
+  held_up_after = each(0ms, 100ms, 300ms, 500ms)
+  on_a_machine(() => {
+    var first = save_without_rails()
+    set_disk_fault(:slow(200ms))
+    first.press("u", "$150 ")
+    first.process.type_text("q")
+    wait(held_up_after)
+    first.process.signal(:stop)
+    set_disk_fault(:ok)
+
+    scenarios.remove_file(main_lock)
+    var second = Sitting.new()
+    second.press("{down}{down}g", "Drum, medium")
+    second.press("q", "Close the works?")
+    first.process.signal(:cont)
+    first.wait_for("Close the works?")
+    wait(10s)
+
+    // Whoever is told that the game is saved finds their own cash in it.
+    saved_cash = listing().words().get(3) else panic("it isn't listed")
+    winners = [first.screen(), second.screen()].filter(screen => screen.contains("is saved."))
+    expect winners.size <= 1 and winners.all(screen => screen.contains("WORKS   {saved_cash} "))
+    expect saved_cash != "$165"
+  })
+}
+
+test "a save that's damaged in play is replaced by a whole one" with scenarios {
+  on_a_machine(() => {
+    var sitting = save_without_rails()
+    write_file(main_save, each("", "The Marble Works\n"))
+    sitting.quit()
+    expect listing() == "main  0/12 orders  $165  0:00\n"
+  })
+}
+
+test "a save that failed at any sync is safe from a power cut once a later try succeeds"
+    with scenarios {
+  on_a_machine(() => {
+    var sitting = save_without_rails()
+    set_disk_fault(:error_after(each(0, 1)))
+    sitting.press("uq", "The game couldn't be saved")
+    set_disk_fault(:ok)
+    sitting.press("nq", "The game is saved.")
+    scenarios.power_loss()
+    expect listing() == "main  0/12 orders  $150  0:00\n"
+  })
+}
