@@ -18,6 +18,7 @@ None.
 12. Every rule that holds in a new game holds in a reopened one.
 13. Straight after a change, `u` leaves every piece and my cash exactly as they were before it.
 14. A game in which I never press `u` plays just as it would if there were no such key.
+15. No terminal writes over play that another has saved since it opened the game.
 
 ## Other rules that a player would notice
 - Stone is free. A hopper that's still holding a lump turns the next one away, and that one doesn't count as delivered.
@@ -50,6 +51,8 @@ None.
 - The welcome back takes the place of the row of prices, so that it hides no warning. It stays until the first command.
 - A save is also tried every five seconds, and before Ctrl-Z suspends the game. Play doesn't wait for the disk, but the question before quitting does, so that what it says is true.
 - A game that hasn't changed since a good save isn't written again, so it counts as saved even on a full disk.
+- Any whole save that a terminal didn't open or write counts as another's play, even one that was copied in by hand, unless it holds the same game. One that's damaged in play is replaced.
+- A terminal that has taken the lock again keeps others out until it ends, even if it can't save.
 - Quitting tries once more to save, and that try decides the status after `y`. If it fails after Ctrl-C or a signal, the reason is printed and the status is the usual one.
 - If "Not saved" has no room in the top line, the figures there close up. A window that's too small shows it above its message, if it has two rows.
 - A save breaks the game's rules if its counts don't add up, a square is overfull, a marble is in two places, a setting is one that no key gives, a run of rails narrows, or anything is dated after the clock. So does one with more lumps, progress or money than its clock and its sales could have brought, or with more than ten changes to undo, or one that would put back such a setting or such a run.

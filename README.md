@@ -49,6 +49,11 @@ If a save fails, the last good one stays and play goes on. "Not saved" is in the
 
 Games are in `$XDG_STATE_HOME/marble-works`, or `~/.local/state/marble-works` if that variable is unset or empty. Each is a file, `NAME.save`. The empty `NAME.lock` beside it is how a second terminal is kept out. It's left there, even by `--delete`, and never keeps a game shut once its program has ended. A save that's a link to another folder isn't opened, so to keep your games elsewhere, link the whole folder instead.
 
+If the folder or the lock is deleted while you play, the next try to save makes it again. A second terminal can get in before that, which is for five seconds or for as long as the first is suspended. While the second has the game open, the first leaves the save alone and shows "Not saved". If the second saves any difference, even in the cursor, that lasts for as long as its save is there. These limits remain:
+- The two plays can't be merged. To keep the first terminal's, remove or rename `NAME.save` once the second has quit.
+- If the lock goes while two terminals have the game open, or while one is in the middle of a save, the one that saves first wins, and the other shows "Not saved".
+- If the folder is a link, and what it leads to is deleted, you have to make that again yourself. Saving then carries on.
+
 | Status | Why |
 |-|-|
 | 1 | The game is open in another terminal, there's none to delete, the folder or the terminal can't be used, or you quit with `y` and it couldn't be saved |
@@ -124,6 +129,7 @@ The proofs take the tables of prices and orders, and what a piece resells for, f
 - The charts, the warnings and what their marks cover, the keys and the question before quitting, the clock and winning. One test wins a whole game by its keys.
 - That the rest of a save is read back as it was written, so that the game goes on just as one that was never left. A test reopens it after every one of a run of random commands.
 - When the game is saved, that a kill, a power cut or a full disk leaves a whole save, that a save that's cut short is refused, the lock, and the options. These run the whole program on a simulated machine, and a script kills the built one and closes its terminal.
+- That a deleted folder or lock is made again, and that no terminal writes over another's play. A test draws runs of three terminals, deletions and failed syncs, and another stops a terminal partway through a save.
 - That play always keeps the further rules that a save is held to, in src/soundness.stet.
 
 ## What's checked as the game runs

@@ -4,7 +4,6 @@ import io
 import tasks
 import extra/term_ui as ui
 import ./app { App, Progress }
-import ./save_file
 import ./shelf { Slot }
 import ./view
 
@@ -36,10 +35,10 @@ fn Tray.finish(edit self, take reason: Text?) {
 }
 
 // Runs the view until it ends, and then saves once more. Also returns why that failed, if it did.
-pub fn play(edit game: App, slot: Slot) -> (ui.Ending, Text?) {
+pub fn play(edit game: App, edit slot: Slot) -> (ui.Ending, Text?) {
   with Saves = Tray {} {
-    ending = tasks.cancel_when(() => run_view(edit game), () => run_writer(slot))
-    as_cleanup(() => try_to_save(slot, game.progress()))
+    ending = tasks.cancel_when_with(edit slot, () => run_view(edit game), run_writer)
+    as_cleanup(() => try_to_save(edit slot, game.progress()))
     (ending, Saves.failure())
   }
 }
@@ -74,19 +73,19 @@ fn save_and_wait(game: App) {
   _ = tray_changed.wait_until(() => Saves.is_done())
 }
 
-fn run_writer(slot: Slot) {
+fn run_writer(edit slot: Slot) {
   while tray_changed.wait_for_item(() => Saves.pick_up()) is :ok(progress) {
-    try_to_save(slot, progress)
+    try_to_save(edit slot, progress)
     tray_changed.wake_all()
   }
 }
 
-fn try_to_save(slot: Slot, progress: Progress) {
+fn try_to_save(edit slot: Slot, progress: Progress) {
   // What a failed try left behind may look right, and yet not have reached the disk.
   slot.save(progress, if_changed: Saves.failure() is none) catch e {
     return Saves.finish(match e {
       io.Error(problem) => "{problem.reason}"
-      save_file.Flaw(flaw) => "{flaw}"
+      else => "{e}"
     })
   }
 

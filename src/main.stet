@@ -32,9 +32,9 @@ const time_to_stop = 5s
 
 // Takes over the terminal, plays until the game is closed, and then puts the terminal back. The
 // last save comes before that, so that a second Ctrl-C can't cut it short. Returns the exit status.
-fn run_on_screen(edit app: App, slot: Slot) -> u8 {
+fn run_on_screen(edit app: App, edit slot: Slot) -> u8 {
   (status, received) = terminal.full_screen(time_to_stop, screen => with ScreenIo = screen.io() {
-    (ending, failure) = autosave.play(edit app, slot)
+    (ending, failure) = autosave.play(edit app, edit slot)
     if failure is some(reason) {
       Log.line("marble-works: the game couldn't be saved: {system.unquoted_line(reason)}")
     }
@@ -56,7 +56,7 @@ fn play(name: Name, seed: Int?) -> u8 {
   claim never uses Slot.save except [run_on_screen]
   claim shelf.delete never called
 
-  slot = shelf.reserve(name)
+  var slot = shelf.reserve(name)
   is_saved = slot.has_save()
   if is_saved and seed is not none {
     return io.report(
@@ -71,7 +71,7 @@ fn play(name: Name, seed: Int?) -> u8 {
     App.new(seed else Random.below(1 << 32))
   }
 
-  run_on_screen(edit app, slot) catch e {
+  run_on_screen(edit app, edit slot) catch e {
     io.report(1, "marble-works: can't use the terminal: {e}")
   }
 }

@@ -42,6 +42,8 @@ pub fn decode(saved: [u8]) -> Progress {
   progress
 }
 
+pub fn is_whole(saved: [u8]) -> Bool { unwrap(saved) is not none }
+
 // Whether a save holds just the game that `encoded` does, even if it's in an earlier format.
 pub fn is_same_game(saved: [u8], encoded: [u8]) -> Bool {
   saved == encoded

@@ -18,13 +18,14 @@ fn is_name(text: Str) -> Bool {
     and text.bytes.all(byte => byte is 'a'..='z' | '0'..='9' | '-')
 }
 
-pub type Obstacle = no_home | open_elsewhere | no_such_game
+pub type Obstacle = no_home | open_elsewhere | saved_elsewhere | no_such_game
 
 pub Obstacle is Shown {
   fn text(self) -> LogLine {
     match self {
       :no_home => "neither XDG_STATE_HOME nor HOME is set"
       :open_elsewhere => "it's open in another terminal"
+      :saved_elsewhere => "another terminal has saved different play"
       :no_such_game => "there's no saved game of that name"
     }
   }
@@ -37,6 +38,7 @@ fn folder() -> Path {
 }
 
 fn save_path(name: Name) -> Path { "{folder()}/{name}{save_suffix}" }
+fn lock_path(name: Name) -> Path { "{folder()}/{name}.lock" }
 
 // The saved games, in ASCII order.
 pub fn names() -> List<Name> {
@@ -62,39 +64,81 @@ pub fn delete(name: Name) {
   if not io.exists(save_path(name)) { fail Obstacle.no_such_game }
   slot = reserve(name)
   if not slot.has_save() { fail Obstacle.no_such_game }
-  io.remove(slot.path)
+  io.remove(save_path(name))
 }
 
-// The sole right to change one game's save. It lasts until it's dropped, or the program ends in
-// any way.
-pub type Slot { path: Path, lock: io.Lock }
+// The right to change one game's save. It lasts until it's dropped, or the program ends in any way.
+// But anyone can delete the lock file, and so let in another terminal.
+pub type Slot {
+  name: Name,
+  lock: io.Lock,
+  // What the save can hold, unless someone else has changed it since it was last read or written.
+  own_saves: List<List<u8>> = [],
+}
 
 pub fn reserve(name: Name) -> Slot {
   claim never uses files except [files.read, io.make_folders, io.lock]
   claim if succeeds { io.lock returned _ }
 
+  Slot { name, lock: take_lock(name) }
+}
+
+fn take_lock(name: Name) -> io.Lock {
   games = folder()
   io.make_folders(games)
   if FileInfo.check_access(games, :write) is :failed(reason) { fail io.error(games, reason) }
 
   // A lock file is never removed, or two programs could each lock a different file of one name.
-  lock = io.lock("{games}/{name}.lock", 0s) catch io.Error { reason: :busy, .. } {
-    fail Obstacle.open_elsewhere
-  }
-
-  Slot { path: save_path(name), lock }
+  io.lock(lock_path(name), 0s) catch io.Error { reason: :busy, .. } { fail Obstacle.open_elsewhere }
 }
 
-pub fn Slot.has_save(self) -> Bool { io.exists(@path) }
-pub fn Slot.load(self) -> Progress { save_file.decode(io.read(@path)) }
+// Whether the file that was locked is still the one that another terminal would try.
+fn Slot.keeps_others_out(self) -> Bool {
+  io.stat(lock_path(@name)) is some(named)
+    and Disk.stat_file(@lock.file) is :ok(locked)
+    and named.is_same_file(locked)
+}
 
-// With `if_changed`, this writes nothing if the file already holds just this game.
-pub fn Slot.save(self, progress: Progress, if_changed: Bool) {
-  // io.save replaces a file all at once, or not at all.
-  claim never uses files except [files.read, io.save]
+pub fn Slot.has_save(self) -> Bool { io.exists(save_path(@name)) }
 
-  contents = save_file.encode(progress)
-  is_up_to_date =
-    if_changed and (save_file.is_same_game(io.read(@path), contents) catch _ { false })
-  if not is_up_to_date { io.save(@path, contents) }
+pub fn Slot.load(edit self) -> Progress {
+  saved = io.read(save_path(@name))
+  progress = save_file.decode(saved)
+
+  // Another terminal may write the same play again, in the latest format.
+  @own_saves = [saved, save_file.encode(progress)]
+  progress
+}
+
+// Fails if another terminal has the game open, or has saved different play. With `if_changed`, this
+// writes nothing if the file already holds just this game.
+pub fn Slot.save(edit self, progress: Progress, if_changed: Bool) {
+  // io.update replaces a file all at once, or not at all.
+  claim never uses files except [files.read, take_lock, io.update]
+
+  if not @keeps_others_out() { @lock = take_lock(@name) }
+
+  (path, contents) = (save_path(@name), save_file.encode(progress))
+  is_up_to_date = if_changed and (save_file.is_same_game(io.read(path), contents) catch _ { false })
+  if not is_up_to_date {
+    // Updates take turns, so no terminal saves between this look and the write, lock or no lock.
+    io.update(path, wait: 0s, found => {
+      if found is some(saved) and not @may_replace(saved, contents) {
+        fail Obstacle.saved_elsewhere
+      }
+
+      // A write that fails can leave either of these.
+      @own_saves = if found is some(saved) { [copy saved, contents] } else { [contents] }
+      copy contents
+    })
+  }
+
+  @own_saves = [contents]
+}
+
+// A damaged save is nobody's play, since it can't be opened.
+fn Slot.may_replace(self, saved: [u8], contents: [u8]) -> Bool {
+  not save_file.is_whole(saved)
+    or save_file.is_same_game(saved, contents)
+    or @own_saves.any(own => save_file.is_same_game(saved, own))
 }

@@ -526,7 +526,7 @@ test "wherever a save is held up, only one of two terminals gets its own play sa
   held_up_after = each(0ms, 100ms, 300ms, 500ms)
   on_a_machine(() => {
     var first = save_without_rails()
-    set_disk_fault(:slow(200ms))
+    set_disk_fault(:slow(200ms), optional: held_up_after == 0ms)  // That's before the first sync.
     first.press("u", "$150 ")
     first.process.type_text("q")
     wait(held_up_after)
@@ -537,6 +537,7 @@ test "wherever a save is held up, only one of two terminals gets its own play sa
     var second = Sitting.new()
     second.press("{down}{down}g", "Drum, medium")
     second.press("q", "Close the works?")
+    has_second_saved = second.screen().contains("is saved.")
     first.process.signal(:cont)
     first.wait_for("Close the works?")
     wait(10s)
@@ -546,6 +547,7 @@ test "wherever a save is held up, only one of two terminals gets its own play sa
     winners = [first.screen(), second.screen()].filter(screen => screen.contains("is saved."))
     expect winners.size <= 1 and winners.all(screen => screen.contains("WORKS   {saved_cash} "))
     expect saved_cash != "$165"
+    if has_second_saved { expect second.screen().contains("WORKS   {saved_cash} ") }
   })
 }
 

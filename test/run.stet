@@ -60,6 +60,7 @@ fn main() {
   if not listing().starts_with("main  0/12 orders  $") { panic("it listed {listing()}") }
   kill_while_open()
   close_the_terminal()
+  delete_the_folder()
   undo_ten_changes()
 }
 
@@ -71,12 +72,16 @@ fn reopen(edit screen: tui.Pane) -> (exec.Child, net.ConnId) {
   (child, terminal)
 }
 
-fn kill_while_open() {
-  var screen = tui.Pane.new(80, 24, 0)
-  (child, _terminal) = reopen(edit screen)
+fn expect_to_be_kept_out() {
   (rival, rival_terminal) = start()
   while tasks.limit_waits(10s, () => rival_terminal.next()) is not none {}
   if exec.wait_for_end(rival) is not :exited(1) { panic("the game was opened twice") }
+}
+
+fn kill_while_open() {
+  var screen = tui.Pane.new(80, 24, 0)
+  (child, _terminal) = reopen(edit screen)
+  expect_to_be_kept_out()
   if exec.stop(child, :kill, 10s) is not :killed(9) { panic("it wasn't killed") }
 }
 
@@ -91,6 +96,19 @@ fn close_the_terminal() {
 
   after = listing()
   if after == before or not after.starts_with("main  0/12") { panic("it listed {after}") }
+}
+
+fn delete_the_folder() {
+  var screen = tui.Pane.new(80, 24, 0)
+  before = listing()
+  (child, terminal) = start()
+  wait_for(terminal, edit screen, "Welcome back to main.")
+  _ = exec.output("rm -r marble-works")
+  terminal.add("q".bytes)
+  wait_for(terminal, edit screen, "The game is saved.")
+  expect_to_be_kept_out()
+  if exec.stop(child, :kill, 10s) is not :killed(9) { panic("it wasn't killed") }
+  if listing() != before { panic("it listed {listing()}") }
 }
 
 // The last changes laid nine belts on bare floor and, in a later sitting, removed the last one.
