@@ -745,3 +745,32 @@ test "the row of keys and the help give u, and still fit" {
   expect screen.contains("u        undo the last change, as far back as ten")
   expect screen.contains("How to play") and screen.contains("Press enter to play.")
 }
+
+// The starter is fed so hard, for eight minutes, that its worn rails hold up the line.
+fn player_on_worn_rails() -> Player {
+  var player = paused_player()
+  player.press("<<<<<+++++++>>>>>>>sj^<<")
+  player.skip(8m)
+  player
+}
+
+test "worn rails that hold up the line say to mend them, on the floor and in the charts" {
+  var player = player_on_worn_rails()
+  expect player.game.cursor == grid.at(5, 1) and player.square(grid.at(5, 1))[0].contains("!")
+  expect player.reply() == "Worn 1.5 mm: These rails drop oversized marbles. Mend them with m."
+  player.press("\t")
+  lines = player.screen().lines()
+  row = lines.find_where(line => line.starts_with("Rails, 17 mm")) else panic("it isn't charted")
+  expect lines[row - 1].trim().ends_with("Worn 1.5 mm")
+}
+
+test "a bin or a junk chute that two hoppers fill gets advice that suits it" {
+  (key, warning) = each(
+    ("b", "Misfits: 72 a minute are the wrong size for their bin."),
+    ("j", "Overloaded: This can't keep up. Feed less, or add another junk chute."),
+  )
+  var player = paused_player()
+  player.press("<<x>>xvx>x^x<<<<<<+++++++>{key}>a>h++++++++<")
+  player.skip(1m)
+  expect player.reply().starts_with(warning)
+}
