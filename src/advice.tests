@@ -239,3 +239,80 @@ test "a marble is charted as coming again just when it has left that square befo
     }
   }
 }
+
+pub const crowded_spot = grid.at(2, 2)
+
+// Hoppers at full feed crowd one piece from the left and from above, and also from the right if it
+// has no way out there. Those on the left can have a drum, so that some marbles fit an order.
+pub fn crowd(target: Piece, has_drum: Bool = false) -> Floor {
+  var floor = Floor.new()
+  lay(edit floor, 0, 2, :east, [:hopper(60), if has_drum { :drum(:coarse) } else { :belt }, target])
+  lay(edit floor, 2, 1, :south, [:hopper(60)])
+  lay(edit floor, 3, 2, :west, [if target is :bin(_) | :scrap { :hopper(60) } else { :scrap }])
+  lay(edit floor, 2, 3, :south, [:scrap])
+  floor
+}
+
+// The warning that a square has earned by its own wear or its own marbles, whatever queues for it.
+fn earned_by(factory: Works, spot: Spot) -> Trouble? {
+  readings = factory.gauges[spot].readings
+  match factory.floor.tiles[spot].piece {
+    :rail(section) if section.carried >= 150 => :worn(section.carried / 30)
+    :bin(customer) => {
+      order = factory.account(customer).order()
+      wrong = readings.count(reading => reading.width < order.low or reading.width >= order.high)
+      if wrong >= 3 { :misfits(wrong) } else { none }
+    }
+    :scrap => {
+      for account in factory.accounts.filter(account => not account.is_filled()) {
+        order = account.order()
+        wanted = readings.count(reading => order.low <= reading.width < order.high)
+        if wanted >= 3 { return :wasted(account.customer, wanted) }
+      }
+
+      none
+    }
+    else => none
+  }
+}
+
+// Whether a queue ends at this square, or goes all the way round through it.
+fn is_queued_for(factory: Works, spot: Spot) -> Bool {
+  is_bottleneck(factory, spot) or is_in_crawling_loop(factory, spot)
+}
+
+const turns = ["Gridlock", "Dead end", "Overloaded", "Worn", "Misfits", "Waste"]
+
+test "a square is only called overloaded if it has earned no other warning, whose turn it takes" (
+  seed: u32,
+  has_drum: Bool,
+) {
+  set_time_limit(120s)
+  var rng = random.new(seed)
+  section = rail.Rail { gap: rng.between(100, 260), carried: rng.below(451) }
+  floors = [
+    random_loop(edit rng),
+    crowd(:rail(section), has_drum),
+    crowd(:bin(Customer.all[rng.below(3)]), has_drum),
+    crowd(:scrap, has_drum),
+  ]
+  for floor in floors {
+    var factory = Works.new(floor, seed)
+    for _ in 0..8 {
+      run_for(edit factory, 9)
+      for spot, tile in factory.floor.tiles {
+        shown = trouble_at(factory, spot)
+        if shown is some(:gridlock | :dead_end | :no_catcher) { continue }
+        is_too_slow = is_queued_for(factory, spot)
+          or (tile.piece is :drum(_) and factory.percent_load(spot) >= 90)
+        expect shown == (earned_by(factory, spot) else if is_too_slow { :overloaded } else { none })
+      }
+
+      headlines =
+        alerts(factory).map(alert => alert.trouble.headline().replace("No catcher", "Dead end"))
+      expect headlines
+        .filter_map(headline => turns.find_where(turn => headline.starts_with(turn)))
+        .is_sorted()
+    }
+  }
+}

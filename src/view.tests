@@ -1,7 +1,9 @@
-import ./advice
+import ./advice { crowd, crowded_spot }
 import ./grid
 import ./save_file { forged_progress }
 import ./soundness { is_sound }
+import ./works { Works }
+import ./rail
 
 // A game on a screen with no terminal.
 type Player { game: App, session: ui.Session, save_failure: Text? = none }
@@ -773,4 +775,26 @@ test "a bin or a junk chute that two hoppers fill gets advice that suits it" {
   player.press("<<x>>xvx>x^x<<<<<<+++++++>{key}>a>h++++++++<")
   player.skip(1m)
   expect player.reply().starts_with(warning)
+}
+
+test "Overloaded says to add a piece that would share the load, and all of that fits the line" {
+  (target, cure) = each(
+    (piece.Piece.bin(:gardener), "bin"),
+    (:scrap, "junk chute"),
+    (:belt, "drum"),
+    (:drum(:fine), "drum"),
+    (:rail(rail.Rail { gap: 130, carried: 90 }), "drum"),
+  )
+  var player = Player.new()
+  works = Works.new(crowd(target), 1)
+  player.game = App.reopen(app.Progress { ..player.game.progress(), works }, "main")
+  while advice.trouble_at(player.game.works, crowded_spot) is none {
+    expect player.game.works.now < piece.ticks_per_minute
+    player.skip(200ms)
+  }
+
+  warning = "Overloaded: This can't keep up. Feed less, or add another {cure}."
+  expect player.reply().starts_with(warning) and player.reply().ends_with(" n: go")
+  player.press("n")
+  expect player.game.cursor == crowded_spot and player.reply() == warning
 }
