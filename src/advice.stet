@@ -1,7 +1,7 @@
 // Reads the floor and the gauges, and says what's wrong.
 import ./grid { Direction, Spot }
 import ./marble { millimeters }
-import ./piece { Customer }
+import ./piece { Customer, Kind }
 import ./rail
 import ./works { Works }
 
@@ -51,9 +51,18 @@ pub fn trouble_at(factory: Works, spot: Spot) -> Trouble? {
   }
 
   if factory.floor.locked_ring(spot) is not none { return :gridlock }
-  if is_bottleneck(factory, spot) or is_in_crawling_loop(factory, spot) { return :overloaded }
 
-  match tile.piece {
+  // A piece's own trouble says more than that marbles queue for it, and may be why they do.
+  if own_trouble(factory, spot) is some(trouble) { return trouble }
+  if is_bottleneck(factory, spot) or is_in_crawling_loop(factory, spot) {
+    :overloaded
+  } else {
+    none
+  }
+}
+
+fn own_trouble(factory: Works, spot: Spot) -> Trouble? {
+  match factory.floor.tiles[spot].piece {
     :drum(_) if factory.percent_load(spot) >= flat_out_percent => :overloaded
     :rail(section) if section.wear() >= rail.notch => :worn(section.wear())
     :bin(customer) => misfits_at(factory, spot, customer)
@@ -128,15 +137,22 @@ pub fn Trouble.headline(self) -> Text {
   }
 }
 
-pub fn Trouble.remedy(self) -> Text {
+// What to do about this trouble on a piece of that kind.
+pub fn Trouble.remedy(self, kind: Kind) -> Text {
   match self {
     :gridlock => "Feed less, then press e on the loop to scrap its load."
     :dead_end => "Nothing takes the marble that's waiting to go on."
     :no_catcher => "Put a bin, belt or junk chute where the rails drop."
-    :overloaded => "This can't keep up. Feed less, or add another drum."
+    :overloaded => "This can't keep up. Feed less, or add another {relief_for(kind)}."
     :misfits(count) => "{count} a minute are the wrong size for their bin."
     :worn(_) => "These rails drop oversized marbles. Mend them with m."
     :wasted(customer, count) =>
       "{count} a minute are junked that a bin for {customer.letter} would sell."
   }
+}
+
+table relief_for(overloaded: Kind) -> Str {
+  :bin   => "bin"
+  :scrap => "junk chute"
+  _      => "drum"
 }

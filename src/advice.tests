@@ -190,8 +190,10 @@ test "whenever marbles are held up, a jam is reported" (seed: u32) {
     // The gauges remember the lock for ten seconds.
     is_settling = 300 <= now < 350
     if not is_settling and factory.gauges.any(meter => meter.percent_held_up() >= 40) {
-      expect alerts(factory)
-        .any(alert => alert.trouble is :gridlock | :dead_end | :no_catcher | :overloaded)
+      expect alerts(factory).any(alert => match alert.trouble {
+        :gridlock | :dead_end | :no_catcher | :overloaded => true
+        :worn(_) | :misfits(_) | :wasted(_, _) => is_queued_for(factory, alert.spot)
+      })
     }
   }
 }

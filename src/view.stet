@@ -136,8 +136,9 @@ fn draw_message(edit frame: Frame, game: App) {
   if not game.notice.is_empty() {
     frame.put(1, 0, game.notice, paint.bold(paint.gold, paint.panel))
   } else if game.alert() is some(alert) {
+    kind = game.works.floor.tiles[alert.spot].piece.kind()
     frame.put(1, 0, "{alert.trouble.headline()}: ", paint.bold(paint.alarm, paint.panel))
-    frame.append(alert.trouble.remedy(), ink(paint.chalk, paint.panel))
+    frame.append(alert.trouble.remedy(kind), ink(paint.chalk, paint.panel))
     if alert.spot != game.cursor {
       paint.put_right(edit frame, 0, "n: go ", ink(paint.gold, paint.panel))
     }
