@@ -572,3 +572,15 @@ test "a save that failed at any sync is safe from a power cut once a later try s
     expect listing() == "main  0/12 orders  $150  0:00\n"
   })
 }
+
+test "a game that was quit from the charts reopens with the cursor where it was left"
+    with scenarios {
+  on_a_machine(() => {
+    var sitting = Sitting.new("--seed 1")
+    sitting.press(" {down}{down}{down}\t", "Last minute")
+    sitting.quit()
+    sitting = Sitting.new()
+    sitting.press("g", "$90 ")
+    sitting.shows(["25/m"])
+  })
+}

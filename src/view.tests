@@ -798,3 +798,17 @@ test "Overloaded says to add a piece that would share the load, and all of that 
   player.press("n")
   expect player.game.cursor == crowded_spot and player.reply() == warning
 }
+
+test "after a look at the charts, the next piece is built where the cursor was left" {
+  var player = paused_player()
+  player.press("vvv\t\tg")
+  expect player.game.cursor == grid.at(5, 4) and player.game.tile().piece is :drum(_)
+  expect player.screen().contains("25/m") and player.game.works.cash == 90
+}
+
+test "the cursor comes back on a machine that was moved to or changed in the charts" {
+  (key, machine) = each(("v", "Drum, coarse"), ("+", "Hopper, 30/min"), ("v^", "Hopper, 25/min"))
+  var player = paused_player()
+  player.press("vvv\t{key}\t")
+  expect not player.game.shows_report and player.screen().contains(machine)
+}
