@@ -133,6 +133,15 @@ pub fn App.obey(edit self, command: Command) {
     }
   }
 
+  // Going to the charts or back changes nothing that's saved, such as the cursor and the heading.
+  claim if command is :toggle_report { identical(@progress(), (old self).progress()) }
+
+  // Nor does a key there move those two, unless it's for going somewhere or it alters the floor.
+  claim if old @shows_report and @works.floor == before.floor {
+    command is :move(:north | :south) | :go_to_trouble | :undo
+      or (@cursor == old @cursor and @heading == old @heading)
+  }
+
   @commands_given += 1
   @clear_notice()
   @welcome.clear()

@@ -199,3 +199,68 @@ test "with no undo, a game plays just as one that remembers no changes" (command
     expect game.notice == forgetful.notice
   }
 }
+
+// The machine that the charts open on: the one under the cursor, or else the first that they list.
+fn charted_square(game: App) -> Spot {
+  if game.tile().piece is not :bare | :belt { return game.cursor }
+  for kind in [Kind.hopper, :drum, :rail, :bin, :scrap] {
+    if game.works.floor.tiles.find_where(tile => tile.piece.kind() == kind) is some(spot) {
+      return Spot(spot)
+    }
+  }
+
+  game.cursor
+}
+
+test "the cursor leaves its square only for a machine that's moved to, changed or emptied" (
+  cursor: Spot,
+  is_locked: Bool,
+  commands: List<Command>,
+) {
+  set_time_limit(120s)
+  var game = App { ..if is_locked { locked_game() } else { App.new(1) }, cursor }
+  for command in commands {
+    before = copy game
+    if not game.shows_report { game.obey(:toggle_report) }
+
+    // The twin has its cursor on the charted machine from the start, and so shows what a key does.
+    charted = charted_square(game)
+    var twin = App { ..game, cursor: charted }
+    game.obey(command)
+    twin.obey(command)
+    expect bytes.encode(game.works) == bytes.encode(twin.works) and game.history == twin.history
+    expect game.notice == twin.notice and game.heading == before.heading
+
+    has_acted = twin.cursor != charted
+      or twin.works.layout() != before.works.layout()
+      or (command is :sweep and twin.works.floor != before.works.floor)
+      or (command is :go_to_trouble | :undo and not twin.shows_report)
+    expect game.cursor == if has_acted { twin.cursor } else { before.cursor }
+  }
+}
+
+test "only looking at the charts never changes what the next key does" (
+  cursor: Spot,
+  is_reopened: Bool,
+  looks: List<Command>,
+  next: Command,
+) {
+  set_time_limit(120s)
+  var stayed = App { ..locked_game(), cursor }
+  var looked = copy stayed
+  looked.obey(:toggle_report)
+  for look in looks {
+    if look is :move(:east | :west) | :lay(_) | :build(_) | :open(_) | :pause { looked.obey(look) }
+  }
+
+  if is_reopened {
+    looked = App.reopen(looked.progress(), "main")
+  } else {
+    looked.obey(:toggle_report)
+  }
+
+  stayed.obey(next)
+  looked.obey(next)
+  expect bytes.encode(looked.progress()) == bytes.encode(stayed.progress())
+  expect looked.notice == stayed.notice
+}
