@@ -19,6 +19,7 @@ None.
 13. Straight after a change, `u` leaves every piece and my cash exactly as they were before it.
 14. A game in which I never press `u` plays just as it would if there were no such key.
 15. No terminal writes over play that another has saved since it opened the game.
+16. Only looking at the charts never changes what my next key does on the floor.
 
 ## Other rules that a player would notice
 - Stone is free. A hopper that's still holding a lump turns the next one away, and that one doesn't count as delivered.
@@ -42,6 +43,7 @@ None.
 - `u` doesn't take away wear. Rails keep what they've gained since the change, and undoing a mend adds back what it took off. Rails that were removed come back as worn as they were.
 - `u` buys and sells pieces at what they'd fetch now. So undoing a mend pays back what it takes off the rails' refund, which may be nothing, and is never more than the mend cost.
 - The changes that `u` can undo are saved with the game. A save from before there was a `u` opens with none.
+- From a belt or bare floor, the charts open on the first machine, and keys there act on it. A key that's refused, an arrow that goes nowhere, `e` with nothing to scrap and taking a next order all count as only looking.
 - The works stands still while a dialog is open or the window is too small.
 - `q` only ever asks, at any window size and over any dialog. Another `q` or a resize leaves the question open. `n` or Escape goes back to whatever it covered, which may be the help or the news of a win. A window that's too small shows the question in plain text, as far as it fits.
 - "Overloaded" marks a drum at 90% load, and a square that a neighbor's marbles have queued for during four of the last ten seconds, unless it's held up itself. The time that marbles on rails queue at both ways out counts together, and the mark goes on the one that kept them longer. If the queue goes all the way round a loop, it marks the whole loop. Standing behind a dead end or in a locked loop isn't queuing.

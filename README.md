@@ -75,7 +75,7 @@ You start with one loop that serves the garden shop. Its first rails drop small 
 | `e` | Scrap what's on a square, or in a locked loop |
 | `1` `2` `3` | Take a customer's next order. Until you do, they buy the last size at half price |
 | `n` | Go to the next trouble, which is marked `!` |
-| Tab | Show the charts of all the machines |
+| Tab | Show the charts of all the machines. The cursor stays where it was, unless you move to another machine there, or change or empty one |
 | Space, `t` | Pause, or change speed |
 | `?`, `q` | Help, or quit. Quitting asks first, and only `y` says yes |
 
@@ -107,10 +107,13 @@ These hold for any floor, in a new game or a reopened one. Most are proved of on
 - Your cash plus the resale value of your pieces only rises when marbles are sold. Building, removing, adjusting and mending leave it just as it was, and a change that you can't afford is refused.
 
 **Undo**
-- Straight after any command that changes a piece, an undo leaves every piece and your cash exactly as they were before it, and puts the cursor where it was given.
+- Straight after any command that changes a piece, an undo leaves every piece and your cash exactly as they were before it, and puts the cursor on the square that was selected.
 - Each change to a piece joins the list of your last ten, and other commands, apart from `u`, leave that list alone. That the list lasts while the works runs, and that each `u` takes just one change off it, is only tested.
 - However late it comes, an undo never raises your cash plus the resale value of your pieces. Only undoing a mend can lower that total, and it never pays back more than the mend cost.
 - Putting the pieces back takes no wear off rails that stay, loses only the marbles that a piece has no room for, and leaves the clock and the orders alone. If it's refused, the works stays as it was.
+
+**The charts**
+- Going to the charts or back changes nothing that's saved, such as the cursor. Nor does a key there move the cursor, unless it's Up, Down, `n` or `u`, or it alters the floor. Where those put it is only tested.
 
 **Saved games**
 - A floor is read back from its bytes just as it was written, with every piece, marble and count. One whose counts don't add up, or that has a square overfull or a marble in two places, is never read.

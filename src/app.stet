@@ -109,6 +109,16 @@ pub fn App.is_running(self) -> Bool { not @is_paused and @dialog() is none }
 pub fn App.close_dialog(edit self) { _ = @open_dialogs.pop() }
 pub fn App.clear_notice(edit self) { @notice.clear() }
 
+// The square that keys act on. The charts list only machines, so if the cursor is on none they
+// select the first, and leave the cursor where it is.
+pub fn App.selected(self) -> Spot {
+  claim @shows_report or result == @cursor
+
+  if not @shows_report { return @cursor }
+  machines = @machines()
+  if machines.has(@cursor) { @cursor } else { machines.first() else @cursor }
+}
+
 pub fn App.obey(edit self, command: Command) {
   // Taking a next order pays exactly what that customer's bins were worth under the old one.
   spec before = old @works
@@ -127,7 +137,7 @@ pub fn App.obey(edit self, command: Command) {
       @history == old @history
     } else {
       @history.last() is some(change)
-        and change.spot == old @cursor
+        and change.spot == (old self).selected()
         and change.leads(before, @works)
         and @history == (old @history).last_items(9) + [change]
     }
@@ -146,11 +156,14 @@ pub fn App.obey(edit self, command: Command) {
   @clear_notice()
   @welcome.clear()
   scrapped = @works.floor.scrapped
-  change = Change { spot: @cursor, before: @works.layout(), is_mending: command is :mend }
+  change = Change { spot: @selected(), before: @works.layout(), is_mending: command is :mend }
   @carry_out(command) catch refusal { @notice = explain(refusal) }
-  if command is not :undo and @works.layout() != change.before { @remember(change) }
-
+  is_change = command is not :undo and @works.layout() != change.before
   lost = @works.floor.scrapped - scrapped
+
+  // The cursor goes to a machine that was changed or emptied from the charts.
+  if @shows_report and (is_change or (command is :sweep and lost > 0)) { @cursor = change.spot }
+  if is_change { @remember(change) }
   if lost > 0 {
     @notice = "{@notice} Scrapped {lost.with_noun("marble", "marbles")}.".trim()
   }
@@ -161,7 +174,7 @@ pub fn App.obey(edit self, command: Command) {
 pub fn is_undone_exactly(take game: App, command: Command) -> Bool {
   claim result
 
-  (tiles, cash, cursor) = (copy game.works.floor.tiles, game.works.cash, game.cursor)
+  (tiles, cash, cursor) = (copy game.works.floor.tiles, game.works.cash, game.selected())
   spec layout = game.works.layout()
   game.obey(command)
   is_change = any spot, tile in game.works.floor.tiles {
@@ -196,24 +209,19 @@ fn App.carry_out(edit self, command: Command) {
     }
     :build(:bare) if is_bare => {}  // Turning bare floor would count as a change.
     :build(kind) => @works.build(@cursor, kind, if is_bare { @heading } else { @tile().facing })
-    :turn_up => @works.adjust(@cursor, 1)
-    :turn_down => @works.adjust(@cursor, -1)
-    :flip => @works.flip(@cursor)
-    :mend => @works.mend(@cursor)
+    :turn_up => @works.adjust(@selected(), 1)
+    :turn_down => @works.adjust(@selected(), -1)
+    :flip => @works.flip(@selected())
+    :mend => @works.mend(@selected())
     :undo => @undo()
-    :sweep => @works.sweep(@cursor)
+    :sweep => @works.sweep(@selected())
     :next_order(customer) => @notice = if @works.take_next_order(customer) {
       "New order from {customer.title}. Check your rails."
     } else {
       "{customer.title} has no new order for you."
     }
     :go_to_trouble => @go_to_trouble()
-    :toggle_report => {
-      @shows_report = not @shows_report
-      if @shows_report and not @machines().has(@cursor) {
-        @cursor = @machines().first() else return
-      }
-    }
+    :toggle_report => @shows_report = not @shows_report
     :open(dialog) => @open_dialogs.push_unique(dialog)
     :pause => @is_paused = not @is_paused
     :next_speed => @speed = if @speed == top_speed { 1 } else { @speed * 2 }
@@ -252,15 +260,16 @@ pub fn App.machines(self) -> List<Spot> {
 }
 
 fn App.move_in_report(edit self, direction: Direction) {
+  if direction is :east | :west { return }
   machines = @machines()
-  here = machines.find(@cursor) else return
+  here = machines.find(@selected()) else return
   @cursor = machines.get(here + direction.down) else return
 }
 
-// The trouble under the cursor, or else the most urgent.
+// The trouble on the selected square, or else the most urgent.
 pub fn App.alert(self) -> Alert? {
-  alerts = advice.alerts(@works)
-  alerts.first_where(alert => alert.spot == @cursor) else alerts.first()
+  (alerts, selected) = (advice.alerts(@works), @selected())
+  alerts.first_where(alert => alert.spot == selected) else alerts.first()
 }
 
 // Goes to the most urgent trouble, and from there to each of the others in turn.
@@ -271,8 +280,8 @@ fn App.go_to_trouble(edit self) {
     return
   }
 
+  here = alerts.map(alert => alert.spot).find(@selected())
   @shows_report = false
-  here = alerts.find_where(alert => alert.spot == @cursor)
   @cursor = alerts[if here is some(index) { (index + 1) % alerts.size } else { 0 }].spot
 }
 

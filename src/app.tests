@@ -54,8 +54,9 @@ fn play_audited(edit game: App, commands: [Command], idle_ticks: Size = 0) {
   for command in commands {
     var before = copy game.works
     (cursor, heading, showed_report) = (game.cursor, game.heading, game.shows_report)
+    spot = if showed_report { charted_square(game) } else { cursor }
     game.obey(command)
-    deed = Deed { spot: cursor, before, after: game.works }
+    deed = Deed { spot, before, after: game.works }
     if command is not :undo {
       if deed.is_change() { changes = changes.last_items(9) + [deed] }
     } else if changes.last() is some(change) and audit_undo(change, deed) {
@@ -70,7 +71,7 @@ fn play_audited(edit game: App, commands: [Command], idle_ticks: Size = 0) {
 
     expect game.works.now == before.now
     if command is :undo { expect game.works.accounts == before.accounts }
-    audit_command(before, game.works, command, if command is :undo { game.cursor } else { cursor })
+    audit_command(before, game.works, command, if command is :undo { game.cursor } else { spot })
     audit_rails(game.works.floor)
     expect is_sound(game.progress())
     for _ in 0..3 {

@@ -14,7 +14,7 @@ const chart_left = 16
 const notes_left = chart_left + chart.columns + 1
 const rows_each = 2
 
-// Draws a legend, the page of machines that has the cursor, and an axis.
+// Draws a legend, the page of machines that has the selected one, and an axis.
 pub fn draw(edit frame: Frame, game: App) {
   paint.fill(edit frame)
   frame.put(0, 0, "Last minute".pad_end(chart_left), bold(paint.chalk))
@@ -22,7 +22,7 @@ pub fn draw(edit frame: Frame, game: App) {
 
   machines = game.machines()
   page_size = max((frame.rows - 2) / rows_each, 1)
-  first = (machines.find(game.cursor) else 0) / page_size * page_size
+  first = (machines.find(game.selected()) else 0) / page_size * page_size
   page = machines[first..].first_items(page_size)
   for index, spot in page { draw_machine(edit frame, 1 + index * rows_each, game, spot) }
 
@@ -38,7 +38,7 @@ fn draw_machine(edit frame: Frame, top: Int, game: App, spot: Spot) {
   name = inspector_view.name(factory.floor.tiles[spot].piece)
   trouble = advice.trouble_at(factory, spot)
   style = ink(if trouble is none { paint.chalk } else { paint.alarm })
-  frame.put(0, top + 1, name, if spot == game.cursor { paint.highlight } else { style })
+  frame.put(0, top + 1, name, if spot == game.selected() { paint.highlight } else { style })
   frame.put(chart_left, top + 1, "_".repeat(chart.columns), ink(paint.panel))
   _ = chart.draw_bars(edit frame, chart_left, top, rows_each, chart.dots_of(factory.gauges[spot]))
 

@@ -139,7 +139,7 @@ fn draw_message(edit frame: Frame, game: App) {
     kind = game.works.floor.tiles[alert.spot].piece.kind()
     frame.put(1, 0, "{alert.trouble.headline()}: ", paint.bold(paint.alarm, paint.panel))
     frame.append(alert.trouble.remedy(kind), ink(paint.chalk, paint.panel))
-    if alert.spot != game.cursor {
+    if alert.spot != game.selected() {
       paint.put_right(edit frame, 0, "n: go ", ink(paint.gold, paint.panel))
     }
   } else {

@@ -812,3 +812,18 @@ test "the cursor comes back on a machine that was moved to or changed in the cha
   player.press("vvv\t{key}\t")
   expect not player.game.shows_report and player.screen().contains(machine)
 }
+
+test "the charts highlight the first machine, with its warning, and n goes on from that one" {
+  var player = paused_player()
+  player.press("<<<<xvvvh")  // Neither the starter's hopper nor a new one has anything to feed.
+  player.skip(10s)
+  player.press("vv\t")
+  frame = player.session.render((edit provider) => with ui.View = edit provider {
+    show(edit player.game, none)
+  })
+
+  expect ui.highlighted_text(frame).contains("Hopper, 25/min")
+  expect player.reply() == "Dead end: Nothing takes the marble that's waiting to go on."
+  player.press("n")
+  expect player.game.cursor == grid.at(1, 4) and not player.game.shows_report
+}
