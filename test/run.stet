@@ -3,6 +3,7 @@ import exec
 import net
 import settings
 import tasks
+import unix { SignalKind }
 import extra/tui
 
 // Plays the program's output on `screen`, which is a terminal emulator, until that shows `text`.
@@ -31,10 +32,12 @@ fn longest_belt() -> Text {
   keys
 }
 
-// Games are saved in the folder that this script starts in.
-fn variables() -> List<exec.EnvVar> { [exec.EnvVar { name: "XDG_STATE_HOME", value: "." }] }
+// Games are saved in the folder that this script starts in, or in one below it.
+fn variables(state: Setting) -> List<exec.EnvVar> {
+  [exec.EnvVar { name: "XDG_STATE_HOME", value: state }]
+}
 
-fn start() -> (exec.Child, net.ConnId) {
+fn start(state: Setting = ".") -> (exec.Child, net.ConnId) {
   program = settings.program("PROGRAM") else panic("PROGRAM isn't set")
   options = exec.Start {
     input: :terminal,
@@ -42,7 +45,7 @@ fn start() -> (exec.Child, net.ConnId) {
     rows: 24,
     columns: 80,
     input_permit: exec.any_input(),
-    settings: variables(),
+    settings: variables(state),
   }
 
   :started(child) = exec.start(program, options) else panic("it didn't start")
@@ -50,9 +53,9 @@ fn start() -> (exec.Child, net.ConnId) {
   (child, terminal)
 }
 
-fn listing() -> Text {
+fn listing(state: Setting = ".") -> Text {
   path = settings.text("PROGRAM") else panic("PROGRAM isn't set")
-  exec.output("{path} --list", exec.Start { settings: variables() })
+  exec.output("{path} --list", exec.Start { settings: variables(state) })
 }
 
 fn main() {
@@ -62,6 +65,7 @@ fn main() {
   close_the_terminal()
   delete_the_folder()
   undo_ten_changes()
+  _ = tasks.all(() => signal_while_stalled(:term, "term"), () => signal_while_stalled(:hup, "hup"))
 }
 
 // Reopens the full floor, and waits for it to be drawn.
@@ -148,4 +152,23 @@ fn fill_the_floor_and_quit() {
   // Read to the end, since it can't end while the terminal's buffer is full.
   while tasks.limit_waits(10s, () => terminal.next()) is not none {}
   if not exec.wait_for_end(child) is :exited(0) { panic("it didn't end cleanly") }
+}
+
+// The terminal stays open, but stops reading, and the signal comes before the first timed save.
+fn signal_while_stalled(signal: SignalKind, state: Setting) {
+  var screen = tui.Pane.new(80, 24, 0)
+  (child, terminal) = start(state)
+  wait_for(terminal, edit screen, "THE MARBLE WORKS")
+  terminal.add(" qnx".bytes)
+  wait_for(terminal, edit screen, "$165 ")
+  for _ in 0..40 {
+    terminal.add("\t".bytes)
+    _ = tasks.sleep(30ms)
+  }
+
+  // The runtime waits twelve seconds in all for the terminal.
+  if exec.stop(child, signal, 15s) != :killed(signal.number) { panic("it didn't end in time") }
+  if not listing(state).starts_with("main  0/12 orders  $165  ") {
+    panic("it listed {listing(state)}")
+  }
 }
