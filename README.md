@@ -41,7 +41,7 @@ arrows move  x remove  u undo  tab charts  space pause  t speed  ? help  q quit
 To play, it needs a UTF-8 terminal of at least 80 by 24, and looks best with 256 colors.
 
 ## Saved games
-A game is saved within ten seconds of any change, when the question before quitting opens, and on Ctrl-C, SIGTERM or a closed terminal. It reopens paused, just as you left it, with the same lumps and shavings still to come. Space carries on.
+A game is saved within ten seconds of any change, when the question before quitting opens, and on Ctrl-C, SIGTERM, SIGHUP or a closed terminal. A signal saves it at once even if the terminal has stopped reading, though the program then takes up to twelve seconds to end. It reopens paused, just as you left it, with the same lumps and shavings still to come. Space carries on.
 
 A name is 1 to 20 lowercase letters, digits or hyphens, and doesn't begin with a hyphen. An unused one starts a new game, and `--seed` is only for that. `--list` and `--delete` need no terminal, and take no other option.
 
@@ -131,7 +131,7 @@ The proofs take the tables of prices and orders, and what a piece resells for, f
 - That the screen shows the counts, the cash and the orders that were worked out.
 - The charts, the warnings and what their marks cover, the keys and the question before quitting, the clock and winning. One test wins a whole game by its keys.
 - That the rest of a save is read back as it was written, so that the game goes on just as one that was never left. A test reopens it after every one of a run of random commands.
-- When the game is saved, that a kill, a power cut or a full disk leaves a whole save, that a save that's cut short is refused, the lock, and the options. These run the whole program on a simulated machine, and a script kills the built one and closes its terminal.
+- When the game is saved, that a kill, a power cut or a full disk leaves a whole save, that a save that's cut short is refused, the lock, and the options. These run the whole program on a simulated machine, whose terminal can stop reading at any moment. A script kills the built one, closes its terminal, and signals it on one that has stalled.
 - That a deleted folder or lock is made again, and that no terminal writes over another's play. A test draws runs of three terminals, deletions and failed syncs, and another stops a terminal partway through a save.
 - That play always keeps the further rules that a save is held to, in src/soundness.stet.
 

@@ -7,6 +7,7 @@ import terminal
 import ./app { App }
 import ./autosave
 import ./ledger_view
+import ./patient_screen { Backlog, PatientScreen, Unsent }
 import ./shelf { Name, Slot }
 
 // There are no other ways to change a file.
@@ -33,15 +34,18 @@ const time_to_stop = 5s
 // Takes over the terminal, plays until the game is closed, and then puts the terminal back. The
 // last save comes before that, so that a second Ctrl-C can't cut it short. Returns the exit status.
 fn run_on_screen(edit app: App, edit slot: Slot) -> u8 {
-  (status, received) = terminal.full_screen(time_to_stop, screen => with ScreenIo = screen.io() {
-    (ending, failure) = autosave.play(edit app, edit slot)
-    if failure is some(reason) {
-      Log.line("marble-works: the game couldn't be saved: {system.unquoted_line(reason)}")
-    }
+  (status, received) = terminal.full_screen(time_to_stop, screen => {
+    with ScreenIo = screen.io(), Backlog = Unsent {} {
+      (ending, failure) = with ScreenIo = PatientScreen {} { autosave.play(edit app, edit slot) }
+      if failure is some(reason) {
+        Log.line("marble-works: the game couldn't be saved: {system.unquoted_line(reason)}")
+      }
 
-    match ending {
-      :quit => if failure is none { u8(0) } else { 1 }
-      :interrupted => 130  // as a shell reports Ctrl-C
+      patient_screen.flush()
+      match ending {
+        :quit => if failure is none { u8(0) } else { 1 }
+        :interrupted => 130  // as a shell reports Ctrl-C
+      }
     }
   })
 

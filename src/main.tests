@@ -66,12 +66,14 @@ Stalling is Stdout {
 
   fn flush(self) -> Stdout.flush { :done }
 
-  fn write_unbuffered(self, data: [u8], more_ms: Int) -> Stdout.write_unbuffered {
+  fn write_unbuffered(self, data: [u8], _more_ms: Int) -> Stdout.write_unbuffered {
     if Clock.monotonic() < @at { return :done }
     _ = tasks.sleep(forever)
     if not @takes_part or data.size < 2 { return :canceled }
-    _ = tasks.uncanceled(1m, () => tasks.sleep(Duration.from_ms(more_ms)))
-    :torn(1)
+
+    // A frame that's begun is waited for without end. This one gets through, so that main returns.
+    _ = tasks.uncanceled(2s, () => tasks.sleep(1s))
+    :done
   }
 }
 
