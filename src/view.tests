@@ -827,3 +827,8 @@ test "the charts highlight the first machine, with its warning, and n goes on fr
   player.press("n")
   expect player.game.cursor == grid.at(1, 4) and not player.game.shows_report
 }
+
+test "worn rails that have carried more than they now can show a load of 100%" {
+  var player = player_on_worn_rails()
+  expect player.screen().contains("Load ━━━━━━━━ 100%")
+}
