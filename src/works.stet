@@ -53,6 +53,8 @@ pub fn Works.income(self) -> Int { @gauges.sum(meter => meter.income()) }
 
 // How hard a piece has worked in the last minute, as a share of all that it could do.
 pub fn Works.percent_load(self, spot: Spot) -> Int {
+  claim 0 <= result <= 100
+
   tile = @floor.tiles[spot]
   if tile.piece is :bare { return 0 }
 
