@@ -48,6 +48,7 @@ None.
 - `q` only ever asks, at any window size and over any dialog. Another `q` or a resize leaves the question open. `n` or Escape goes back to whatever it covered, which may be the help or the news of a win. A window that's too small shows the question in plain text, as far as it fits.
 - "Overloaded" marks a drum at 90% load, and a square that a neighbor's marbles have queued for during four of the last ten seconds, unless it's held up itself. The time that marbles on rails queue at both ways out counts together, and the mark goes on the one that kept them longer. If the queue goes all the way round a loop, it marks the whole loop. Standing behind a dead end or in a locked loop isn't queuing.
 - A square that has earned "Worn", "Misfits" or "Waste" shows that in place of "Overloaded", and takes that warning's turn for `n`. An overloaded bin or junk chute advises another of its kind, and any other piece advises a drum.
+- A load that works out at over 100% shows as 100%.
 - A troubled square shows its `!` within that square. The mark never covers a customer's letter, a facing arrow, the rails' triangle, a setting, a drum's count, a bin's earnings or the size of a marble at rest.
 - A marble counts as having come round again however long its lap took.
 - The reply to a key stays for four seconds, or until the next command.

@@ -114,6 +114,7 @@ These hold for any floor, in a new game or a reopened one. Most are proved of on
 
 **The charts**
 - Going to the charts or back changes nothing that's saved, such as the cursor. Nor does a key there move the cursor, unless it's Up, Down, `n` or `u`, or it alters the floor. Where those put it is only tested.
+- The load that's worked out for a piece is never over 100%. That it's the right figure is only tested.
 
 **Saved games**
 - A floor is read back from its bytes just as it was written, with every piece, marble and count. One whose counts don't add up, or that has a square overfull or a marble in two places, is never read.

@@ -61,7 +61,9 @@ pub fn Works.percent_load(self, spot: Spot) -> Int {
   // A marble's place stays empty for a tick after it leaves.
   turnaround = if tile.piece is :bin(_) { cart_ticks } else { tile.piece.ticks() + 1 }
   capacity = tile.piece.kind().room * piece.ticks_per_minute / turnaround
-  100 * @gauges[spot].readings.size / capacity
+
+  // Rails that wear has just slowed can have carried more than they now could.
+  min(100 * @gauges[spot].readings.size / capacity, 100)
 }
 
 pub fn Works.tick(edit self) {
