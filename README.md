@@ -51,7 +51,8 @@ Games are in `$XDG_STATE_HOME/marble-works`, or `~/.local/state/marble-works` if
 
 If the folder or the lock is deleted while you play, the next try to save makes it again. A second terminal can get in before that, which is for five seconds or for as long as the first is suspended. While the second has the game open, the first leaves the save alone and shows "Not saved". If the second saves any difference, even in the cursor, that lasts for as long as its save is there. These limits remain:
 - The two plays can't be merged. To keep the first terminal's, remove or rename `NAME.save` once the second has quit.
-- If the lock goes while two terminals have the game open, or while one is in the middle of a save, the one that saves first wins, and the other shows "Not saved".
+- If the lock goes while two terminals have the game open, or while one is in the middle of a save, either may be the one that's left with "Not saved".
+- Saves are told apart by what they hold. So if the first terminal's last write failed, and the second saves just the game from before that write, the first takes it for its own.
 - If the folder is a link, and what it leads to is deleted, you have to make that again yourself. Saving then carries on.
 
 | Status | Why |
