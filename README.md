@@ -47,7 +47,7 @@ A name is 1 to 20 lowercase letters, digits or hyphens, and doesn't begin with a
 
 If a save fails, the last good one stays and play goes on. "Not saved" is in the top line until a later try succeeds, and `q` says why.
 
-Games are in `$XDG_STATE_HOME/marble-works`, or `~/.local/state/marble-works` if that variable is unset or empty. Each is a file, `NAME.save`. The empty `NAME.lock` beside it is how a second terminal is kept out. It's left there, even by `--delete`, and never keeps a game shut once its program has ended. A save that's a link to another folder isn't opened, so to keep your games elsewhere, link the whole folder instead.
+Games are in `$XDG_STATE_HOME/marble-works`, or `~/.local/state/marble-works` if that variable is unset or empty. Each is a file, `NAME.save`. The empty `NAME.lock` beside it is how a second terminal is kept out. It's left there, even by `--delete`, and never keeps a game shut once its program has ended. A save that's a link to another folder isn't opened, and is listed as `unreadable`, so to keep your games elsewhere, link the whole folder instead.
 
 If the folder or the lock is deleted while you play, the next try to save makes it again. A second terminal can get in before that, which is for five seconds or for as long as the first is suspended. While the second has the game open, the first leaves the save alone and shows "Not saved". If the second saves any difference, even in the cursor, that lasts for as long as its save is there. These limits remain:
 - The two plays can't be merged. To keep the first terminal's, remove or rename `NAME.save` once the second has quit.
@@ -80,7 +80,7 @@ You start with one loop that serves the garden shop. Its first rails drop small 
 | Space, `t` | Pause, or change speed |
 | `?`, `q` | Help, or quit. Quitting asks first, and only `y` says yes |
 
-A change is a key that builds, lays, turns, removes, sets, flips or mends a piece. `u` puts the pieces back, settles the money and takes the cursor there, even in a reopened game. It doesn't wind back the clock, the orders or the wear on rails, and scrapped marbles stay scrapped. Worn rails fetch less, so an undo can cost more than you have. Then it's refused, and kept for later. Only selling marbles will pay for it: selling a piece is a change too, so `u` would buy that back first.
+A change is a key that builds, lays, turns, removes, sets, flips or mends a piece. `u` puts the pieces back, settles the money and takes the cursor there, even in a reopened game. It doesn't wind back the clock, the orders or the wear on rails, and scrapped marbles stay scrapped. Worn rails fetch less, so an undo can cost more than you have. Then it's refused, with what it costs, and kept for later. Only selling marbles will pay for it: selling a piece is a change too, so `u` would buy that back first.
 
 Coarse drums are quick and overshoot, while fine ones need many laps, which can fill a loop until it locks. Every ten seconds a cart sells what fits from each bin, and scraps the rest.
 
