@@ -1,5 +1,6 @@
 import random
 import ./audit { awaited_square, stopped_squares }
+import ./fixtures { line, run_for }
 import ./floor { Floor }
 import ./piece { Piece }
 import ./starter { lay }
@@ -8,29 +9,23 @@ const hopper = grid.at(0, 1)
 const junction = grid.at(2, 1)
 const drum = grid.at(3, 1)
 
-fn run_for(edit factory: Works, seconds: Size) {
-  for _ in 0..seconds * piece.ticks_per_second { factory.tick() }
-}
-
-fn alerts_after(seconds: Size, pieces: [Piece]) -> List<Alert> {
-  var floor = Floor.new()
-  lay(edit floor, 0, 0, :east, pieces)
-  var factory = Works.new(floor, 1)
-  run_for(edit factory, seconds)
+fn alerts_after(time: Duration, pieces: [Piece]) -> List<Alert> {
+  var factory = line(pieces)
+  run_for(edit factory, time)
   alerts(factory)
 }
 
 test "a stopped line is blamed on its end, and not on the queue" {
-  expect alerts_after(30, [:hopper(60), :drum(:fine), :belt])
+  expect alerts_after(30s, [:hopper(60), :drum(:fine), :belt])
     == [Alert { spot: 2, trouble: :dead_end }]
-  expect alerts_after(30, [:hopper(60), :rail(rail.Rail { gap: 300 }), :scrap])
+  expect alerts_after(30s, [:hopper(60), :rail(rail.Rail { gap: 300 }), :scrap])
     == [Alert { spot: 1, trouble: :no_catcher }]
-  expect alerts_after(30, [:hopper(60), :drum(:fine), :scrap]) == []
+  expect alerts_after(30s, [:hopper(60), :drum(:fine), :scrap]) == []
 }
 
 test "a bin of rough lumps is full of misfits" {
   // The fifteenth lump is still in the hopper when the cart comes.
-  expect alerts_after(30, [:hopper(30), :bin(:jeweler)])
+  expect alerts_after(30s, [:hopper(30), :bin(:jeweler)])
     == [Alert { spot: 1, trouble: :misfits(14) }]
 }
 
@@ -47,7 +42,7 @@ test "an overfed loop is overloaded and then locks, and the remedy frees it" {
 
   factory.adjust(hopper, -8)
   factory.sweep(drum)
-  run_for(edit factory, 120)
+  run_for(edit factory, 120s)
   expect not alerts(factory).any(alert => alert.trouble is :gridlock | :overloaded)
 }
 
@@ -58,14 +53,14 @@ test "a loop that has the right of way keeps selling, however hard it's fed" {
   lay(edit floor, 1, 0, :south, [:belt])
   lay(edit floor, 2, 2, :north, [:hopper(60)])
   var factory = Works.new(floor, 1)
-  run_for(edit factory, 300)
+  run_for(edit factory, 300s)
   expect factory.income() > 0 and not alerts(factory).any(alert => alert.trouble is :gridlock)
 }
 
 test "left alone, the starter wastes small marbles and wears its rails, but doesn't jam" {
   var factory = Works.new(starter.one_loop(), 1), seen = Set<Text>()
   for _ in 0..30 {
-    run_for(edit factory, 30)
+    run_for(edit factory, 30s)
     for alert in alerts(factory) { seen.add(alert.trouble.headline()) }
   }
 
@@ -75,15 +70,13 @@ test "left alone, the starter wastes small marbles and wears its rails, but does
 test "a drum that works flat out is overloaded, even before its loop locks" {
   var factory = Works.new(starter.one_loop(), 1)
   factory.adjust(hopper, 3)
-  run_for(edit factory, 80)
+  run_for(edit factory, 80s)
   expect trouble_at(factory, drum) is some(:overloaded)
 }
 
 test "a piece that clears a dead end isn't overloaded, and nor is the line that was stopped" {
-  var floor = Floor.new()
-  lay(edit floor, 0, 0, :east, [:hopper(5), :belt, :belt, :belt])
-  var factory = Works.new(floor, 1)
-  run_for(edit factory, 60)
+  var factory = line([:hopper(5), :belt, :belt, :belt])
+  run_for(edit factory, 60s)
   factory.build(4, :scrap, :east)
   for _ in 0..100 {
     expect alerts(factory) == []
@@ -167,13 +160,13 @@ test "only a square that marbles queue for, or a drum that's flat out, is overlo
 test "a loop that's so full that it only crawls is overloaded" {
   var factory = Works.new(starter.one_loop(), 1)
   factory.adjust(drum, -2)
-  run_for(edit factory, 60)
+  run_for(edit factory, 60s)
   expect trouble_at(factory, drum) == :gridlock
 
   // The player stops the feed and adds a drum, which makes room for three marbles.
   factory.adjust(hopper, -5)
   factory.build(grid.at(4, 0), :drum, :west)
-  run_for(edit factory, 15)
+  run_for(edit factory, 15s)
   expect is_held_up(factory, drum) and trouble_at(factory, drum) == :overloaded
 }
 
@@ -216,7 +209,7 @@ test "a bin's warning counts just its misfits, however it's emptied" (
   lay(edit floor, 0, 0, :east, [:hopper(0), :bin(customer)])
   for width in widths { expect floor.deliver(0, width, 0) and floor.pass(0, 0) == 1 }
   var factory = Works.new(floor, 1)
-  if is_swept { factory.sweep(1) } else { run_for(edit factory, 10) }
+  if is_swept { factory.sweep(1) } else { run_for(edit factory, 10s) }
 
   order = factory.account(customer).order()
   wrong = widths.count(width => width < order.low or width >= order.high)
@@ -301,7 +294,7 @@ test "a square is only called overloaded if it has earned no other warning, whos
   for floor in floors {
     var factory = Works.new(floor, seed)
     for _ in 0..8 {
-      run_for(edit factory, 9)
+      run_for(edit factory, 9s)
       for spot, tile in factory.floor.tiles {
         shown = trouble_at(factory, spot)
         if shown is some(:gridlock | :dead_end | :no_catcher) { continue }

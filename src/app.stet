@@ -9,6 +9,7 @@ import ./works { Change, Refusal, Works }
 
 // At normal speed a tick takes this many frames.
 pub const frames_per_tick = 4
+pub const frame_time = 1s / (piece.ticks_per_second * frames_per_tick)
 const top_speed = 8
 
 // The changes that can still be undone, with the latest last.

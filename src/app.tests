@@ -1,4 +1,5 @@
 import ./audit { Deed, audit_command, audit_rails, audit_tick, audit_undo }
+import ./fixtures { play_for, run_for }
 import ./soundness { is_sound }
 
 test "the player is told when a change scraps marbles" {
@@ -26,7 +27,7 @@ test "a belt that can't be paid for isn't stepped over" {
 test "the rules hold while the player rebuilds the works as it runs" (commands: List<Command>) {
   set_time_limit(120s)
   var game = App.new(1)
-  for _ in 0..60 * frames_per_tick { game.next_frame() }
+  play_for(edit game, 12s)
   play_audited(edit game, commands)
 }
 
@@ -42,9 +43,9 @@ test "the rules hold while the player rebuilds a locked loop, with worn rails an
 // The starter has run for two minutes, and then been overfed.
 fn locked_game() -> App {
   var game = App.new(1)
-  for _ in 0..600 { game.works.tick() }
+  run_for(edit game.works, 2m)
   game.works.adjust(grid.at(0, 1), 7)
-  for _ in 0..600 { game.works.tick() }
+  run_for(edit game.works, 2m)
   game
 }
 
@@ -115,7 +116,7 @@ test "rails widen along their run, however they're laid, turned and set" (steps:
 
 test "a new order is announced even if the last load had a misfit" {
   var game = App.new(1)
-  for _ in 0..129 * piece.ticks_per_second * frames_per_tick { game.next_frame() }
+  play_for(edit game, 129s)
   game.obey(:next_order(:gardener))
   expect game.notice == "New order from Garden shop. Check your rails. Scrapped 1 marble."
 }
@@ -152,7 +153,7 @@ test "changes are undone as far back as the last ten, however the rails have wor
 ) {
   set_time_limit(120s)
   var game = App.new(1)
-  for _ in 0..900 { game.works.tick() }
+  run_for(edit game.works, 3m)
   commands = turns.map(((choice, other)) => upkeep.get(choice % 10) else other)
   play_audited(edit game, commands + List.filled(11, Command.undo), idle_ticks: 100)
 }
@@ -166,7 +167,7 @@ test "an undo that's too dear changes nothing, and can be tried again once there
     game.obey(command)
   }
 
-  for _ in 0..300 { game.works.tick() }
+  run_for(edit game.works, 1m)
   floor = copy game.works.floor
   game.obey(:undo)
   expect game.notice == "That costs $46, which is more than you have." and game.works.cash == 45
@@ -178,7 +179,7 @@ test "an undo that's too dear changes nothing, and can be tried again once there
   }
 
   for command in [Command.sweep, :build(:drum), :turn_up] { game.obey(command) }
-  for _ in 0..300 { game.works.tick() }
+  run_for(edit game.works, 1m)
   for _ in 0..4 { game.obey(:undo) }
   expect game.tile().piece == :drum(:coarse) and game.cursor == grid.at(3, 1)
 }

@@ -1,12 +1,5 @@
+import ./fixtures { gaps, line, run_for }
 import ./starter
-
-fn gaps(works: Works) -> List<Int> {
-  works.floor.tiles.filter_map(tile => if tile.piece is :rail(section) {
-    Int(section.gap)
-  } else {
-    none
-  })
-}
 
 test "a piece costs its price, and removing it pays that back" {
   var works = Works.new(Floor.new(), 1)
@@ -44,9 +37,7 @@ test "a run of rails widens as it's laid, and can't be made to narrow" {
 
 test "flipping, turning and widening rails each keep the rest of their setting, and their wear" {
   worn = Rail { gap: 150, chute: :left, carried: 95 }
-  var floor = Floor.new()
-  starter.lay(edit floor, 0, 0, :east, [:rail(worn), :rail(worn)])
-  var works = Works.new(floor, 1)
+  var works = line([:rail(worn), :rail(worn)])
 
   works.adjust(0, 1)
   widened = Piece.rail(Rail { ..worn, gap: 155 })
@@ -65,7 +56,7 @@ test "flipping, turning and widening rails each keep the rest of their setting, 
 test "a piece keeps its chart when it's adjusted, and another kind of piece starts a new one" {
   spot = grid.at(3, 1)
   var works = Works.new(starter.one_loop(), 1)
-  works.run_for(30)
+  run_for(edit works, 30s)
   readings = copy works.gauges[spot].readings
   works.adjust(spot, -1)
   expect works.gauges[spot].readings == readings and not readings.is_empty()
@@ -89,7 +80,7 @@ test "mending worn rails costs as much as replacing them" {
   spot = grid.at(5, 1)
   var works = Works.new(starter.one_loop(), 1)
   expect works.mend(spot) fails :not_worn
-  works.run_for(180)
+  run_for(edit works, 180s)
   cash = works.cash
   var replaced = copy works
   replaced.build(spot, :bare, :east)

@@ -1,6 +1,7 @@
 import bytes { Bytes }
 import random
 import ./app { App, Command }
+import ./fixtures { opening, play_for, reopened }
 import ./floor { Inventory, Rider }
 import ./gauge { Gauge }
 import ./grid
@@ -9,27 +10,13 @@ import ./piece { Customer }
 import ./rail { Rail }
 import ./works { Fitting }
 
-fn run_for(edit game: App, frames: Size) {
-  for _ in 0..frames { game.next_frame() }
-}
-
-// A bin is built for the toymaker, and the works runs to 1:14.
-fn opening() -> App {
-  var game = App.new(1)
-  for command in [Command.move(:south), :build(:bin), :turn_up] { game.obey(command) }
-  run_for(edit game, 74 * 20)
-  game
-}
-
-fn reopened(game: App) -> App { App.reopen(decode(encode(game.progress())), "main") }
-
 test "a game that's reopened after every command goes on just as one that was never left" (
   seed: Int,
   turns: List<(Command, u8)>,
 ) {
   set_time_limit(120s)
   var steady = App.new(seed)
-  run_for(edit steady, 800)
+  play_for(edit steady, 40s)
   var broken = copy steady
   for (command, frames) in turns {
     broken = reopened(broken)
@@ -39,8 +26,8 @@ test "a game that's reopened after every command goes on just as one that was ne
 
     steady.obey(command)
     broken.obey(command)
-    run_for(edit steady, frames % 32)
-    run_for(edit broken, frames % 32)
+    play_for(edit steady, app.frame_time * (frames % 32))
+    play_for(edit broken, app.frame_time * (frames % 32))
     expect broken.works.floor == steady.works.floor and broken.works.gauges == steady.works.gauges
     expect bytes.encode(broken.progress()) == bytes.encode(steady.progress())
   }
@@ -99,9 +86,7 @@ pub const first_format_save: [u8] = embed "../test/format_1.save"
 
 test "a save in the first format opens just as it was, with no changes to undo" {
   progress = decode(first_format_save)
-  var game = App.new(1)
-  for command in [Command.move(:south), :build(:bin), :turn_up] { game.obey(command) }
-  run_for(edit game, progress.works.now * app.frames_per_tick)
+  game = opening(1s * progress.works.now / piece.ticks_per_second)
   expect progress.history.is_empty() and progress.works.cash == 130
   expect progress.works.floor.delivered > 0 and progress.works.floor == game.works.floor
 

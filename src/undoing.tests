@@ -1,3 +1,4 @@
+import ./fixtures { run_for }
 import ./starter
 
 const first_rails = grid.at(5, 1)
@@ -28,7 +29,7 @@ test "undoing a setting closes the rails that it pushed open, and leaves their w
   var works = Works.new(starter.one_loop(), 1)
   change = works.change_at(first_rails)
   works.adjust(first_rails, 9)
-  works.run_for(120)
+  run_for(edit works, 120s)
   before = copy works
   works.undo(change)
   for (spot, gap) in [(first_rails, 170), (first_rails + 1, 210)] {
@@ -58,7 +59,7 @@ test "rails that were removed come back as worn as they were, for what they fetc
   var works = junk_line(95)
   change = works.change_at(first_rails)
   works.build(first_rails, :bare, :east)
-  works.run_for(30)
+  run_for(edit works, 30s)
   expect works.cash == 163
   works.undo(change)
   expect works.section(first_rails) == Rail { gap: 170, carried: 95 } and works.cash == 150
@@ -81,7 +82,7 @@ test "a piece that's put back keeps the marbles that it has room for, and starts
   var works = junk_line(0)
   change = works.change_at(first_rails)
   works.build(first_rails, :drum, :east)
-  works.run_for(30)
+  run_for(edit works, 30s)
   (load, scrapped) = (copy works.floor.tiles[first_rails].load, works.floor.scrapped)
   expect load.size > 1 and not works.gauges[first_rails].readings.is_empty()
   works.undo(change)

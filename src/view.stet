@@ -10,7 +10,6 @@ import ./paint { ink }
 import ./piece { Kind }
 import ./report_view
 
-const frame_time = 1s / (piece.ticks_per_second * app.frames_per_tick)
 const notice_time = 4s
 const side_width = 22
 const screen_width = 80
@@ -61,7 +60,7 @@ pub fn show(edit game: App, save_failure: Text?) {
       return too_small(edit game, save_failure)
     }
 
-    if game.is_running() and ui.every("frame", frame_time) { game.next_frame() }
+    if game.is_running() and ui.every("frame", app.frame_time) { game.next_frame() }
     for (key, command) in bindings {
       if ui.is_pressed(key) { game.obey(command) }
     }

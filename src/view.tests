@@ -1,9 +1,10 @@
 import ./advice { crowd, crowded_spot }
+import ./fixtures { gaps, play_for, reopened }
 import ./grid
 import ./save_file { forged_progress }
 import ./soundness { is_sound }
-import ./works { Works }
 import ./rail
+import ./works { Works }
 
 // A game on a screen with no terminal.
 type Player { game: App, session: ui.Session, save_failure: Text? = none }
@@ -34,13 +35,11 @@ fn Player.resize(edit self, size: (Int, Int)) {
 }
 
 // Runs the works without drawing it.
-fn Player.skip(edit self, time: Duration) {
-  for _ in 0..time.ms() / frame_time.ms() { @game.next_frame() }
-}
+fn Player.skip(edit self, time: Duration) { play_for(edit @game, time) }
 
 fn Player.watch(edit self, time: Duration) {
-  for _ in 0..time.ms() / frame_time.ms() {
-    @session.advance(frame_time)
+  for _ in 0..time.ms() / app.frame_time.ms() {
+    @session.advance(app.frame_time)
     _ = @screen()
   }
 }
@@ -487,7 +486,7 @@ fn Player.set_up_for(edit self, customer: piece.Customer) {
 // Reopens a game that was closed with the news of its win showing.
 fn expect_no_second_win(won: App) {
   var player = Player.new()
-  player.game = App.reopen(save_file.decode(save_file.encode(won.progress())), "main")
+  player.game = reopened(won)
   expect ledger_view.summary(player.game.works).starts_with("12/12 orders")
   expect player.screen().contains("PAUSED") and player.game.dialog() is none
   player.press(" ")
@@ -618,15 +617,6 @@ fn Player.expect_nothing_to_undo(edit self) {
   expect @reply() == "Nothing to undo." and @screen().lines()[..21] == before.lines()[..21]
 }
 
-// The gaps of the starter's two sections of rails.
-fn Player.gaps(self) -> List<Int> {
-  @game.works.floor.tiles.filter_map(tile => if tile.piece is :rail(section) {
-    Int(section.gap)
-  } else {
-    none
-  })
-}
-
 test "u puts back rails that were removed" {
   var player = paused_player()
   player.press("x")
@@ -639,14 +629,14 @@ test "u puts back rails that were removed" {
 test "u closes the rails that a change pushed open, as far back as ten changes" {
   var player = paused_player()
   player.press("+".repeat(11))
-  expect player.gaps() == [225, 225]
-  for (presses, gaps) in [(1, [220, 220]), (2, [210, 210]), (7, [175, 210])] {
+  expect gaps(player.game.works) == [225, 225]
+  for (presses, expected) in [(1, [220, 220]), (2, [210, 210]), (7, [175, 210])] {
     for _ in 0..presses { player.undo(150) }
-    expect player.gaps() == gaps
+    expect gaps(player.game.works) == expected
   }
 
   player.expect_nothing_to_undo()
-  expect player.gaps() == [175, 210]
+  expect gaps(player.game.works) == [175, 210]
 }
 
 test "u goes back to the square, and brings back a replaced piece with its setting" {

@@ -1,27 +1,17 @@
 import ./audit { audit_command, audit_tick }
+import ./fixtures { line, run_for }
 import ./starter { lay }
-
-fn Works.run_for(edit self, seconds: Size) {
-  for _ in 0..seconds * piece.ticks_per_second { @tick() }
-}
-
-// A works that's one line of pieces along the top row.
-fn line(pieces: [Piece]) -> Works {
-  var floor = Floor.new()
-  lay(edit floor, 0, 0, :east, pieces)
-  Works.new(floor, 1)
-}
 
 test "a hopper delivers as many lumps a minute as it's set to" {
   feed = each(0, 5, 35, 60)
   var works = line([:hopper(feed), :belt, :scrap])
-  works.run_for(60)
+  run_for(edit works, 60s)
   expect works.floor.delivered == feed
 }
 
 test "a full belt holds up the drum that feeds it, and that holds up the hopper" {
   var works = line([:hopper(60), :belt, :drum(:fine), :belt, :belt])
-  works.run_for(60)
+  run_for(edit works, 60s)
   expect works.floor.tiles[..6].map(tile => tile.load.size) == [1, 1, 4, 1, 1, 0]
   expect works.floor.delivered == 8 and works.floor.scrapped == 0
 }
@@ -47,7 +37,7 @@ test "a marble that goes round for ever crumbles to scrap" {
   lay(edit floor, 2, 1, :west, [:belt])
   lay(edit floor, 1, 1, :north, [:belt])
   var works = Works.new(floor, 1)
-  works.run_for(120)
+  run_for(edit works, 120s)
   expect works.floor.scrapped >= 7
 }
 
@@ -57,7 +47,7 @@ test "when three marbles want one belt, the one from behind goes first and none 
   lay(edit floor, 1, 0, :south, [:hopper(5)])
   lay(edit floor, 1, 2, :north, [:hopper(5)])
   var works = Works.new(floor, 1)
-  works.run_for(15)
+  run_for(edit works, 15s)
   expect works.floor.tiles[grid.at(2, 1)].load.map(rider => rider.marble.number) == [1, 0, 2]
 }
 
@@ -143,7 +133,7 @@ test "a marble's time on a square carries over to a drum that's built there" {
   var works = Works { ..Works.new(floor, 1), now: waited }
   works.build(0, :drum, :east)
   works.build(1, :belt, :east)
-  works.run_for(4)
+  run_for(edit works, 4s)
   expect works.floor.tiles[1].load is [rider]
     and rider.since == leaves_at
     and rider.marble.width < 250
@@ -168,7 +158,7 @@ test "a marble that crumbles is charted as scrap on its drum, and doesn't reach 
   put(edit floor, 0, :drum(:fine), :east, 61)
   floor.place(1, :belt, :east)
   var works = Works.new(floor, 1)
-  works.run_for(3)
+  run_for(edit works, 3s)
   expect works.gauges[0].readings.map(reading => reading.fate) == [:scrapped]
   expect works.floor.scrapped == 1 and works.floor.tiles[1].load.is_empty()
 }
@@ -234,7 +224,7 @@ test "a junk chute shares itself between a belt and a hopper, whichever way it w
   lay(edit floor, 2, 0, :south, [:hopper(60)])
   lay(edit floor, 2, 1, each(Direction.all), [:scrap])
   var works = Works.new(floor, 1)
-  works.run_for(120)
+  run_for(edit works, 120s)
   (belt, hopper) = (works.gauges[grid.at(1, 1)], works.gauges[grid.at(2, 0)])
   expect (belt.count(:passed), hopper.count(:passed)) == (50, 50)
 }
@@ -250,25 +240,25 @@ test "marbles enter a bin by how long they've waited and then clockwise, however
   }
 
   var works = Works { ..Works.new(floor, 1), now: 5 }
-  works.run_for(1)
+  run_for(edit works, 1s)
   entered = works.floor.tiles[grid.at(5, 3)].load
   expect entered.map(rider => Direction.all[rider.marble.number]) == expected
 }
 
 test "the starter sends large marbles round again, and fills its first order by itself" {
   var works = Works.new(starter.one_loop(), each(1, 2, 3))
-  works.run_for(48)
+  run_for(edit works, 48s)
   in_bin = works.floor.tiles[grid.at(6, 2)].load
   expect in_bin.all(rider => 170 <= rider.marble.width < 210)
   expect works.floor.tiles.any(tile => tile.load.any(rider => rider.marble.grinds > 1))
-  works.run_for(72)
+  run_for(edit works, 72s)
   expect works.orders_filled() == 1 and works.cash >= 150 + 20 * 4 + 60
 }
 
 test "taking the next order first sells what was made for the last one" {
   var works = Works.new(starter.one_loop(), 1)
   expect not works.take_next_order(:gardener)
-  works.run_for(129)
+  run_for(edit works, 129s)
   cash = works.cash
 
   // Three fit the old order, at $2 each, and worn rails have let one misfit through.
@@ -361,16 +351,16 @@ test "the game is won by the twelfth order, and not before" {
 
 test "the gauges show how hard a drum works, and the queue behind a blockage" {
   var works = line([:hopper(60), :belt, :drum(:fine), :belt, :scrap])
-  works.run_for(90)
+  run_for(edit works, 90s)
   expect works.percent_load(2) == 80 and works.gauges[1].percent_held_up() == 0
   works.build(4, :bare, :east)
-  works.run_for(20)
+  run_for(edit works, 20s)
   expect works.gauges[..4].all(meter => meter.percent_held_up() == 100)
 }
 
 test "the gauges account for every marble sold or scrapped, and every dollar" {
   var works = Works.new(starter.one_loop(), each(1, 2, 3))
-  works.run_for(60)
+  run_for(edit works, 60s)
   expect works.gauges.sum(meter => meter.count(:sold)) == works.floor.sold
   expect works.gauges.sum(meter => meter.count(:scrapped)) == works.floor.scrapped
   expect works.income() == works.cash - 150 and works.gauges[grid.at(3, 1)].count(:again) > 0
@@ -482,6 +472,6 @@ test "a marble that takes over a minute to come round is still charted as coming
   lay(edit floor, 12, 1, :west, [Piece.drum(:fine); 12])
   lay(edit floor, 0, 1, :north, [:belt])
   var works = Works.new(floor, 1)
-  works.run_for(80)
+  run_for(edit works, 80s)
   expect works.gauges[0].readings.map(reading => reading.fate) == [:again]
 }
