@@ -4,6 +4,7 @@ import system { FakeDisk, FakeEnv, FakeLog, FakeStdin, FakeStdout }
 import tasks
 import unix { FakeTerminal, SignalKind }
 import ./save_file
+import ./typing { ctrl_c }
 
 with Env = FakeEnv { vars: Map.of_pairs([("HOME", "/home/me")]) },
   Fs, Disk, FileInfo, FileControl = FakeDisk.new(),
@@ -33,7 +34,7 @@ test "the program outlasts a held q, and ends with status 0 at y, in a window of
 
 test "Ctrl-C isn't a success" {
   run_as_written()
-  Stdin.after(1s, each("\x03", "q\x03"))
+  Stdin.after(1s, each(ctrl_c, "q{ctrl_c}"))
   expect main() == 130
 }
 
@@ -112,6 +113,6 @@ test "a change is saved in ten seconds, or at a signal, whenever the terminal st
 test "Ctrl-C saves the game before it waits for a terminal that has stopped reading" {
   run_as_written()
   Stdin.after(1s, " x")
-  Stdin.after(3s, "\x03")
+  Stdin.after(3s, ctrl_c)
   with Stdout = Stalling { at: Clock.monotonic() + 2s, takes_part: false } { expect main() == 130 }
 }

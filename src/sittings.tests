@@ -9,13 +9,11 @@ import server/scenarios {
 }
 import ./main as program
 import ./save_file { first_format_save }
+import ./typing { ctrl_c, ctrl_z, typed }
 
 const main_save = "/home/me/.local/state/marble-works/main.save"
 const main_lock = "/home/me/.local/state/marble-works/main.lock"
 const opening_line = "main  1/12 orders  $294  1:14\n"
-const down = "\x1b[B"
-const left = "\x1b[D"
-const right = "\x1b[C"
 
 fn on_a_machine(scene: fn()) {
   scenarios.run(program.main, autostart: false, settings: ["HOME=/home/me"], scene)
@@ -51,8 +49,11 @@ fn Sitting.wait_for(edit self, text: Str, time: Duration = 1s) {
   expect @screen().contains(text)
 }
 
+fn Sitting.send(edit self, keys: Str) { @process.type_text(typed(keys)) }
+
+// Sends the keys, and waits for the screen to show that they've been taken.
 fn Sitting.press(edit self, keys: Str, expected: Str) {
-  @process.type_text(keys)
+  @send(keys)
   @wait_for(expected)
 }
 
@@ -65,7 +66,7 @@ fn Sitting.pause_at(edit self, clock: Str, after: Duration) {
 
 fn Sitting.quit(edit self) {
   @press("q", "The game is saved.")
-  @process.type_text("y")
+  @send("y")
   expect @process.wait_for_exit(1s) == 0
 }
 
@@ -81,7 +82,7 @@ fn count(title: Str, number: Int) -> Text { title + "{number}".pad_start(21 - ti
 
 fn play_the_opening() -> Sitting {
   var sitting = Sitting.new("--seed 1")
-  sitting.press("{down}b+", "Bin for B")
+  sitting.press("vb+", "Bin for B")
   sitting.pause_at("1:14", after: 74s)
   sitting
 }
@@ -122,9 +123,9 @@ test "a game comes back as it was left, however often, and goes on as if it neve
 
     sitting.shows(["$294 ", "1:14   PAUSED", count("sold", 24), count("scrapped", 0)])
     sitting.shows(["Filled! Next: key 1", " 4/20", "Bin for B", "$24 $80"])
-    sitting.press("\x1b[A", "Rails, 17 mm")
+    sitting.press("^", "Rails, 17 mm")
     sitting.shows(["Worn 0.1 "])
-    sitting.press("\x1b[C", "Rails, 21 mm")
+    sitting.press(">", "Rails, 21 mm")
     sitting.shows(["Worn 0.1 "])
 
     sitting.press(" ", "×1")
@@ -136,7 +137,7 @@ test "a game comes back as it was left, however often, and goes on as if it neve
 test "changes from an earlier sitting can be undone, and an undo is saved" with scenarios {
   on_a_machine(() => {
     var sitting = Sitting.new()
-    sitting.press("x{down}x", "$170 ")
+    sitting.press("xvx", "$170 ")
     for cash in ["$165 ", "$150 "] {
       sitting.quit()
       sitting = Sitting.new()
@@ -151,7 +152,7 @@ test "a locked loop is still locked, and marked, when it's reopened" with scenar
   set_time_limit(120s)
   on_a_machine(() => {
     var sitting = Sitting.new("--seed 1")
-    sitting.press("{left}{left}-ttt", "×8")
+    sitting.press("<<-ttt", "×8")
     sitting.pause_at("5:22", after: 40s)
     left_at = sitting.works_shown()
     sitting.quit()
@@ -170,10 +171,10 @@ test "Ctrl-C, a signal and a closed terminal each save the game as they end it" 
   (way, status) = each(("Ctrl-C", 130), ("SIGTERM", 143), ("hangup", 129))
   on_a_machine(() => {
     var sitting = play_the_opening()
-    sitting.press("{down}j", "$289 ")
+    sitting.press("vj", "$289 ")
     left_at = sitting.works_shown()
     match way {
-      "Ctrl-C" => sitting.process.type_text("\x03")
+      "Ctrl-C" => sitting.send(ctrl_c)
       "SIGTERM" => sitting.process.signal(:term)
       else => sitting.process.signal(:hup)
     }
@@ -208,14 +209,14 @@ test "a game can be open in only one terminal, and others play beside it" with s
   set_time_limit(120s)
   on_a_machine(() => {
     var first = Sitting.new()
-    first.press(" {down}{down}j", "$145 ")
+    first.press(" vvj", "$145 ")
     wait(10s)
     shown = first.screen()
     expect_refusal("", 1, "open in another terminal")
     expect_refusal("--delete main", 1, "open in another terminal")
     expect listing() == "main  0/12 orders  $145  0:00\n"
     var other = Sitting.new("--game other")
-    other.press("{down}{down}g", "$90 ")
+    other.press("vvg", "$90 ")
     expect first.screen() == shown
 
     first.quit()
@@ -287,7 +288,7 @@ test "a killed game reopens at once, with every change from ten seconds before" 
   on_a_machine(() => {
     var sitting = play_the_opening()
     wait(11s)
-    sitting.press("{down}j{keys}", "$289 ")
+    sitting.press("vj{keys}", "$289 ")
     sitting.process.resize(size.0, size.1)
     wait(10s)
     sitting.kill()
@@ -301,7 +302,7 @@ test "the game is safe from a power cut as soon as the question says that it's s
   on_a_machine(() => {
     var sitting = Sitting.new()
     set_disk_fault(:slow(200ms))
-    sitting.press("{down}{down}jq", "The game is saved.")
+    sitting.press("vvjq", "The game is saved.")
     scenarios.power_loss()
     sitting = Sitting.new()
     sitting.shows(["$145 "])
@@ -313,7 +314,7 @@ test "a slow disk holds up neither the clock nor the keys" with scenarios {
     var sitting = Sitting.new()
     set_disk_fault(:slow(2s))
     wait(5500ms)
-    sitting.press("{down}{down}j", "$145 ")
+    sitting.press("vvj", "$145 ")
     wait(10s)
     sitting.shows(["0:15   ×1"])
     expect read_file_bytes(main_save) is not none
@@ -323,8 +324,8 @@ test "a slow disk holds up neither the clock nor the keys" with scenarios {
 test "a game that's suspended has been saved" with scenarios {
   on_a_machine(() => {
     var sitting = Sitting.new()
-    sitting.press("{down}{down}j", "$145 ")
-    sitting.process.type_text("\x1a")
+    sitting.press("vvj", "$145 ")
+    sitting.send(ctrl_z)
     wait(1s)
     sitting.kill()
     sitting = Sitting.new()
@@ -336,14 +337,14 @@ test "a game that's suspended has been saved" with scenarios {
 fn play_on_a_full_disk() -> Sitting {
   var sitting = Sitting.new()
   set_disk_fault(:full)
-  sitting.press("{down}j", "$289 ")
+  sitting.press("vj", "$289 ")
   sitting.wait_for("Not saved", 10s)
   sitting
 }
 
 test "on a full disk the last good save stays, and quitting says why it failed" with scenarios {
   set_time_limit(120s)
-  (keys, status) = each(("y", 1), ("\x03", 130))
+  (keys, status) = each(("y", 1), (ctrl_c, 130))
   on_a_machine(() => {
     saved = save_the_opening()
     var sitting = play_on_a_full_disk()
@@ -351,7 +352,7 @@ test "on a full disk the last good save stays, and quitting says why it failed" 
     sitting.wait_for("1:15   ×1", 2s)
     expect scenarios.consistently(6s, () => sitting.screen().contains("Not saved"))
     sitting.press("q", "The game couldn't be saved: the disk is full.")
-    sitting.process.type_text(keys)
+    sitting.send(keys)
     expect sitting.process.wait_for_exit(1s) == status
     expect sitting.process.stderr().contains("couldn't be saved: the disk is full")
     expect read_file_bytes(main_save) == saved and listing() == opening_line
@@ -364,7 +365,7 @@ test "Not saved goes within ten seconds once there's room" with scenarios {
     _ = save_the_opening()
     var sitting = play_on_a_full_disk()
     sitting.press("q", "The game couldn't be saved")
-    sitting.process.type_text("n")
+    sitting.send("n")
     set_disk_fault(:ok)
     wait(10s)
     expect not sitting.screen().contains("Not saved")
@@ -381,7 +382,7 @@ test "a game that hasn't changed isn't written again, unless its save has gone" 
     wait(1m)
     expect scenarios.main_host().edit_disk((edit disk) => disk.changes_tried) == changes
     scenarios.remove_file(main_save)
-    sitting.process.type_text("n")
+    sitting.send("n")
     sitting.quit()
     expect read_file_bytes(main_save) is not none
   })
@@ -394,7 +395,7 @@ test "a game from the first format isn't written again either, until it changes"
     sitting.quit()
     expect read_file_bytes(main_save) == first_format_save
     sitting = Sitting.new()
-    sitting.press("{down}j", "$125 ")
+    sitting.press("vj", "$125 ")
     sitting.quit()
     expect listing() == "main  0/12 orders  $125  0:16\n"
   })
@@ -405,7 +406,7 @@ test "however a save is cut short, the game reopens as it was before it or after
   changes_that_work = each(0..10)
   on_a_machine(() => {
     var sitting = Sitting.new()
-    sitting.press(" {down}{down}jq", "The game is saved.")
+    sitting.press(" vvjq", "The game is saved.")
     sitting.press("ng", "$90 ")
     scenarios.main_host().edit_disk((edit disk) => disk.power_loss_after = changes_that_work)
     sitting.press("q", "Close the works?")
@@ -503,18 +504,18 @@ test "a folder of games that's deleted in play is made again, and keeps others o
 test "what a second terminal saved while the lock was gone is left alone" with scenarios {
   on_a_machine(() => {
     var first = save_without_rails()
-    first.process.type_text("\x1a")
+    first.send(ctrl_z)
     wait(1s)
     scenarios.remove_file(main_lock)
     var second = Sitting.new()
-    second.press("{right}x", "$180 ")
+    second.press(">x", "$180 ")
     second.quit()
 
     first.process.signal(:cont)
     first.press("u", "$150 ")
     first.wait_for("Not saved", 10s)
     first.press("q", "The game couldn't be saved: another terminal has saved different play.")
-    first.process.type_text("y")
+    first.send("y")
     expect first.process.wait_for_exit(1s) == 1
     expect listing() == "main  0/12 orders  $180  0:00\n"
   })
@@ -528,14 +529,14 @@ test "wherever a save is held up, only one of two terminals gets its own play sa
     var first = save_without_rails()
     set_disk_fault(:slow(200ms), optional: held_up_after == 0ms)  // That's before the first sync.
     first.press("u", "$150 ")
-    first.process.type_text("q")
+    first.send("q")
     wait(held_up_after)
     first.process.signal(:stop)
     set_disk_fault(:ok)
 
     scenarios.remove_file(main_lock)
     var second = Sitting.new()
-    second.press("{down}{down}g", "Drum, medium")
+    second.press("vvg", "Drum, medium")
     second.press("q", "Close the works?")
     has_second_saved = second.screen().contains("is saved.")
     first.process.signal(:cont)
@@ -577,7 +578,7 @@ test "a game that was quit from the charts reopens with the cursor where it was 
     with scenarios {
   on_a_machine(() => {
     var sitting = Sitting.new("--seed 1")
-    sitting.press(" {down}{down}{down}\t", "Last minute")
+    sitting.press(" vvv\t", "Last minute")
     sitting.quit()
     sitting = Sitting.new()
     sitting.press("g", "$90 ")

@@ -3,46 +3,10 @@ import ./fixtures { gaps, play_for, reopened }
 import ./grid
 import ./save_file { forged_progress }
 import ./soundness { is_sound }
+import ./player { Player, count_after, paused_player }
 import ./rail
+import ./typing { enter, escape }
 import ./works { Works }
-
-// A game on a screen with no terminal.
-type Player { game: App, session: ui.Session, save_failure: Text? = none }
-
-fn Player.new(size: (Int, Int) = (80, 24)) -> Player {
-  var player = Player { game: App.new(1), session: ui.Session.new(size) }
-  _ = player.screen()
-  player
-}
-
-fn Player.screen(edit self) -> Text {
-  @session
-    .render((edit provider) => with ui.View = edit provider { show(edit @game, @save_failure) })
-    .text()
-}
-
-// The arrow keys are written ^ < v >.
-fn Player.press(edit self, keys: Str) {
-  @session.send_keys(
-    keys.replace("^", "\x1b[A").replace("v", "\x1b[B").replace(">", "\x1b[C").replace("<", "\x1b[D")
-  )
-  _ = @screen()
-}
-
-fn Player.resize(edit self, size: (Int, Int)) {
-  @session.resize(size)
-  _ = @screen()
-}
-
-// Runs the works without drawing it.
-fn Player.skip(edit self, time: Duration) { play_for(edit @game, time) }
-
-fn Player.watch(edit self, time: Duration) {
-  for _ in 0..time.ms() / app.frame_time.ms() {
-    @session.advance(app.frame_time)
-    _ = @screen()
-  }
-}
 
 test "a new game shows the works and the orders" {
   var player = Player.new()
@@ -60,12 +24,6 @@ test "the works runs by the clock, until it's paused" {
   player.watch(1s)
   expect player.game.works.now == 20 and player.screen().contains("0:04   PAUSED")
   expect player.screen().contains("Lumps delivered      1")
-}
-
-// The number that ends the screen's line with these words.
-fn count_after(screen: Str, words: Str) -> Int? {
-  line = try screen.lines().first_where(line => line.contains(words))
-  (try line.words().last()).to_int()
 }
 
 test "the five counts on the screen say where every lump is" {
@@ -137,7 +95,7 @@ test "the works stands still behind every dialog, until Escape closes it" {
   player.game.obey(:open(each(app.Dialog.all)))
   player.watch(1s)
   expect player.game.works.now == 0
-  player.press("\x1b")
+  player.press(escape)
   player.watch(1s)
   expect player.game.works.now == 5
 }
@@ -161,11 +119,7 @@ test "a refusal is explained, for a few seconds" {
 test "the cursor is highlighted, and stops at the walls" {
   var player = Player.new()
   player.press("<<<<<<<<^^^v")
-  frame = player.session.render((edit provider) => with ui.View = edit provider {
-    show(edit player.game, none)
-  })
-
-  expect ui.highlighted_text(frame).contains("25/m")
+  expect player.highlighted().contains("25/m")
 }
 
 test "the chart and the details follow the cursor" {
@@ -189,14 +143,6 @@ test "trouble is announced, and n takes the cursor to it" {
   expect player.screen().contains("Dead end: Nothing takes") and player.screen().contains("n: go")
   player.press("n")
   expect player.game.cursor == grid.at(3, 1) and not player.screen().contains("n: go")
-}
-
-// The two rows of cells that a square of the floor takes up, in a window of 80 by 24.
-fn Player.square(edit self, spot: grid.Spot) -> List<Text> {
-  (left, top) = (4 * grid.column_of(spot), 1 + 2 * grid.row_of(spot))
-  screen = @screen()
-  screen.lines()[top..top + 2]
-    .map(line => line.char_list()[left..left + 4].map(cell => "{cell}").join(""))
 }
 
 test "a bin of misfits still shows whose it is, and what it earns" {
@@ -307,7 +253,7 @@ test "help fits the screen, stops the clock, and takes the keys until it's close
   screen = player.screen()
   expect screen.contains("empties the bins.") and screen.contains("Press enter to play.")
   expect player.game.works.now == 0 and player.game.tile().piece is :rail(_)
-  player.press("\r")
+  player.press(enter)
   player.watch(1s)
   expect player.game.works.now == 5
 }
@@ -342,7 +288,7 @@ test "a window that's too small asks before it quits" {
   player.press("qq")
   expect not player.session.has_quit()
   expect player.screen().contains("Close the works? y quits, and n goes back.")
-  player.press("\x1b")
+  player.press(escape)
   expect player.screen() == message and message.contains("needs 80 by 24")
   player.press("qy")
   expect player.session.has_quit()
@@ -443,7 +389,7 @@ test "n and Escape go back to whatever the question covered" {
   before = player.screen()
   player.resize(each((80, 24), (60, 20)))
   player.press("qq")
-  player.press(each("n", "\x1b"))
+  player.press(each("n", escape))
   player.resize((80, 24))
   expect not player.session.has_quit() and player.screen() == before
 }
@@ -472,15 +418,15 @@ test "any keys can be pressed, and the screen still draws" (choices: List<u8>) {
 
 // Sets the starter's two rails and its bin for a customer's order. The cursor starts and ends on
 // the first rails.
-fn Player.set_up_for(edit self, customer: piece.Customer) {
-  order = @game.works.account(customer).order()
+fn set_up_for(edit player: Player, customer: piece.Customer) {
+  order = player.game.works.account(customer).order()
   (low, high) = (order.low / 5, order.high / 5)
 
   // Both rails are narrowed to 6.5 mm, which is 13 notches, and then widened.
-  @press("-".repeat(30) + ">" + "-".repeat(30))
-  @press("+".repeat(high - 13) + "<" + "+".repeat(low - 13) + ">v")
-  while @game.tile().piece != :bin(customer) { @press("+") }
-  @press("^<")
+  player.press("-".repeat(30) + ">" + "-".repeat(30))
+  player.press("+".repeat(high - 13) + "<" + "+".repeat(low - 13) + ">v")
+  while player.game.tile().piece != :bin(customer) { player.press("+") }
+  player.press("^<")
 }
 
 // Reopens a game that was closed with the news of its win showing.
@@ -505,7 +451,7 @@ test "one well-kept loop can fill every order, and that wins the game" {
     if customer is :toymaker { player.press("<g+>") }
     for stage in 0..4 {
       if stage > 0 { player.press("{Int(customer) + 1}") }
-      player.set_up_for(customer)
+      set_up_for(edit player, customer)
       while not player.game.works.account(customer).is_filled() {
         expect player.game.works.now < 60 * piece.ticks_per_minute
         player.press("m>m<")
@@ -517,7 +463,7 @@ test "one well-kept loop can fill every order, and that wins the game" {
 
   expect player.screen().contains("Every order is filled!")
   expect_no_second_win(player.game)
-  player.press("\r")
+  player.press(enter)
   player.skip(30s)
   expect player.game.is_running() and player.screen().contains("12/12 orders")
 }
@@ -597,33 +543,26 @@ test "a reopened game welcomes the player back by its name, until the first comm
   expect player.game.works.now == 5
 }
 
-fn paused_player() -> Player {
-  var player = Player.new()
-  player.press(" ")
-  player
-}
-
-fn Player.reply(edit self) -> Text { @screen().lines()[21].trim() }
-
 // Presses u, and expects it to leave this much cash.
-fn Player.undo(edit self, cash: Int) {
-  @press("u")
-  expect @reply() == "Undone." and @screen().contains("THE MARBLE WORKS   ${cash} ")
+fn expect_undo(edit player: Player, cash: Int) {
+  player.press("u")
+  expect player.reply() == "Undone." and player.screen().contains("THE MARBLE WORKS   ${cash} ")
 }
 
-fn Player.expect_nothing_to_undo(edit self) {
-  before = @screen()
-  @press("u")
-  expect @reply() == "Nothing to undo." and @screen().lines()[..21] == before.lines()[..21]
+fn expect_nothing_to_undo(edit player: Player) {
+  before = player.screen()
+  player.press("u")
+  expect player.reply() == "Nothing to undo."
+    and player.screen().lines()[..21] == before.lines()[..21]
 }
 
 test "u puts back rails that were removed" {
   var player = paused_player()
   player.press("x")
   expect player.game.works.cash == 165
-  player.undo(150)
+  expect_undo(edit player, 150)
   expect player.square(grid.at(5, 1)) == ["═══→", "▼17 "]
-  player.expect_nothing_to_undo()
+  expect_nothing_to_undo(edit player)
 }
 
 test "u closes the rails that a change pushed open, as far back as ten changes" {
@@ -631,11 +570,11 @@ test "u closes the rails that a change pushed open, as far back as ten changes" 
   player.press("+".repeat(11))
   expect gaps(player.game.works) == [225, 225]
   for (presses, expected) in [(1, [220, 220]), (2, [210, 210]), (7, [175, 210])] {
-    for _ in 0..presses { player.undo(150) }
+    for _ in 0..presses { expect_undo(edit player, 150) }
     expect gaps(player.game.works) == expected
   }
 
-  player.expect_nothing_to_undo()
+  expect_nothing_to_undo(edit player)
   expect gaps(player.game.works) == [175, 210]
 }
 
@@ -643,9 +582,9 @@ test "u goes back to the square, and brings back a replaced piece with its setti
   var player = paused_player()
   player.press("<<b+>>>")
   expect player.game.works.cash == 185
-  player.undo(185)
+  expect_undo(edit player, 185)
   expect player.game.cursor == grid.at(3, 1) and player.screen().contains("Bin for A")
-  player.undo(150)
+  expect_undo(edit player, 150)
   expect player.game.tile().piece == :drum(:coarse) and player.game.tile().facing == :east
 }
 
@@ -654,7 +593,7 @@ test "u takes up belts one at a time, passes over a refusal, and leaves the head
   player.press("vvvddsah")
   expect player.game.works.cash == 142 and player.reply().starts_with("That costs $150")
   for (cash, column, row) in [(144, 7, 5), (146, 7, 4), (148, 6, 4), (150, 5, 4)] {
-    player.undo(cash)
+    expect_undo(edit player, cash)
     expect player.game.cursor == grid.at(column, row) and player.game.tile().piece is :bare
   }
 
@@ -665,9 +604,9 @@ test "u takes up belts one at a time, passes over a refusal, and leaves the head
 test "keys that change no piece aren't undone, and don't stand in the way" {
   var player = paused_player()
   player.press("f>>de1m")
-  player.undo(150)
+  expect_undo(edit player, 150)
   expect player.game.cursor == grid.at(5, 1) and player.square(grid.at(5, 1))[1] == "▼17 "
-  player.expect_nothing_to_undo()
+  expect_nothing_to_undo(edit player)
 }
 
 test "u undoes a mend, and changes from long ago, but not the clock or the orders" {
@@ -677,11 +616,11 @@ test "u undoes a mend, and changes from long ago, but not the clock or the order
   expect player.game.works.cash == 294
   player.press("^m")
   expect player.game.works.cash == 293 and player.screen().contains("Not worn")
-  player.undo(294)
+  expect_undo(edit player, 294)
   expect player.screen().contains("Worn 0.1 ")
-  player.undo(294)
+  expect_undo(edit player, 294)
   expect player.screen().contains("Bin for A") and player.game.cursor == grid.at(5, 2)
-  player.undo(314)
+  expect_undo(edit player, 314)
   screen = player.screen()
   for text in ["Junk chute", "1:14   PAUSED", "Filled! Next: key 1", " 4/20"] {
     expect screen.contains(text)
@@ -693,10 +632,10 @@ test "u undoes a mend, and changes from long ago, but not the clock or the order
 test "u goes from the charts back to the floor, unless there's nothing to undo" {
   var player = paused_player()
   player.press("\t")
-  player.expect_nothing_to_undo()
-  player.press("+?u\r")
+  expect_nothing_to_undo(edit player)
+  player.press("+?u{enter}")
   expect player.game.shows_report and player.screen().contains("Rails, 17.5 mm")
-  player.undo(150)
+  expect_undo(edit player, 150)
   expect player.game.cursor == grid.at(5, 1) and player.screen().contains("▼17 ▼21")
 }
 
@@ -706,7 +645,7 @@ test "u does nothing under a dialog, or in a window that's too small" {
   if each(true, false) {
     player.game.obey(:open(each(app.Dialog.all)))
     _ = player.screen()
-    player.press("u\x1b")
+    player.press("u{escape}")
   } else {
     player.resize(each((79, 24), (80, 23)))
     player.press("u")
@@ -714,7 +653,7 @@ test "u does nothing under a dialog, or in a window that's too small" {
   }
 
   expect player.game.works.cash == 165
-  player.undo(150)
+  expect_undo(edit player, 150)
 }
 
 test "u works as the works runs, and says what it scrapped" {
@@ -808,11 +747,7 @@ test "the charts highlight the first machine, with its warning, and n goes on fr
   player.press("<<<<xvvvh")  // Neither the starter's hopper nor a new one has anything to feed.
   player.skip(10s)
   player.press("vv\t")
-  frame = player.session.render((edit provider) => with ui.View = edit provider {
-    show(edit player.game, none)
-  })
-
-  expect ui.highlighted_text(frame).contains("Hopper, 25/min")
+  expect player.highlighted().contains("Hopper, 25/min")
   expect player.reply() == "Dead end: Nothing takes the marble that's waiting to go on."
   player.press("n")
   expect player.game.cursor == grid.at(1, 4) and not player.game.shows_report
