@@ -1,4 +1,5 @@
 import ./fixtures { gaps, line, run_for }
+import ./player { Player }
 import ./starter
 
 test "a piece costs its price, and removing it pays that back" {
@@ -88,4 +89,14 @@ test "mending worn rails costs as much as replacing them" {
   works.mend(spot)
   expect works.cash == cash - 2 and replaced.cash == works.cash
   expect works.floor.tiles[spot].piece == :rail(Rail { gap: 170 })
+}
+
+// ## By the keys
+
+test "a line is built with a few keys, and paid for" {
+  var player = Player.new()
+  player.press("vvvddg-drdr++fdj")
+  screen = player.screen()
+  expect screen.contains("→───→──○ 0→═══→═══→░░░░") and screen.contains("fine▼13 ▲16 junk")
+  expect player.game.works.cash == 150 - 2 * 2 - 60 - 2 * 15 - 5
 }

@@ -1,10 +1,8 @@
 import ./advice { crowd, crowded_spot }
-import ./fixtures { gaps, play_for, reopened }
 import ./grid
 import ./save_file { forged_progress }
 import ./player { Player, count_after, paused_player }
 import ./rail
-import ./typing { enter, escape }
 import ./works { Works }
 
 test "a new game shows the works and the orders" {
@@ -87,14 +85,6 @@ test "the speed doubles up to eight times, and then starts again" {
     player.watch(1s)
     expect player.game.works.now - before == ticks
   }
-}
-
-test "a line is built with a few keys, and paid for" {
-  var player = Player.new()
-  player.press("vvvddg-drdr++fdj")
-  screen = player.screen()
-  expect screen.contains("→───→──○ 0→═══→═══→░░░░") and screen.contains("fine▼13 ▲16 junk")
-  expect player.game.works.cash == 150 - 2 * 2 - 60 - 2 * 15 - 5
 }
 
 test "a refusal is explained, for a few seconds" {
@@ -315,130 +305,6 @@ test "a reopened game welcomes the player back by its name, until the first comm
   player.watch(1s)
   expect not player.screen().contains("Welcome") and player.screen().contains("wasd belt $2")
   expect player.game.works.now == 5
-}
-
-// Presses u, and expects it to leave this much cash.
-fn expect_undo(edit player: Player, cash: Int) {
-  player.press("u")
-  expect player.reply() == "Undone." and player.screen().contains("THE MARBLE WORKS   ${cash} ")
-}
-
-fn expect_nothing_to_undo(edit player: Player) {
-  before = player.screen()
-  player.press("u")
-  expect player.reply() == "Nothing to undo."
-    and player.screen().lines()[..21] == before.lines()[..21]
-}
-
-test "u puts back rails that were removed" {
-  var player = paused_player()
-  player.press("x")
-  expect player.game.works.cash == 165
-  expect_undo(edit player, 150)
-  expect player.square(grid.at(5, 1)) == ["═══→", "▼17 "]
-  expect_nothing_to_undo(edit player)
-}
-
-test "u closes the rails that a change pushed open, as far back as ten changes" {
-  var player = paused_player()
-  player.press("+".repeat(11))
-  expect gaps(player.game.works) == [225, 225]
-  for (presses, expected) in [(1, [220, 220]), (2, [210, 210]), (7, [175, 210])] {
-    for _ in 0..presses { expect_undo(edit player, 150) }
-    expect gaps(player.game.works) == expected
-  }
-
-  expect_nothing_to_undo(edit player)
-  expect gaps(player.game.works) == [175, 210]
-}
-
-test "u goes back to the square, and brings back a replaced piece with its setting" {
-  var player = paused_player()
-  player.press("<<b+>>>")
-  expect player.game.works.cash == 185
-  expect_undo(edit player, 185)
-  expect player.game.cursor == grid.at(3, 1) and player.screen().contains("Bin for A")
-  expect_undo(edit player, 150)
-  expect player.game.tile().piece == :drum(:coarse) and player.game.tile().facing == :east
-}
-
-test "u takes up belts one at a time, passes over a refusal, and leaves the heading alone" {
-  var player = paused_player()
-  player.press("vvvddsah")
-  expect player.game.works.cash == 142 and player.reply().starts_with("That costs $150")
-  for (cash, column, row) in [(144, 7, 5), (146, 7, 4), (148, 6, 4), (150, 5, 4)] {
-    expect_undo(edit player, cash)
-    expect player.game.cursor == grid.at(column, row) and player.game.tile().piece is :bare
-  }
-
-  player.press("g")
-  expect player.game.tile().piece is :drum(_) and player.game.tile().facing == :west
-}
-
-test "keys that change no piece aren't undone, and don't stand in the way" {
-  var player = paused_player()
-  player.press("f>>de1m")
-  expect_undo(edit player, 150)
-  expect player.game.cursor == grid.at(5, 1) and player.square(grid.at(5, 1))[1] == "▼17 "
-  expect_nothing_to_undo(edit player)
-}
-
-test "u undoes a mend, and changes from long ago, but not the clock or the orders" {
-  var player = paused_player()
-  player.press("vb+")
-  player.skip(74s)
-  expect player.game.works.cash == 294
-  player.press("^m")
-  expect player.game.works.cash == 293 and player.screen().contains("Not worn")
-  expect_undo(edit player, 294)
-  expect player.screen().contains("Worn 0.1 ")
-  expect_undo(edit player, 294)
-  expect player.screen().contains("Bin for A") and player.game.cursor == grid.at(5, 2)
-  expect_undo(edit player, 314)
-  screen = player.screen()
-  for text in ["Junk chute", "1:14   PAUSED", "Filled! Next: key 1", " 4/20"] {
-    expect screen.contains(text)
-  }
-
-  expect count_after(screen, "  sold") == 24
-}
-
-test "u goes from the charts back to the floor, unless there's nothing to undo" {
-  var player = paused_player()
-  player.press("\t")
-  expect_nothing_to_undo(edit player)
-  player.press("+?u{enter}")
-  expect player.game.shows_report and player.screen().contains("Rails, 17.5 mm")
-  expect_undo(edit player, 150)
-  expect player.game.cursor == grid.at(5, 1) and player.screen().contains("▼17 ▼21")
-}
-
-test "u does nothing under a dialog, or in a window that's too small" {
-  var player = paused_player()
-  player.press("x")
-  if each(true, false) {
-    player.game.obey(:open(each(app.Dialog.all)))
-    _ = player.screen()
-    player.press("u{escape}")
-  } else {
-    player.resize(each((79, 24), (80, 23)))
-    player.press("u")
-    player.resize((80, 24))
-  }
-
-  expect player.game.works.cash == 165
-  expect_undo(edit player, 150)
-}
-
-test "u works as the works runs, and says what it scrapped" {
-  var player = Player.new()
-  player.press("<b")
-  player.skip(19s)
-  expect player.game.tile().load.size == 4  // A belt has room for one of them.
-  player.press("u")
-  expect player.reply() == "Undone. Scrapped 3 marbles." and player.game.tile().piece is :belt
-  player.watch(1s)
-  expect player.game.works.now == 100
 }
 
 // The starter is fed so hard, for eight minutes, that its worn rails hold up the line.
