@@ -1,8 +1,10 @@
 import random
+import ./app { App }
 import ./audit { awaited_square, stopped_squares }
 import ./fixtures { line, run_for }
 import ./floor { Floor }
 import ./piece { Piece }
+import ./player { Player, paused_player, player_on_worn_rails }
 import ./starter { lay }
 
 const hopper = grid.at(0, 1)
@@ -235,11 +237,11 @@ test "a marble is charted as coming again just when it has left that square befo
   }
 }
 
-pub const crowded_spot = grid.at(2, 2)
+const crowded_spot = grid.at(2, 2)
 
 // Hoppers at full feed crowd one piece from the left and from above, and also from the right if it
 // has no way out there. Those on the left can have a drum, so that some marbles fit an order.
-pub fn crowd(target: Piece, has_drum: Bool = false) -> Floor {
+fn crowd(target: Piece, has_drum: Bool = false) -> Floor {
   var floor = Floor.new()
   lay(edit floor, 0, 2, :east, [:hopper(60), if has_drum { :drum(:coarse) } else { :belt }, target])
   lay(edit floor, 2, 1, :south, [:hopper(60)])
@@ -310,4 +312,70 @@ test "a square is only called overloaded if it has earned no other warning, whos
         .is_sorted()
     }
   }
+}
+
+// ## On the screen
+
+test "trouble is announced, and n takes the cursor to it" {
+  var player = Player.new()
+  player.press("<x^^")
+  player.skip(20s)
+  expect player.screen().contains("Dead end: Nothing takes") and player.screen().contains("n: go")
+  player.press("n")
+  expect player.game.cursor == grid.at(3, 1) and not player.screen().contains("n: go")
+}
+
+test "a locked loop still shows which way it runs, and n and e clear it" {
+  var player = Player.new()
+  player.press("<<<<<+++++++")
+  player.skip(1m)
+  expect player.screen()
+    .contains("Gridlock: Feed less, then press e on the loop to scrap its load.")
+  player.press("n")
+  expect player.screen().contains("Belt                 ↓")
+  player.press("e")
+  expect player.screen().contains("Scrapped 17 marbles.")
+}
+
+test "worn rails that hold up the line say to mend them, on the floor and in the charts" {
+  var player = player_on_worn_rails()
+  expect player.game.cursor == grid.at(5, 1) and player.square(grid.at(5, 1))[0].contains("!")
+  expect player.reply() == "Worn 1.5 mm: These rails drop oversized marbles. Mend them with m."
+  player.press("\t")
+  lines = player.screen().lines()
+  row = lines.find_where(line => line.starts_with("Rails, 17 mm")) else panic("it isn't charted")
+  expect lines[row - 1].trim().ends_with("Worn 1.5 mm")
+}
+
+test "a bin or a junk chute that two hoppers fill gets advice that suits it" {
+  (key, warning) = each(
+    ("b", "Misfits: 72 a minute are the wrong size for their bin."),
+    ("j", "Overloaded: This can't keep up. Feed less, or add another junk chute."),
+  )
+  var player = paused_player()
+  player.press("<<x>>xvx>x^x<<<<<<+++++++>{key}>a>h++++++++<")
+  player.skip(1m)
+  expect player.reply().starts_with(warning)
+}
+
+test "Overloaded says to add a piece that would share the load, and all of that fits the line" {
+  (target, cure) = each(
+    (Piece.bin(:gardener), "bin"),
+    (:scrap, "junk chute"),
+    (:belt, "drum"),
+    (:drum(:fine), "drum"),
+    (:rail(rail.Rail { gap: 130, carried: 90 }), "drum"),
+  )
+  var player = Player.new()
+  works = Works.new(crowd(target), 1)
+  player.game = App.reopen(app.Progress { ..player.game.progress(), works }, "main")
+  while trouble_at(player.game.works, crowded_spot) is none {
+    expect player.game.works.now < piece.ticks_per_minute
+    player.skip(200ms)
+  }
+
+  warning = "Overloaded: This can't keep up. Feed less, or add another {cure}."
+  expect player.reply().starts_with(warning) and player.reply().ends_with(" n: go")
+  player.press("n")
+  expect player.game.cursor == crowded_spot and player.reply() == warning
 }

@@ -67,3 +67,11 @@ pub fn count_after(screen: Str, words: Str) -> Int? {
   line = try screen.lines().first_where(line => line.contains(words))
   (try line.words().last()).to_int()
 }
+
+// The starter is fed so hard, for eight minutes, that its worn rails hold up the line.
+pub fn player_on_worn_rails() -> Player {
+  var player = paused_player()
+  player.press("<<<<<+++++++>>>>>>>sj^<<")
+  player.skip(8m)
+  player
+}

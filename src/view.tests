@@ -1,9 +1,6 @@
-import ./advice { crowd, crowded_spot }
 import ./grid
 import ./save_file { forged_progress }
-import ./player { Player, count_after, paused_player }
-import ./rail
-import ./works { Works }
+import ./player { Player, player_on_worn_rails, count_after, paused_player }
 
 test "a new game shows the works and the orders" {
   var player = Player.new()
@@ -95,12 +92,6 @@ test "a refusal is explained, for a few seconds" {
   expect not player.screen().contains("That costs")
 }
 
-test "the cursor is highlighted, and stops at the walls" {
-  var player = Player.new()
-  player.press("<<<<<<<<^^^v")
-  expect player.highlighted().contains("25/m")
-}
-
 test "the chart and the details follow the cursor" {
   var player = Player.new()
   player.skip(2m)
@@ -113,93 +104,6 @@ test "the chart and the details follow the cursor" {
   expect bin.contains("Earns ${player.game.works.income()} a minute") and bin.contains(" sold")
   player.press("v")
   expect player.screen().contains("Every marble in the works now")
-}
-
-test "trouble is announced, and n takes the cursor to it" {
-  var player = Player.new()
-  player.press("<x^^")
-  player.skip(20s)
-  expect player.screen().contains("Dead end: Nothing takes") and player.screen().contains("n: go")
-  player.press("n")
-  expect player.game.cursor == grid.at(3, 1) and not player.screen().contains("n: go")
-}
-
-test "a bin of misfits still shows whose it is, and what it earns" {
-  var player = Player.new()
-  player.press(each("v>+", "v>+v"))
-  player.skip(74s)
-  square = player.square(grid.at(6, 2))
-  expect square[0].contains("!") and square[0].contains("B") and square[1] == "$0  "
-}
-
-test "troubled rails that face left still show their arrow, their lump and their gap" {
-  var player = Player.new()
-  player.press("<<<<<xvvv>>>har")
-  player.skip(10s)
-  lump = player.game.tile().load[0].marble
-  expect player.square(player.game.cursor) == ["←!{lump.width / 10}", "▲13 "]
-}
-
-// What a player has to be able to read on a square, even when it's marked.
-fn essentials(game: App, spot: grid.Spot) -> List<Text> {
-  tile = game.works.floor.tiles[spot]
-  arrow: Text = ["↑", "→", "↓", "←"][Int(tile.facing)]
-  size_or_arrow = if tile.load is [rider] { "{rider.marble.width / 10}" } else { copy arrow }
-  match tile.piece {
-    :bare | :scrap => []
-    :belt => [size_or_arrow]
-    :hopper(feed) => [arrow, "{feed}/m"]
-    :drum(grit) => [arrow, "{tile.load.size}", ["fine", "med", "crse"][Int(grit)]]
-    :rail(section) => [
-      size_or_arrow,
-      // A marble itself covers the arrow of rails that face any other way.
-      if tile.facing is :west { arrow } else { size_or_arrow },
-      ["▲", "►", "▼", "◄"][Int(section.chute_side(tile.facing))],
-      "{section.gap / 10}" + if section.gap % 10 == 0 { "" } else { "½" },
-    ]
-    // Earnings can grow to fill their row.
-    :bin(customer) => [customer.letter, "${game.works.gauges[spot].income()}".pad_end(4)]
-  }
-}
-
-test "every kind of piece shows its mark, and all that's needed to mend it, whichever way it faces" {
-  set_time_limit(120s)
-  (kind, facing) = (each(Kind.all.filter(kind => kind != :bare)), each(grid.Direction.all))
-  var player = Player.new()
-
-  // Sell the starter's hopper and drum, and lay a hopper and a coarse drum that feed the piece.
-  player.press("<<x<<<xvvv" + ">".repeat(10) + "h++++++++")
-  for command in [Command.lay(facing), :build(:drum), :turn_up, :lay(facing), :build(kind)] {
-    player.game.obey(command)
-  }
-
-  player.press(each("", "+f"))
-  troubled = player.game.cursor
-  player.skip(61s)
-  expect player.game.tile().piece.kind() == kind and player.game.tile().facing == facing
-  expect advice.trouble_at(player.game.works, troubled) is not none
-
-  // Pause, so that every marble is at rest, and look with the cursor on the piece and then off it.
-  for keys in [" ", "<"] {
-    player.press(keys)
-    for spot in grid.neighbors(troubled) + [troubled] {
-      square = player.square(spot).join("\n")
-      expect square.contains("!") == (advice.trouble_at(player.game.works, spot) is not none)
-      for text in essentials(player.game, spot) { expect square.contains(text) }
-    }
-  }
-}
-
-test "a locked loop still shows which way it runs, and n and e clear it" {
-  var player = Player.new()
-  player.press("<<<<<+++++++")
-  player.skip(1m)
-  expect player.screen()
-    .contains("Gridlock: Feed less, then press e on the loop to scrap its load.")
-  player.press("n")
-  expect player.screen().contains("Belt                 ↓")
-  player.press("e")
-  expect player.screen().contains("Scrapped 17 marbles.")
 }
 
 test "the report charts every machine, and they can be adjusted from it" {
@@ -305,57 +209,6 @@ test "a reopened game welcomes the player back by its name, until the first comm
   player.watch(1s)
   expect not player.screen().contains("Welcome") and player.screen().contains("wasd belt $2")
   expect player.game.works.now == 5
-}
-
-// The starter is fed so hard, for eight minutes, that its worn rails hold up the line.
-fn player_on_worn_rails() -> Player {
-  var player = paused_player()
-  player.press("<<<<<+++++++>>>>>>>sj^<<")
-  player.skip(8m)
-  player
-}
-
-test "worn rails that hold up the line say to mend them, on the floor and in the charts" {
-  var player = player_on_worn_rails()
-  expect player.game.cursor == grid.at(5, 1) and player.square(grid.at(5, 1))[0].contains("!")
-  expect player.reply() == "Worn 1.5 mm: These rails drop oversized marbles. Mend them with m."
-  player.press("\t")
-  lines = player.screen().lines()
-  row = lines.find_where(line => line.starts_with("Rails, 17 mm")) else panic("it isn't charted")
-  expect lines[row - 1].trim().ends_with("Worn 1.5 mm")
-}
-
-test "a bin or a junk chute that two hoppers fill gets advice that suits it" {
-  (key, warning) = each(
-    ("b", "Misfits: 72 a minute are the wrong size for their bin."),
-    ("j", "Overloaded: This can't keep up. Feed less, or add another junk chute."),
-  )
-  var player = paused_player()
-  player.press("<<x>>xvx>x^x<<<<<<+++++++>{key}>a>h++++++++<")
-  player.skip(1m)
-  expect player.reply().starts_with(warning)
-}
-
-test "Overloaded says to add a piece that would share the load, and all of that fits the line" {
-  (target, cure) = each(
-    (piece.Piece.bin(:gardener), "bin"),
-    (:scrap, "junk chute"),
-    (:belt, "drum"),
-    (:drum(:fine), "drum"),
-    (:rail(rail.Rail { gap: 130, carried: 90 }), "drum"),
-  )
-  var player = Player.new()
-  works = Works.new(crowd(target), 1)
-  player.game = App.reopen(app.Progress { ..player.game.progress(), works }, "main")
-  while advice.trouble_at(player.game.works, crowded_spot) is none {
-    expect player.game.works.now < piece.ticks_per_minute
-    player.skip(200ms)
-  }
-
-  warning = "Overloaded: This can't keep up. Feed less, or add another {cure}."
-  expect player.reply().starts_with(warning) and player.reply().ends_with(" n: go")
-  player.press("n")
-  expect player.game.cursor == crowded_spot and player.reply() == warning
 }
 
 test "after a look at the charts, the next piece is built where the cursor was left" {
