@@ -1,0 +1,49 @@
+import ./player { Player, paused_player }
+
+test "the report charts every machine, and they can be adjusted from it" {
+  var player = Player.new()
+  player.skip(2m)
+  player.press("\t")
+  report = player.screen()
+  for words in [
+    "Hopper, 25/min", "Drum, coarse", "load ", "opens 17.2 mm", "Bin for A", "Junk chute",
+  ] {
+    expect report.contains(words)
+  }
+
+  player.press("^-x")
+  expect player.screen().contains("Drum, medium") and player.screen().contains("Press Tab")
+}
+
+test "a long report turns its pages with the cursor" {
+  var player = Player.new()
+  player.press("vv" + "j<".repeat(6) + "\t")
+  expect player.screen().contains("1–9 of 12")
+  player.press("vvvvvv")
+  expect player.screen().contains("10–12 of 12")
+}
+
+test "after a look at the charts, the next piece is built where the cursor was left" {
+  var player = paused_player()
+  player.press("vvv\t\tg")
+  expect player.game.cursor == grid.at(5, 4) and player.game.tile().piece is :drum(_)
+  expect player.screen().contains("25/m") and player.game.works.cash == 90
+}
+
+test "the cursor comes back on a machine that was moved to or changed in the charts" {
+  (key, machine) = each(("v", "Drum, coarse"), ("+", "Hopper, 30/min"), ("v^", "Hopper, 25/min"))
+  var player = paused_player()
+  player.press("vvv\t{key}\t")
+  expect not player.game.shows_report and player.screen().contains(machine)
+}
+
+test "the charts highlight the first machine, with its warning, and n goes on from that one" {
+  var player = paused_player()
+  player.press("<<<<xvvvh")  // Neither the starter's hopper nor a new one has anything to feed.
+  player.skip(10s)
+  player.press("vv\t")
+  expect player.highlighted().contains("Hopper, 25/min")
+  expect player.reply() == "Dead end: Nothing takes the marble that's waiting to go on."
+  player.press("n")
+  expect player.game.cursor == grid.at(1, 4) and not player.game.shows_report
+}
