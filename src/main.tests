@@ -4,6 +4,7 @@ import system { FakeDisk, FakeEnv, FakeLog, FakeStdin, FakeStdout }
 import tasks
 import unix { FakeTerminal, SignalKind }
 import ./save_file
+import ./sitting { main_save }
 import ./typing { ctrl_c }
 
 with Env = FakeEnv { vars: Map.of_pairs([("HOME", "/home/me")]) },
@@ -52,7 +53,7 @@ test "it says so if there's no terminal" {
 }
 
 fn saved_cash() -> Int? {
-  saved = try Fs.files.get("/home/me/.local/state/marble-works/main.save")
+  saved = try Fs.files.get(main_save)
   save_file.decode(saved).works.cash catch _ { none }
 }
 

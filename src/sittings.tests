@@ -1,110 +1,16 @@
-// These tests start, stop and reopen the real main on a simulated machine, where several copies of
-// it can share one disk.
-import file_details
 import io
-import extra/tui
 import server/scenarios {
-  CommandResult, HostProcess, becomes_true, read_file_bytes, run_command, set_disk_fault,
-  start_command, wait, write_file,
+  CommandResult, read_file_bytes, run_command, set_disk_fault, wait, write_file,
 }
-import ./main as program
 import ./save_file { first_format_save }
-import ./typing { ctrl_c, ctrl_z, typed }
-
-const main_save = "/home/me/.local/state/marble-works/main.save"
-const main_lock = "/home/me/.local/state/marble-works/main.lock"
-const opening_line = "main  1/12 orders  $294  1:14\n"
-
-fn on_a_machine(scene: fn()) {
-  scenarios.run(program.main, autostart: false, settings: ["HOME=/home/me"], scene)
+import ./sitting {
+  Sitting, expect_refusal, games_folder, listing, main_lock, main_save, on_a_machine, opening_line,
+  play_the_opening, save_the_opening, save_without_rails,
 }
-
-// A run of the program on a terminal of its own.
-type Sitting {
-  process: HostProcess,
-  pane: tui.Pane = tui.Pane.new(80, 24, 0),
-  bytes_seen: Size = 0,
-}
-
-fn Sitting.new(arguments: Str = "") -> Sitting {
-  var sitting = Sitting { process: start_command(arguments, has_terminal: true) }
-  sitting.wait_for("THE MARBLE WORKS")
-  sitting
-}
-
-fn Sitting.screen(edit self) -> Text {
-  output = @process.terminal_output()
-  _ = @pane.push(output.bytes[@bytes_seen..])
-  @bytes_seen = output.size
-  @pane.frame(0).text()
-}
-
-// Looks at every frame, since at top speed the clock shows each second for just two or three.
-fn Sitting.wait_for(edit self, text: Str, time: Duration = 1s) {
-  for _ in 0..time.ms() / 50 {
-    if @screen().contains(text) { return }
-    wait(50ms)
-  }
-
-  expect @screen().contains(text)
-}
-
-fn Sitting.send(edit self, keys: Str) { @process.type_text(typed(keys)) }
-
-// Sends the keys, and waits for the screen to show that they've been taken.
-fn Sitting.press(edit self, keys: Str, expected: Str) {
-  @send(keys)
-  @wait_for(expected)
-}
-
-// Lets the works run for about this long, and pauses it when the clock shows `clock`.
-fn Sitting.pause_at(edit self, clock: Str, after: Duration) {
-  wait(after - 1s)
-  @wait_for("orders   {clock} ", 2s)
-  @press(" ", "{clock}   PAUSED")
-}
-
-fn Sitting.quit(edit self) {
-  @press("q", "The game is saved.")
-  @send("y")
-  expect @process.wait_for_exit(1s) == 0
-}
-
-// The floor, the orders, the counts, the chart and the warning.
-fn Sitting.works_shown(edit self) -> Text { @screen().lines()[..22].join("\n") }
-
-fn Sitting.shows(edit self, texts: [Str]) {
-  for text in texts { expect @screen().contains(text) }
-}
+import ./typing { ctrl_c, ctrl_z }
 
 // One of the counts beside the floor.
 fn count(title: Str, number: Int) -> Text { title + "{number}".pad_start(21 - title.size) }
-
-fn play_the_opening() -> Sitting {
-  var sitting = Sitting.new("--seed 1")
-  sitting.press("vb+", "Bin for B")
-  sitting.pause_at("1:14", after: 74s)
-  sitting
-}
-
-fn save_the_opening() -> List<u8> {
-  var sitting = play_the_opening()
-  sitting.quit()
-  read_file_bytes(main_save) else panic("it wasn't saved")
-}
-
-fn listing() -> Text {
-  result = run_command("--list")
-  expect result.exit_code == 0 and result.stderr == ""
-  result.stdout
-}
-
-// Expects the program to end with this status and say why, without taking over the screen.
-fn expect_refusal(arguments: Str, status: Int, reason: Str) {
-  process = start_command(arguments, has_terminal: true)
-  expect process.wait_for_exit(1s) == status
-  expect process.stderr().contains(reason) and not process.terminal_output().contains("\x1b[?1049h")
-}
 
 test "a game comes back as it was left, however often, and goes on as if it never was"
     with scenarios {
@@ -185,26 +91,6 @@ test "Ctrl-C, a signal and a closed terminal each save the game as they end it" 
   })
 }
 
-test "a bad name, or a seed for a saved game, is refused and changes nothing" with scenarios {
-  set_time_limit(120s)
-  on_a_machine(() => {
-    saved = save_the_opening()
-    expect_refusal("--seed 2", 2, "with --game, or remove this one with --delete")
-    for name in ["../x", "Main", "''", "a".repeat(21), "-x", "a.b", "é"] {
-      expect_refusal("--game={name}", 2, "--game")
-      expect_refusal("--delete={name}", 2, "--delete")
-    }
-
-    for name in ["try-2", "7", "a".repeat(20)] {
-      var other = Sitting.new("--game {name} --seed 2")
-      other.shows(["$150 ", "0:00   ×1"])
-      other.quit()
-    }
-
-    expect read_file_bytes(main_save) == saved
-  })
-}
-
 test "a game can be open in only one terminal, and others play beside it" with scenarios {
   set_time_limit(120s)
   on_a_machine(() => {
@@ -245,41 +131,6 @@ test "a damaged save is refused, and left byte for byte as it was" with scenario
     var sitting = Sitting.new()
     sitting.shows(["$150 ", "0:00   ×1"])
   })
-}
-
-test "games are kept under XDG_STATE_HOME, unless that's empty" with scenarios {
-  set_time_limit(120s)
-  (setting, path) = each(("/state", "/state/marble-works/main.save"), ("", main_save))
-  on_a_machine(() => {
-    var sitting = Sitting.new("XDG_STATE_HOME={setting}")
-    sitting.quit()
-    expect read_file_bytes(path) is not none
-    expect scenarios.count_files_containing("The Marble Works") == 1
-  })
-}
-
-test "a folder that can't be made or used is refused" with scenarios {
-  set_time_limit(120s)
-  on_a_machine(() => {
-    write_file("/file", "")
-    expect_refusal("XDG_STATE_HOME=/file", 1, "/file")
-    expect_refusal("XDG_STATE_HOME=/file --list", 1, "/file")
-    expect_refusal("HOME=", 1, "neither XDG_STATE_HOME nor HOME is set")
-
-    // The lock file is there already, so nothing has to be created until the first save.
-    var sitting = Sitting.new()
-    sitting.quit()
-    scenarios.main_host().run_function(() => {
-      file_details.chmod("/home/me/.local/state/marble-works", 0o555) catch _ { panic("no folder") }
-    })
-
-    expect_refusal("", 1, "access is denied")
-  })
-}
-
-fn Sitting.kill(edit self) {
-  @process.signal(:kill)
-  expect @process.wait_for_exit(1s) == 137
 }
 
 test "a killed game reopens at once, with every change from ten seconds before" with scenarios {
@@ -418,52 +269,6 @@ test "however a save is cut short, the game reopens as it was before it or after
   })
 }
 
-test "games are listed and deleted by name, with no terminal" with scenarios {
-  set_time_limit(120s)
-  on_a_machine(() => {
-    expect listing() == ""
-    saved = save_the_opening()
-    var sitting = Sitting.new("--game try-2 --seed 2")
-    sitting.quit()
-    expect listing() == opening_line + "try-2  0/12 orders  $150  0:00\n"
-
-    for options in ["--list --game main", "--list --seed 1", "--list --delete main"] {
-      expect_refusal(options, 2, "--list takes no other option")
-    }
-
-    for option in ["--game main", "--seed 1"] {
-      expect_refusal("--delete main {option}", 2, "--delete takes no other option")
-    }
-
-    expect_refusal("--delete main --delete try-2", 2, "--delete was given twice")
-
-    expect run_command("--delete try-2") == CommandResult { stdout: "Deleted try-2.\n" }
-    expect_refusal("--delete try-2", 1, "no saved game")
-    expect listing() == opening_line and read_file_bytes(main_save) == saved
-  })
-}
-
-test "the list is in ASCII order of name, and leaves out other files" with scenarios {
-  on_a_machine(() => {
-    for file in ["a-b.save", "a.save", "a0.save", "9.save", "10.save"] {
-      write_file("/state/marble-works/{file}", "")
-    }
-
-    for file in ["notes", "b.lock", "B.save", ".save", "c.save.bak", "-d.save", "old/e.save"] {
-      write_file("/state/marble-works/{file}", "")
-    }
-
-    expect run_command("XDG_STATE_HOME=/state --list").stdout
-      == ["10", "9", "a", "a-b", "a0"].map(name => "{name}  unreadable\n").join("")
-  })
-}
-
-test "a run with no terminal saves nothing" with scenarios {
-  on_a_machine(() => {
-    expect run_command("--seed 1").exit_code == 1 and listing() == ""
-  })
-}
-
 test "a listing or a second deletion sees a game before it's deleted, or not at all"
     with scenarios {
   rival = each("--list", "--delete main")
@@ -476,20 +281,12 @@ test "a listing or a second deletion sees a game before it's deleted, or not at 
   })
 }
 
-// Starts a game, pauses it at once, removes the first rails, and saves that.
-fn save_without_rails() -> Sitting {
-  var sitting = Sitting.new("--seed 1")
-  sitting.press(" xq", "The game is saved.")
-  sitting.press("n", "$165 ")
-  sitting
-}
-
 test "a folder of games that's deleted in play is made again, and keeps others out as before"
     with scenarios {
   on_a_machine(() => {
     var sitting = save_without_rails()
     scenarios.main_host().run_function(() => {
-      io.remove_tree("/home/me/.local/state/marble-works") catch _ { panic("it wasn't deleted") }
+      io.remove_tree(games_folder) catch _ { panic("it wasn't deleted") }
     })
 
     expect listing() == ""
