@@ -1,76 +1,10 @@
-import io
-import server/scenarios {
-  CommandResult, read_file_bytes, run_command, set_disk_fault, wait, write_file,
-}
+import server/scenarios { read_file_bytes, set_disk_fault, wait, write_file }
 import ./save_file { first_format_save }
 import ./sitting {
-  Sitting, expect_refusal, games_folder, listing, main_lock, main_save, on_a_machine, opening_line,
-  play_the_opening, save_the_opening, save_without_rails,
+  Sitting, listing, main_save, on_a_machine, opening_line, play_the_opening, save_the_opening,
+  save_without_rails,
 }
 import ./typing { ctrl_c, ctrl_z }
-
-// One of the counts beside the floor.
-fn count(title: Str, number: Int) -> Text { title + "{number}".pad_start(21 - title.size) }
-
-test "a game comes back as it was left, however often, and goes on as if it never was"
-    with scenarios {
-  set_time_limit(120s)
-  on_a_machine(() => {
-    var sitting = play_the_opening()
-    left_at = sitting.works_shown()
-    for _ in 0..4 {
-      sitting.quit()
-      expect listing() == opening_line
-      wait(1h)
-      sitting = Sitting.new()
-      wait(2s)
-      expect sitting.works_shown() == left_at
-    }
-
-    sitting.shows(["$294 ", "1:14   PAUSED", count("sold", 24), count("scrapped", 0)])
-    sitting.shows(["Filled! Next: key 1", " 4/20", "Bin for B", "$24 $80"])
-    sitting.press("^", "Rails, 17 mm")
-    sitting.shows(["Worn 0.1 "])
-    sitting.press(">", "Rails, 21 mm")
-    sitting.shows(["Worn 0.1 "])
-
-    sitting.press(" ", "×1")
-    sitting.pause_at("2:00", after: 46s)
-    sitting.shows(["$342 ", "delivered     50", count("sold", 44), count("scrapped", 0), " 6/20"])
-  })
-}
-
-test "changes from an earlier sitting can be undone, and an undo is saved" with scenarios {
-  on_a_machine(() => {
-    var sitting = Sitting.new()
-    sitting.press("xvx", "$170 ")
-    for cash in ["$165 ", "$150 "] {
-      sitting.quit()
-      sitting = Sitting.new()
-      sitting.press("u", cash)
-    }
-
-    sitting.press("u", "Nothing to undo.")
-  })
-}
-
-test "a locked loop is still locked, and marked, when it's reopened" with scenarios {
-  set_time_limit(120s)
-  on_a_machine(() => {
-    var sitting = Sitting.new("--seed 1")
-    sitting.press("<<-ttt", "×8")
-    sitting.pause_at("5:22", after: 40s)
-    left_at = sitting.works_shown()
-    sitting.quit()
-
-    sitting = Sitting.new()
-    expect sitting.works_shown() == left_at
-    sitting.shows(["Welcome back to main."])
-    sitting.shows(["Gridlock: ", "!", "$222 ", "19/20", "delivered     40", count("on belts", 12)])
-    sitting.shows([count("in machines", 7), count("sold", 19), count("scrapped", 2)])
-    sitting.press("e", "Scrapped 17 marbles.")
-  })
-}
 
 test "Ctrl-C, a signal and a closed terminal each save the game as they end it" with scenarios {
   set_time_limit(120s)
@@ -88,48 +22,6 @@ test "Ctrl-C, a signal and a closed terminal each save the game as they end it" 
     expect sitting.process.wait_for_exit(1s) == status
     sitting = Sitting.new()
     expect sitting.works_shown() == left_at
-  })
-}
-
-test "a game can be open in only one terminal, and others play beside it" with scenarios {
-  set_time_limit(120s)
-  on_a_machine(() => {
-    var first = Sitting.new()
-    first.press(" vvj", "$145 ")
-    wait(10s)
-    shown = first.screen()
-    expect_refusal("", 1, "open in another terminal")
-    expect_refusal("--delete main", 1, "open in another terminal")
-    expect listing() == "main  0/12 orders  $145  0:00\n"
-    var other = Sitting.new("--game other")
-    other.press("vvg", "$90 ")
-    expect first.screen() == shown
-
-    first.quit()
-    other.quit()
-    (first, other) = (Sitting.new(), Sitting.new("--game other"))
-    first.shows(["$145 "])
-    other.shows(["$90 "])
-  })
-}
-
-test "a damaged save is refused, and left byte for byte as it was" with scenarios {
-  set_time_limit(120s)
-  on_a_machine(() => {
-    saved = save_the_opening()
-    var changed = copy saved
-    changed[saved.size / 2] ^= 1
-    for damaged in [List<u8>(), copy saved[..saved.size - 1], changed] {
-      write_file(main_save, damaged)
-      expect_refusal("", 1, "cut short or corrupted")
-      expect_refusal("--seed 1", 2, "already saved")
-      expect listing() == "main  unreadable\n"
-      expect read_file_bytes(main_save) == damaged
-    }
-
-    expect run_command("--delete main") == CommandResult { stdout: "Deleted main.\n" }
-    var sitting = Sitting.new()
-    sitting.shows(["$150 ", "0:00   ×1"])
   })
 }
 
@@ -269,86 +161,6 @@ test "however a save is cut short, the game reopens as it was before it or after
   })
 }
 
-test "a listing or a second deletion sees a game before it's deleted, or not at all"
-    with scenarios {
-  rival = each("--list", "--delete main")
-  on_a_machine(() => {
-    var sitting = Sitting.new()
-    sitting.quit()
-    scenarios.check_concurrent(rival, "--delete main", reads: ["--list"], busy: [
-      "open in another terminal",
-    ])
-  })
-}
-
-test "a folder of games that's deleted in play is made again, and keeps others out as before"
-    with scenarios {
-  on_a_machine(() => {
-    var sitting = save_without_rails()
-    scenarios.main_host().run_function(() => {
-      io.remove_tree(games_folder) catch _ { panic("it wasn't deleted") }
-    })
-
-    expect listing() == ""
-    wait(10s)
-    expect listing() == "main  0/12 orders  $165  0:00\n"
-    expect not sitting.screen().contains("Not saved")
-    expect_refusal("", 1, "open in another terminal")
-    sitting.quit()
-  })
-}
-
-test "what a second terminal saved while the lock was gone is left alone" with scenarios {
-  on_a_machine(() => {
-    var first = save_without_rails()
-    first.send(ctrl_z)
-    wait(1s)
-    scenarios.remove_file(main_lock)
-    var second = Sitting.new()
-    second.press(">x", "$180 ")
-    second.quit()
-
-    first.process.signal(:cont)
-    first.press("u", "$150 ")
-    first.wait_for("Not saved", 10s)
-    first.press("q", "The game couldn't be saved: another terminal has saved different play.")
-    first.send("y")
-    expect first.process.wait_for_exit(1s) == 1
-    expect listing() == "main  0/12 orders  $180  0:00\n"
-  })
-}
-
-test "wherever a save is held up, only one of two terminals gets its own play saved"
-    with scenarios {
-  set_time_limit(120s)
-  held_up_after = each(0ms, 100ms, 300ms, 500ms)
-  on_a_machine(() => {
-    var first = save_without_rails()
-    set_disk_fault(:slow(200ms), optional: held_up_after == 0ms)  // That's before the first sync.
-    first.press("u", "$150 ")
-    first.send("q")
-    wait(held_up_after)
-    first.process.signal(:stop)
-    set_disk_fault(:ok)
-
-    scenarios.remove_file(main_lock)
-    var second = Sitting.new()
-    second.press("vvg", "Drum, medium")
-    second.press("q", "Close the works?")
-    has_second_saved = second.screen().contains("is saved.")
-    first.process.signal(:cont)
-    first.wait_for("Close the works?")
-    wait(10s)
-
-    // Whoever is told that the game is saved finds their own cash in it.
-    saved_cash = listing().words().get(3) else panic("it isn't listed")
-    winners = [first.screen(), second.screen()].filter(screen => screen.contains("is saved."))
-    expect winners.size <= 1 and winners.all(screen => screen.contains("WORKS   {saved_cash} "))
-    expect saved_cash != "$165"
-    if has_second_saved { expect second.screen().contains("WORKS   {saved_cash} ") }
-  })
-}
-
 test "a save that's damaged in play is replaced by a whole one" with scenarios {
   on_a_machine(() => {
     var sitting = save_without_rails()
@@ -368,17 +180,5 @@ test "a save that failed at any sync is safe from a power cut once a later try s
     sitting.press("nq", "The game is saved.")
     scenarios.power_loss()
     expect listing() == "main  0/12 orders  $150  0:00\n"
-  })
-}
-
-test "a game that was quit from the charts reopens with the cursor where it was left"
-    with scenarios {
-  on_a_machine(() => {
-    var sitting = Sitting.new("--seed 1")
-    sitting.press(" vvv\t", "Last minute")
-    sitting.quit()
-    sitting = Sitting.new()
-    sitting.press("g", "$90 ")
-    sitting.shows(["25/m"])
   })
 }

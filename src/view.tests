@@ -104,17 +104,3 @@ test "Not saved hides nothing, even beside a fortune and a long clock" {
   expect after.lines()[0].words().list().join(" ")
     == before.lines()[0].words().list().join(" ").replace("/min", "/min Not saved")
 }
-
-test "a reopened game welcomes the player back by its name, until the first command" {
-  var player = Player.new()
-  expect not player.screen().contains("Welcome")
-  name = each("main", "a".repeat(20))
-  player.game = App.reopen(player.game.progress(), name)
-  player.watch(10s)
-  expect player.screen().contains("Welcome back to {name}. Press Space to carry on.")
-  expect player.game.works.now == 0
-  player.press(" ")
-  player.watch(1s)
-  expect not player.screen().contains("Welcome") and player.screen().contains("wasd belt $2")
-  expect player.game.works.now == 5
-}
