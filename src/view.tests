@@ -1,5 +1,4 @@
-import ./save_file { forged_progress }
-import ./player { Player, player_on_worn_rails, count_after, paused_player }
+import ./player { Player }
 
 test "a new game shows the works and the orders" {
   var player = Player.new()
@@ -7,6 +6,20 @@ test "a new game shows the works and the orders" {
   expect screen.contains("\\_/→─→───→──○ 0→─→──═══→═══→─→───↑")
   expect screen.contains("▼17 ▼21") and screen.contains("17–21 mm") and screen.contains("$150")
 }
+
+test "any keys can be pressed, and the screen still draws" (choices: List<u8>) {
+  set_time_limit(120s)
+  var player = Player.new()
+  player.skip(20s)
+  for choice in choices {
+    events = player.session.active_events()
+    player.session.send_event(events[choice % events.size])
+    player.skip(400ms)
+    expect player.screen().contains("THE MARBLE WORKS")
+  }
+}
+
+// ## The clock
 
 test "the works runs by the clock, until it's paused" {
   var player = Player.new()
@@ -29,14 +42,6 @@ test "the speed doubles up to eight times, and then starts again" {
   }
 }
 
-test "a refusal is explained, for a few seconds" {
-  var player = Player.new()
-  player.press(" vvg>h")
-  expect player.screen().contains("That costs $150, which is more than you have.")
-  player.watch(5s)
-  expect not player.screen().contains("That costs")
-}
-
 test "the game waits in a window that's too small, and goes on when it's enlarged" {
   var player = Player.new(each((79, 24), (80, 23), (1, 1), (0, 0)))
   player.watch(1s)
@@ -47,16 +52,14 @@ test "the game waits in a window that's too small, and goes on when it's enlarge
   expect player.game.works.now == 5
 }
 
-test "any keys can be pressed, and the screen still draws" (choices: List<u8>) {
-  set_time_limit(120s)
+// ## Replies
+
+test "a refusal is explained, for a few seconds" {
   var player = Player.new()
-  player.skip(20s)
-  for choice in choices {
-    events = player.session.active_events()
-    player.session.send_event(events[choice % events.size])
-    player.skip(400ms)
-    expect player.screen().contains("THE MARBLE WORKS")
-  }
+  player.press(" vvg>h")
+  expect player.screen().contains("That costs $150, which is more than you have.")
+  player.watch(5s)
+  expect not player.screen().contains("That costs")
 }
 
 test "a refusal that's repeated is shown for its full time again" {
@@ -81,26 +84,4 @@ test "every reply stays for four seconds, whatever came before it" {
   expect not player.game.notice.is_empty()
   player.watch(200ms)
   expect player.game.notice.is_empty()
-}
-
-test "Not saved is in the top line under any dialog, in the report and in a small window" {
-  var player = Player.new(each((80, 24), (200, 60), (60, 20), (20, 2)))
-  player.press(each("", "\t"))
-  if each(false, true) { player.game.obey(:open(each(app.Dialog.all))) }
-  player.save_failure = "it broke"
-  expect player.screen().lines()[0].contains("Not saved")
-  player.save_failure = none
-  expect not player.screen().contains("Not saved")
-}
-
-test "Not saved hides nothing, even beside a fortune and a long clock" {
-  (cash, minutes) = each((294, 1), (99_999, 100), (99_999_999, 9_999))
-  var player = Player.new()
-  player.game = App.reopen(forged_progress(cash, minutes * piece.ticks_per_minute), "main")
-  before = player.screen()
-  player.save_failure = "it broke"
-  after = player.screen()
-  expect after.lines()[1..] == before.lines()[1..]
-  expect after.lines()[0].words().list().join(" ")
-    == before.lines()[0].words().list().join(" ").replace("/min", "/min Not saved")
 }

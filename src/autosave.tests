@@ -1,10 +1,16 @@
+// Saving, as a player sees it. The tests of a terminal that has stopped reading are in main.tests.
 import server/scenarios { read_file_bytes, set_disk_fault, wait, write_file }
-import ./save_file { first_format_save }
+import ./app
+import ./piece
+import ./player { Player }
+import ./save_file { first_format_save, forged_progress }
 import ./sitting {
   Sitting, listing, main_save, on_a_machine, opening_line, play_the_opening, save_the_opening,
   save_without_rails,
 }
 import ./typing { ctrl_c, ctrl_z }
+
+// ## When a game is saved
 
 test "Ctrl-C, a signal and a closed terminal each save the game as they end it" with scenarios {
   set_time_limit(120s)
@@ -52,6 +58,18 @@ test "the game is safe from a power cut as soon as the question says that it's s
   })
 }
 
+test "a game that's suspended has been saved" with scenarios {
+  on_a_machine(() => {
+    var sitting = Sitting.new()
+    sitting.press("vvj", "$145 ")
+    sitting.send(ctrl_z)
+    wait(1s)
+    sitting.kill()
+    sitting = Sitting.new()
+    sitting.shows(["$145 "])
+  })
+}
+
 test "a slow disk holds up neither the clock nor the keys" with scenarios {
   on_a_machine(() => {
     var sitting = Sitting.new()
@@ -64,17 +82,43 @@ test "a slow disk holds up neither the clock nor the keys" with scenarios {
   })
 }
 
-test "a game that's suspended has been saved" with scenarios {
+test "a game that hasn't changed isn't written again, unless its save has gone" with scenarios {
   on_a_machine(() => {
     var sitting = Sitting.new()
-    sitting.press("vvj", "$145 ")
-    sitting.send(ctrl_z)
-    wait(1s)
-    sitting.kill()
-    sitting = Sitting.new()
-    sitting.shows(["$145 "])
+    sitting.press(" q", "The game is saved.")
+    changes = scenarios.main_host().edit_disk((edit disk) => disk.changes_tried)
+    wait(1m)
+    expect scenarios.main_host().edit_disk((edit disk) => disk.changes_tried) == changes
+    scenarios.remove_file(main_save)
+    sitting.send("n")
+    sitting.quit()
+    expect read_file_bytes(main_save) is not none
   })
 }
+
+test "a game from the first format isn't written again either, until it changes" with scenarios {
+  on_a_machine(() => {
+    write_file(main_save, first_format_save)
+    var sitting = Sitting.new()
+    sitting.quit()
+    expect read_file_bytes(main_save) == first_format_save
+    sitting = Sitting.new()
+    sitting.press("vj", "$125 ")
+    sitting.quit()
+    expect listing() == "main  0/12 orders  $125  0:16\n"
+  })
+}
+
+test "a save that's damaged in play is replaced by a whole one" with scenarios {
+  on_a_machine(() => {
+    var sitting = save_without_rails()
+    write_file(main_save, each("", "The Marble Works\n"))
+    sitting.quit()
+    expect listing() == "main  0/12 orders  $165  0:00\n"
+  })
+}
+
+// ## When a save fails
 
 // Reopens the opening, fills the disk, and buys a junk chute.
 fn play_on_a_full_disk() -> Sitting {
@@ -117,33 +161,6 @@ test "Not saved goes within ten seconds once there's room" with scenarios {
   })
 }
 
-test "a game that hasn't changed isn't written again, unless its save has gone" with scenarios {
-  on_a_machine(() => {
-    var sitting = Sitting.new()
-    sitting.press(" q", "The game is saved.")
-    changes = scenarios.main_host().edit_disk((edit disk) => disk.changes_tried)
-    wait(1m)
-    expect scenarios.main_host().edit_disk((edit disk) => disk.changes_tried) == changes
-    scenarios.remove_file(main_save)
-    sitting.send("n")
-    sitting.quit()
-    expect read_file_bytes(main_save) is not none
-  })
-}
-
-test "a game from the first format isn't written again either, until it changes" with scenarios {
-  on_a_machine(() => {
-    write_file(main_save, first_format_save)
-    var sitting = Sitting.new()
-    sitting.quit()
-    expect read_file_bytes(main_save) == first_format_save
-    sitting = Sitting.new()
-    sitting.press("vj", "$125 ")
-    sitting.quit()
-    expect listing() == "main  0/12 orders  $125  0:16\n"
-  })
-}
-
 test "however a save is cut short, the game reopens as it was before it or after" with scenarios {
   set_time_limit(120s)
   changes_that_work = each(0..10)
@@ -161,15 +178,6 @@ test "however a save is cut short, the game reopens as it was before it or after
   })
 }
 
-test "a save that's damaged in play is replaced by a whole one" with scenarios {
-  on_a_machine(() => {
-    var sitting = save_without_rails()
-    write_file(main_save, each("", "The Marble Works\n"))
-    sitting.quit()
-    expect listing() == "main  0/12 orders  $165  0:00\n"
-  })
-}
-
 test "a save that failed at any sync is safe from a power cut once a later try succeeds"
     with scenarios {
   on_a_machine(() => {
@@ -181,4 +189,26 @@ test "a save that failed at any sync is safe from a power cut once a later try s
     scenarios.power_loss()
     expect listing() == "main  0/12 orders  $150  0:00\n"
   })
+}
+
+test "Not saved is in the top line under any dialog, in the report and in a small window" {
+  var player = Player.new(each((80, 24), (200, 60), (60, 20), (20, 2)))
+  player.press(each("", "\t"))
+  if each(false, true) { player.game.obey(:open(each(app.Dialog.all))) }
+  player.save_failure = "it broke"
+  expect player.screen().lines()[0].contains("Not saved")
+  player.save_failure = none
+  expect not player.screen().contains("Not saved")
+}
+
+test "Not saved hides nothing, even beside a fortune and a long clock" {
+  (cash, minutes) = each((294, 1), (99_999, 100), (99_999_999, 9_999))
+  var player = Player.new()
+  player.game = App.reopen(forged_progress(cash, minutes * piece.ticks_per_minute), "main")
+  before = player.screen()
+  player.save_failure = "it broke"
+  after = player.screen()
+  expect after.lines()[1..] == before.lines()[1..]
+  expect after.lines()[0].words().list().join(" ")
+    == before.lines()[0].words().list().join(" ").replace("/min", "/min Not saved")
 }
