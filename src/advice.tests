@@ -325,6 +325,33 @@ test "trouble is announced, and n takes the cursor to it" {
   expect player.game.cursor == grid.at(3, 1) and not player.screen().contains("n: go")
 }
 
+test "n goes to each trouble in turn, and then back to the first" {
+  var player = paused_player()
+  player.press("<<<<xvvvh^")
+  player.skip(10s)
+  expect player.reply().starts_with("Dead end: Nothing takes the marble that's waiting to go on.")
+  expect player.reply().ends_with(" n: go")
+  for machine in ["Hopper, 25/min", "Hopper, 20/min", "Hopper, 25/min"] {
+    player.press("n")
+    expect player.screen().contains(machine)
+  }
+}
+
+test "rails with nothing under them say what to put there" {
+  var player = paused_player()
+  player.press("v>x^")
+  player.skip(30s)
+  expect player.reply() == "No catcher: Put a bin, belt or junk chute where the rails drop."
+}
+
+test "the starter's waste is announced, and n goes to the junk chute" {
+  var player = paused_player()
+  player.skip(74s)
+  expect player.reply().starts_with("Waste: 5 a minute are junked that a bin for B would sell.")
+  player.press("n")
+  expect player.game.cursor == grid.at(5, 2) and player.screen().contains("Junk chute")
+}
+
 test "a locked loop still shows which way it runs, and n and e clear it" {
   var player = Player.new()
   player.press("<<<<<+++++++")

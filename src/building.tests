@@ -1,5 +1,5 @@
 import ./fixtures { gaps, line, run_for }
-import ./player { Player }
+import ./player { Player, count_after, paused_player }
 import ./starter
 
 test "a piece costs its price, and removing it pays that back" {
@@ -99,4 +99,38 @@ test "a line is built with a few keys, and paid for" {
   screen = player.screen()
   expect screen.contains("→───→──○ 0→═══→═══→░░░░") and screen.contains("fine▼13 ▲16 junk")
   expect player.game.works.cash == 150 - 2 * 2 - 60 - 2 * 15 - 5
+}
+
+test "a setting that can't be made is refused with the reason" {
+  (keys, reply) = each(
+    ("<f", "That only works on rails."),
+    ("<+", "Only hoppers, drums, rails and bins have a setting."),
+    ("<<+", "That's as far as it goes."),
+  )
+  var player = paused_player()
+  player.press(keys)
+  expect player.reply() == reply
+}
+
+test "rails can be narrowed as far as the section before them, and no further" {
+  var player = paused_player()
+  player.press(">" + "-".repeat(9))
+  expect player.reply() == "Rails have to widen. Narrow the section before this one first."
+  expect gaps(player.game.works) == [170, 170]
+}
+
+test "= does what + does" {
+  var player = paused_player()
+  player.press(each("=", "+"))
+  expect player.screen().contains("Rails, 17.5 mm") and player.square(grid.at(5, 1))[1] == "▼17½"
+}
+
+test "a hopper that's turned right down is off, and delivers nothing" {
+  var player = paused_player()
+  player.press("<<<<<-----")
+  player.skip(30s)
+  expect player.square(grid.at(0, 1))[1] == "off " and player.screen().contains("Hopper, 0/min")
+  expect count_after(player.screen(), "Lumps delivered") == 0
+  player.press("-")
+  expect player.reply() == "That's as far as it goes."
 }

@@ -1,7 +1,7 @@
 import extra/tui { Key }
 import ./fixtures { reopened }
 import ./piece
-import ./player { Player }
+import ./player { Player, paused_player }
 import ./soundness { is_sound }
 import ./typing { enter, escape }
 
@@ -27,6 +27,14 @@ test "help fits the screen, stops the clock, and takes the keys until it's close
   player.press(enter)
   player.watch(1s)
   expect player.game.works.now == 5
+}
+
+test "? closes the help too, and a paused game stays paused" {
+  var player = paused_player()
+  player.press("?")
+  expect player.screen().contains("How to play")
+  player.press("?")
+  expect not player.screen().contains("How to play") and player.screen().contains("PAUSED")
 }
 
 test "the row of keys and the help give u, and still fit" {

@@ -23,6 +23,21 @@ test "a long report turns its pages with the cursor" {
   expect player.screen().contains("10–12 of 12")
 }
 
+test "with no machines, the charts have just a legend and a scale, and keys stay at the cursor" {
+  var player = paused_player()
+  player.press("x>xvx<x^<<x<<<x")
+  expect player.game.works.cash == 420
+  player.press("\t")
+  lines = player.screen().lines()
+  expect lines[1].starts_with("Last minute") and lines[2].trim().ends_with("─ mm")
+  expect lines[3..21].all(line => line.is_blank())
+  player.press("+")
+  expect player.reply() == "Only hoppers, drums, rails and bins have a setting."
+  player.press("v\tg")
+  expect player.game.cursor == grid.at(0, 1) and player.game.tile().piece is :drum(_)
+  expect player.game.works.cash == 360
+}
+
 test "after a look at the charts, the next piece is built where the cursor was left" {
   var player = paused_player()
   player.press("vvv\t\tg")

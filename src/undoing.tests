@@ -154,6 +154,15 @@ test "u takes up belts one at a time, passes over a refusal, and leaves the head
   expect player.game.tile().piece is :drum(_) and player.game.tile().facing == :west
 }
 
+test "a belt that's laid twice against a wall is one change" {
+  var player = paused_player()
+  player.press("vvvvvss")
+  expect player.game.cursor == grid.at(5, 6) and player.game.tile().piece is :belt
+  expect player.game.works.cash == 148
+  expect_undo(edit player, 150)
+  expect_nothing_to_undo(edit player)
+}
+
 test "keys that change no piece aren't undone, and don't stand in the way" {
   var player = paused_player()
   player.press("f>>de1m")

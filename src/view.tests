@@ -1,4 +1,4 @@
-import ./player { Player }
+import ./player { Player, paused_player }
 
 test "a new game shows the works and the orders" {
   var player = Player.new()
@@ -53,6 +53,18 @@ test "the game waits in a window that's too small, and goes on when it's enlarge
 }
 
 // ## Replies
+
+test "a key that has nothing to act on says so, and costs nothing" {
+  var player = paused_player()
+  for (key, reply) in [
+    ("n", "Nothing's wrong."),
+    ("1", "Garden shop has no new order for you."),
+    ("m", "These rails aren't worn."),
+  ] {
+    player.press(key)
+    expect player.reply() == reply and player.game.works.cash == 150
+  }
+}
 
 test "a refusal is explained, for a few seconds" {
   var player = Player.new()
