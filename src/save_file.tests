@@ -94,6 +94,17 @@ test "a save in the first format opens just as it was, with no changes to undo" 
   expect not is_same_game(first_format_save, encode(Progress { ..progress, cursor: 0 }))
 }
 
+// The program wrote this before some of the fields and cases in it were renamed.
+const second_format_save: [u8] = embed "../test/format_2.save"
+
+test "a save in the second format is read and written just as it always was" {
+  var game = App.new(1)
+  play_for(edit game, 16s)
+  for command in [Command.flip, :move(:north), :move(:east), :lay(:north)] { game.obey(command) }
+  expect encode(game.progress()) == second_format_save
+  expect encode(decode(second_format_save)) == second_format_save
+}
+
 // This is written just as a Works is, but anything can be put in it.
 data ForgedWorks {
   floor: Inventory,
