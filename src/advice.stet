@@ -66,7 +66,7 @@ fn own_trouble(factory: Works, spot: Spot) -> Trouble? {
     :drum(_) if factory.percent_load(spot) >= flat_out_percent => :overloaded
     :rail(section) if section.wear() >= rail.notch => :worn(section.wear())
     :bin(customer) => misfits_at(factory, spot, customer)
-    :scrap => waste_at(factory, spot)
+    :junk_chute => waste_at(factory, spot)
     else => none
   }
 }
@@ -152,7 +152,7 @@ pub fn Trouble.remedy(self, kind: Kind) -> Text {
 }
 
 table relief_for(overloaded: Kind) -> Str {
-  :bin   => "bin"
-  :scrap => "junk chute"
-  _      => "drum"
+  :bin        => "bin"
+  :junk_chute => "junk chute"
+  _           => "drum"
 }

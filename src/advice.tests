@@ -20,9 +20,9 @@ fn alerts_after(time: Duration, pieces: [Piece]) -> List<Alert> {
 test "a stopped line is blamed on its end, and not on the queue" {
   expect alerts_after(30s, [:hopper(60), :drum(:fine), :belt])
     == [Alert { spot: 2, trouble: :dead_end }]
-  expect alerts_after(30s, [:hopper(60), :rail(rail.Rail { gap: 300 }), :scrap])
+  expect alerts_after(30s, [:hopper(60), :rail(rail.Rail { gap: 300 }), :junk_chute])
     == [Alert { spot: 1, trouble: :no_catcher }]
-  expect alerts_after(30s, [:hopper(60), :drum(:fine), :scrap]) == []
+  expect alerts_after(30s, [:hopper(60), :drum(:fine), :junk_chute]) == []
 }
 
 test "a bin of rough lumps is full of misfits" {
@@ -79,7 +79,7 @@ test "a drum that works flat out is overloaded, even before its loop locks" {
 test "a piece that clears a dead end isn't overloaded, and nor is the line that was stopped" {
   var factory = line([:hopper(5), :belt, :belt, :belt])
   run_for(edit factory, 60s)
-  factory.build(4, :scrap, :east)
+  factory.build(4, :junk_chute, :east)
   for _ in 0..100 {
     expect alerts(factory) == []
     factory.tick()
@@ -90,7 +90,7 @@ test "a bin isn't overloaded because the rails above it wait to send marbles str
   // Beyond the rails, their marbles give way to those of a second hopper.
   var floor = Floor.new()
   lay(edit floor, 0, 1, :east, [:hopper(60), :rail(rail.Rail { gap: 230 })])
-  lay(edit floor, 2, 0, :south, [:hopper(60), :belt, :scrap])
+  lay(edit floor, 2, 0, :south, [:hopper(60), :belt, :junk_chute])
   lay(edit floor, 1, 2, :east, [:bin(:gardener)])
   var factory = Works.new(floor, 1)
   for _ in 0..900 {
@@ -110,7 +110,7 @@ fn random_loop(edit rng: random.Rng) -> Floor {
     pair: [Piece; 2] = match rng.below(8) {
       0 | 1 => [:drum(piece.Grit.all[rng.below(3)]), :bare]
       2 => [:rail(section), :bin(:gardener)]
-      3 => [:rail(section), if rng.chance(0.5) { :scrap } else { :bare }]
+      3 => [:rail(section), if rng.chance(0.5) { :junk_chute } else { :bare }]
       4 => [:belt, :hopper(rng.between(0, 60))]
       else => [:belt, :bare]
     }
@@ -130,7 +130,7 @@ fn clear_stoppages(edit factory: Works) {
   for spot in 0..grid.spots {
     match trouble_at(factory, spot) {
       some(:gridlock) => factory.sweep(spot)
-      some(:no_catcher) => factory.build(spot + grid.columns, :scrap, :east)
+      some(:no_catcher) => factory.build(spot + grid.columns, :junk_chute, :east)
       else => {}
     }
   }
@@ -245,8 +245,10 @@ fn crowd(target: Piece, has_drum: Bool = false) -> Floor {
   var floor = Floor.new()
   lay(edit floor, 0, 2, :east, [:hopper(60), if has_drum { :drum(:coarse) } else { :belt }, target])
   lay(edit floor, 2, 1, :south, [:hopper(60)])
-  lay(edit floor, 3, 2, :west, [if target is :bin(_) | :scrap { :hopper(60) } else { :scrap }])
-  lay(edit floor, 2, 3, :south, [:scrap])
+  lay(edit floor, 3, 2, :west, [
+    if target is :bin(_) | :junk_chute { :hopper(60) } else { :junk_chute },
+  ])
+  lay(edit floor, 2, 3, :south, [:junk_chute])
   floor
 }
 
@@ -260,7 +262,7 @@ fn earned_by(factory: Works, spot: Spot) -> Trouble? {
       wrong = readings.count(reading => reading.width < order.low or reading.width >= order.high)
       if wrong >= 3 { :misfits(wrong) } else { none }
     }
-    :scrap => {
+    :junk_chute => {
       for account in factory.accounts.filter(account => not account.is_filled()) {
         order = account.order()
         wanted = readings.count(reading => order.low <= reading.width < order.high)
@@ -291,7 +293,7 @@ test "a square is only called overloaded if it has earned no other warning, whos
     random_loop(edit rng),
     crowd(:rail(section), has_drum),
     crowd(:bin(Customer.all[rng.below(3)]), has_drum),
-    crowd(:scrap, has_drum),
+    crowd(:junk_chute, has_drum),
   ]
   for floor in floors {
     var factory = Works.new(floor, seed)
@@ -388,7 +390,7 @@ test "a bin or a junk chute that two hoppers fill gets advice that suits it" {
 test "Overloaded says to add a piece that would share the load, and all of that fits the line" {
   (target, cure) = each(
     (Piece.bin(:gardener), "bin"),
-    (:scrap, "junk chute"),
+    (:junk_chute, "junk chute"),
     (:belt, "drum"),
     (:drum(:fine), "drum"),
     (:rail(rail.Rail { gap: 130, carried: 90 }), "drum"),

@@ -41,7 +41,7 @@ pub type App {
   pub readonly works: Works,
   pub readonly cursor: Spot = grid.at(5, 1),
   // A piece that's built on bare floor faces the way that the last was laid.
-  pub readonly heading: Direction = :east,
+  pub readonly next_facing: Direction = :east,
   history: History = [],
   // The reply to the last command.
   pub readonly notice: Text = "",
@@ -66,19 +66,22 @@ pub fn App.new(seed: Int) -> App { App { works: Works.new(starter.one_loop(), se
 pub data Progress {
   works: Works,
   cursor: Spot,
-  heading: Direction,
+  next_facing: Direction,
   speed: Size,
   frames_since_tick: Size,
   history: History = [],
 }
 
-pub Progress is Bytes { is_saved = true }
+pub Progress is Bytes {
+  is_saved = true
+  next_facing as "heading"  // Saves know it by its first name.
+}
 
 pub fn App.progress(self) -> Progress {
   Progress {
     works: @works,
     cursor: @cursor,
-    heading: @heading,
+    next_facing: @next_facing,
     speed: @speed,
     frames_since_tick: @frames_since_tick,
     history: @history,
@@ -89,9 +92,9 @@ pub fn App.reopen(take progress: Progress, name: Str) -> App {
   claim identical(result.progress(), old progress)
   claim result.is_paused and not result.shows_report and result.dialog() is none
 
-  Progress { works, cursor, heading, speed, frames_since_tick, history } = take progress
+  Progress { works, cursor, next_facing, speed, frames_since_tick, history } = take progress
   welcome = "Welcome back to {name}. Press Space to carry on."
-  App { works, cursor, heading, speed, frames_since_tick, history, welcome, is_paused: true }
+  App { works, cursor, next_facing, speed, frames_since_tick, history, welcome, is_paused: true }
 }
 
 pub fn App.next_frame(edit self) {
@@ -144,13 +147,14 @@ pub fn App.obey(edit self, command: Command) {
     }
   }
 
-  // Going to the charts or back changes nothing that's saved, such as the cursor and the heading.
+  // Going to the charts or back changes nothing that's saved, such as the cursor and the next
+  // facing.
   claim if command is :toggle_report { identical(@progress(), (old self).progress()) }
 
   // Nor does a key there move those two, unless it's for going somewhere or it alters the floor.
   claim if old @shows_report and @works.floor == before.floor {
     command is :move(:north | :south) | :go_to_trouble | :undo
-      or (@cursor == old @cursor and @heading == old @heading)
+      or (@cursor == old @cursor and @next_facing == old @next_facing)
   }
 
   @commands_given += 1
@@ -205,11 +209,11 @@ fn App.carry_out(edit self, command: Command) {
     :move(direction) => @move(direction)
     :lay(direction) => {
       @works.build(@cursor, if is_bare { :belt } else { @tile().piece.kind() }, direction)
-      @heading = direction
+      @next_facing = direction
       @move(direction)
     }
     :build(:bare) if is_bare => {}  // Turning bare floor would count as a change.
-    :build(kind) => @works.build(@cursor, kind, if is_bare { @heading } else { @tile().facing })
+    :build(kind) => @works.build(@cursor, kind, if is_bare { @next_facing } else { @tile().facing })
     :turn_up => @works.adjust(@selected(), 1)
     :turn_down => @works.adjust(@selected(), -1)
     :flip => @works.flip(@selected())
@@ -251,7 +255,7 @@ fn App.move(edit self, direction: Direction) {
 // The squares that the report lists, kind by kind.
 pub fn App.machines(self) -> List<Spot> {
   var spots = List<Spot>()
-  for kind in [Kind.hopper, :drum, :rail, :bin, :scrap] {
+  for kind in [Kind.hopper, :drum, :rail, :bin, :junk_chute] {
     for spot in 0..grid.spots {
       if @works.floor.tiles[spot].piece.kind() == kind { spots.push(spot) }
     }

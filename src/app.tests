@@ -54,18 +54,19 @@ fn play_audited(edit game: App, commands: [Command], idle_ticks: Size = 0) {
   var changes = List<Deed>()
   for command in commands {
     var before = copy game.works
-    (cursor, heading, showed_report) = (game.cursor, game.heading, game.shows_report)
+    (cursor, next_facing, showed_report) = (game.cursor, game.next_facing, game.shows_report)
     spot = if showed_report { charted_square(game) } else { cursor }
     game.obey(command)
     deed = Deed { spot, before, after: game.works }
     if command is not :undo {
       if deed.is_change() { changes = changes.last_items(9) + [deed] }
     } else if changes.last() is some(change) and audit_undo(change, deed) {
-      expect (game.cursor, game.heading, game.shows_report) == (change.spot, heading, false)
+      expect (game.cursor, game.next_facing, game.shows_report) == (change.spot, next_facing, false)
       expect game.notice.starts_with("Undone.")
       _ = changes.pop()
     } else {
-      expect (game.cursor, game.heading, game.shows_report) == (cursor, heading, showed_report)
+      expect (game.cursor, game.next_facing, game.shows_report)
+        == (cursor, next_facing, showed_report)
       expect game.works.floor == before.floor and game.works.cash == before.cash
       expect (game.notice == "Nothing to undo.") == changes.is_empty()
     }
@@ -205,7 +206,7 @@ test "with no undo, a game plays just as one that remembers no changes" (command
 // The machine that the charts open on: the one under the cursor, or else the first that they list.
 fn charted_square(game: App) -> Spot {
   if game.tile().piece is not :bare | :belt { return game.cursor }
-  for kind in [Kind.hopper, :drum, :rail, :bin, :scrap] {
+  for kind in [Kind.hopper, :drum, :rail, :bin, :junk_chute] {
     if game.works.floor.tiles.find_where(tile => tile.piece.kind() == kind) is some(spot) {
       return Spot(spot)
     }
@@ -231,7 +232,7 @@ test "the cursor leaves its square only for a machine that's moved to, changed o
     game.obey(command)
     twin.obey(command)
     expect bytes.encode(game.works) == bytes.encode(twin.works) and game.history == twin.history
-    expect game.notice == twin.notice and game.heading == before.heading
+    expect game.notice == twin.notice and game.next_facing == before.next_facing
 
     has_acted = twin.cursor != charted
       or twin.works.layout() != before.works.layout()

@@ -143,7 +143,7 @@ fn value(what: Piece) -> Int {
     :drum(_) => 60
     :rail(section) => 15 - (section.carried / 30 + 1) / 2
     :bin(_) => 25
-    :scrap => 5
+    :junk_chute => 5
   }
 }
 
@@ -178,10 +178,10 @@ fn ways_out(tile: Tile) -> List<(Int, Int)> {
   match tile.piece {
     :rail(section) => [
       (across, down),
-      if section.chute is :right { (-down, across) } else { (down, -across) },
+      if section.drops_to is :right { (-down, across) } else { (down, -across) },
     ]
     :hopper(_) | :belt | :drum(_) => [(across, down)]
-    :bare | :bin(_) | :scrap => []
+    :bare | :bin(_) | :junk_chute => []
   }
 }
 
@@ -216,7 +216,7 @@ fn wanted_square(floor: Floor, from: Int, now: Int) -> Int? {
 // The square whose marble has the right of way into this one.
 fn feeder(floor: Floor, to: Int, now: Int) -> Int? {
   (across, down) = step(floor.tiles[to].facing)
-  has_behind = floor.tiles[to].piece is not :bin(_) | :scrap
+  has_behind = floor.tiles[to].piece is not :bin(_) | :junk_chute
   var best: Int? = none
   for side in clockwise {
     from = neighbor(to, step(side)) else continue
@@ -248,7 +248,7 @@ pub fn awaited_square(floor: Floor, from: Int, now: Int) -> Int? {
 // square that has a marble to pass on, and strikes out those that have a way forward.
 pub fn stopped_squares(floor: Floor) -> List<Int> {
   var stopped = List.filled_by(98, spot => spot)
-  stopped.retain(spot => floor.tiles[spot].piece is not :bin(_) | :scrap)
+  stopped.retain(spot => floor.tiles[spot].piece is not :bin(_) | :junk_chute)
   stopped.retain(spot => not floor.tiles[spot].load.is_empty())
   loop {
     left = stopped.filter(
@@ -309,7 +309,7 @@ fn audit_fates(before: Works, after: Works, later: Map<Int, Sighting>) {
         order = before.account(customer).order()
         loads[to].size += 1
         if order.low <= width < order.high { loads[to].fits += 1 }
-      } else if tile.piece is :scrap and is_ready(tile, now) {
+      } else if tile.piece is :junk_chute and is_ready(tile, now) {
         expect found is none
       } else {
         expect found == Sighting { spot: to, width }
@@ -361,7 +361,7 @@ fn audit_square(before: Works, after: Works, spot: Int) {
 
   // Those that stay keep their order and their times, and one that arrives goes last.
   stayed = was.load[if has_moved { 1 } else { 0 }..]
-  if tile.load.is_empty() and tile.piece is :bin(_) | :scrap { return }
+  if tile.load.is_empty() and tile.piece is :bin(_) | :junk_chute { return }
   expect tile.load.first_items(stayed.size) == stayed
   arrived = tile.load[stayed.size..]
   expect arrived.all(rider => rider.since == after.now)
@@ -386,9 +386,9 @@ fn audit_move(floor: Floor, was: Sighting, now: Sighting) {
   (across, down) = step(tile.facing)
   moved = (now.spot % 14 - was.spot % 14, now.spot / 14 - was.spot / 14)
   if tile.piece is :rail(section) and was.width < section.gap + section.carried / 30 {
-    expect moved == if section.chute is :right { (-down, across) } else { (down, -across) }
+    expect moved == if section.drops_to is :right { (-down, across) } else { (down, -across) }
   } else {
-    expect moved == (across, down) and tile.piece is not :bin(_) | :scrap
+    expect moved == (across, down) and tile.piece is not :bin(_) | :junk_chute
   }
 }
 

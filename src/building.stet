@@ -113,10 +113,10 @@ fn Works.new_piece(self, spot: Spot, kind: Kind, facing: Direction) -> Piece {
     :drum => :drum(:medium)
     :rail => {
       before = @rail_behind(spot, facing) else return :rail(Rail { gap: first_gap })
-      :rail(Rail { gap: min(before.gap + flare, rail.widest), chute: before.chute })
+      :rail(Rail { gap: min(before.gap + flare, rail.widest), drops_to: before.drops_to })
     }
     :bin => :bin(:gardener)
-    :scrap => :scrap
+    :junk_chute => :junk_chute
   }
 }
 
@@ -139,7 +139,7 @@ pub fn Works.adjust(edit self, spot: Spot, notches: i8) {
 
       :rail(Rail { ..section, gap })
     }
-    :bare | :belt | :scrap => fail Refusal.nothing_to_adjust
+    :bare | :belt | :junk_chute => fail Refusal.nothing_to_adjust
   }
 
   @refit(spot, adjusted, tile.facing)
@@ -152,8 +152,8 @@ pub fn Works.flip(edit self, spot: Spot) {
 
   tile = @floor.tiles[spot]
   :rail(section) = tile.piece else fail Refusal.not_rails
-  chute: rail.Hand = if section.chute is :left { :right } else { :left }
-  @refit(spot, :rail(Rail { ..section, chute }), tile.facing)
+  drops_to: rail.Hand = if section.drops_to is :left { :right } else { :left }
+  @refit(spot, :rail(Rail { ..section, drops_to }), tile.facing)
 }
 
 pub fn Works.mend(edit self, spot: Spot) {

@@ -37,21 +37,21 @@ test "a run of rails widens as it's laid, and can't be made to narrow" {
 }
 
 test "flipping, turning and widening rails each keep the rest of their setting, and their wear" {
-  worn = Rail { gap: 150, chute: :left, carried: 95 }
+  worn = Rail { gap: 150, drops_to: :left, carried: 95 }
   var works = line([:rail(worn), :rail(worn)])
 
   works.adjust(0, 1)
   widened = Piece.rail(Rail { ..worn, gap: 155 })
   expect works.floor.tiles[..2].map(tile => tile.piece) == [widened, widened]
   works.flip(0)
-  expect works.floor.tiles[0].piece == :rail(Rail { ..worn, gap: 155, chute: :right })
+  expect works.floor.tiles[0].piece == :rail(Rail { ..worn, gap: 155, drops_to: :right })
   works.flip(0)
   works.build(0, :rail, :south)
   expect works.floor.tiles[0].piece == widened and works.cash == 150
 
   // A new section drops to the same side as the one before it, and isn't worn.
   works.build(2, :rail, :east)
-  expect works.floor.tiles[2].piece == :rail(Rail { gap: 175, chute: :left })
+  expect works.floor.tiles[2].piece == :rail(Rail { gap: 175, drops_to: :left })
 }
 
 test "a piece keeps its chart when it's adjusted, and another kind of piece starts a new one" {

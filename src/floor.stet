@@ -6,8 +6,11 @@ import ./marble { Marble, Width }
 import ./piece { Kind, Piece }
 import ./rules
 
-// A marble on a tile. It arrived at the tick `since`, going toward `heading`.
-pub data Rider { marble: Marble, since: Size, heading: Direction? = none }
+// A marble on a tile. It arrived at the tick `since`, by a step in the direction `last_step`.
+pub data Rider { marble: Marble, since: Size, last_step: Direction? = none }
+
+// Saves know that by its first name.
+pub Rider is Bytes { last_step as "heading" }
 
 // The first marble of the load is the next to leave.
 pub data Tile { piece: Piece = :bare, facing: Direction = :east, load: List<Rider> = [] }
@@ -127,7 +130,7 @@ pub fn Floor.tally(self) -> Tally {
 
   Tally {
     on_belts: @held_by([:belt]),
-    in_machines: @held_by([:hopper, :drum, :rail, :scrap]),
+    in_machines: @held_by([:hopper, :drum, :rail, :junk_chute]),
     in_bins: @held_by([:bin]),
     sold: @sold,
     scrapped: @scrapped,
@@ -232,15 +235,15 @@ pub fn Floor.pass(edit self, from: Spot, now: Size) -> Spot? {
   claim if result is some(to) and (old @tiles)[from].piece is :rail(section) {
     facing = (old @tiles)[from].facing
     is_wide_enough = section.opening() > (old @tiles)[from].load[0].marble.width
-    grid.beside(from, if is_wide_enough { section.chute_side(facing) } else { facing }) == to
+    grid.beside(from, if is_wide_enough { section.drop_side(facing) } else { facing }) == to
   }
 
-  heading = try @tiles[from].exit()
-  to = try @outlet(from, heading)
+  way = try @tiles[from].exit()
+  to = try @outlet(from, way)
   if not @tiles[to].has_room() { return none }
 
   rider = @tiles[from].load.remove(0)
-  @tiles[to].load.push(Rider { marble: rider.marble, since: now, heading })
+  @tiles[to].load.push(Rider { marble: rider.marble, since: now, last_step: way })
   if edit @tiles[from].piece is :rail(section) { section.carry_one() }
   to
 }

@@ -44,7 +44,7 @@ fn mark_column(tile: Tile) -> Int {
   match tile.piece {
     :bin(_) => tile_width - 1              // the far end of the heap
     :rail(_) if tile.facing is :west => 1  // the marble's dot, after the arrow
-    :bare | :hopper(_) | :belt | :drum(_) | :rail(_) | :scrap => 0
+    :bare | :hopper(_) | :belt | :drum(_) | :rail(_) | :junk_chute => 0
   }
 }
 
@@ -69,9 +69,9 @@ fn draw_marble(edit frame: Frame, game: App, spot: Spot) {
 
   // It glides here from the square before.
   frames_here = (game.works.now - rider.since) * app.frames_per_tick + game.frames_since_tick
-  if not game.is_paused and frames_here < glide_frames and rider.heading is some(heading) {
-    column -= heading.across * tile_width * (glide_frames - frames_here) / glide_frames
-    row -= heading.down * tile_height * (glide_frames - frames_here) / glide_frames
+  if not game.is_paused and frames_here < glide_frames and rider.last_step is some(step) {
+    column -= step.across * tile_width * (glide_frames - frames_here) / glide_frames
+    row -= step.down * tile_height * (glide_frames - frames_here) / glide_frames
   }
 
   shape = if rider.marble.grinds == 0 { "◆" } else { "●" }
@@ -104,7 +104,12 @@ fn sprite(game: App, spot: Spot) -> Sprite {
       color: paint.night,
       background: paint.customer_color(customer),
     }
-    :scrap => Sprite { top: "░░░░", bottom: "junk", color: paint.steel, background: paint.panel }
+    :junk_chute => Sprite {
+      top: "░░░░",
+      bottom: "junk",
+      color: paint.steel,
+      background: paint.panel,
+    }
   }
 }
 
@@ -130,7 +135,7 @@ fn rails(section: Rail, facing: Direction) -> Sprite {
   half = if section.gap % 10 == 0 { "" } else { "½" }
   Sprite {
     top: rail_track(facing),
-    bottom: "{triangle(section.chute_side(facing))}{section.gap / 10}{half}",
+    bottom: "{triangle(section.drop_side(facing))}{section.gap / 10}{half}",
     color: if section.wear() >= rail.notch { paint.amber } else { paint.chalk },
   }
 }

@@ -32,7 +32,7 @@ fn essentials(game: App, spot: grid.Spot) -> List<Text> {
   arrow: Text = ["↑", "→", "↓", "←"][Int(tile.facing)]
   size_or_arrow = if tile.load is [rider] { "{rider.marble.width / 10}" } else { copy arrow }
   match tile.piece {
-    :bare | :scrap => []
+    :bare | :junk_chute => []
     :belt => [size_or_arrow]
     :hopper(feed) => [arrow, "{feed}/m"]
     :drum(grit) => [arrow, "{tile.load.size}", ["fine", "med", "crse"][Int(grit)]]
@@ -40,7 +40,7 @@ fn essentials(game: App, spot: grid.Spot) -> List<Text> {
       size_or_arrow,
       // A marble itself covers the arrow of rails that face any other way.
       if tile.facing is :west { arrow } else { size_or_arrow },
-      ["▲", "►", "▼", "◄"][Int(section.chute_side(tile.facing))],
+      ["▲", "►", "▼", "◄"][Int(section.drop_side(tile.facing))],
       "{section.gap / 10}" + if section.gap % 10 == 0 { "" } else { "½" },
     ]
     // Earnings can grow to fill their row.

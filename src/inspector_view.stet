@@ -76,7 +76,7 @@ pub fn name(what: Piece) -> Text {
     :drum(grit) => "{title}, {grit.name}"
     :rail(section) => "{title}, {millimeters(section.gap)} mm"
     :bin(customer) => "{title} for {customer.letter}"
-    :bare | :belt | :scrap => title
+    :bare | :belt | :junk_chute => title
   }
 }
 
@@ -106,7 +106,7 @@ fn details(factory: Works, spot: Spot) -> List<Text> {
       "Holds {tile.load.size}/{tile.piece.kind().room}, cart {seconds_to_cart(factory)}s",
       "[+ -] customer",
     ]
-    :scrap => ["Scraps all it gets"]
+    :junk_chute => ["Scraps all it gets"]
   }
 }
 

@@ -1,4 +1,5 @@
 // The things that can stand on a square, and how each one treats a marble.
+import bytes { Bytes }
 import ./grid { Direction }
 import ./marble { Width }
 import ./rail { Rail }
@@ -15,7 +16,7 @@ pub table Kind | title: Str   | price: Size | room: Size {
   drum         | "Drum"       | 60          | 4
   rail         | "Rails"      | 15          | 1
   bin          | "Bin"        | 25          | 12
-  scrap        | "Junk chute" | 5           | 1
+  junk_chute   | "Junk chute" | 5           | 1
 }
 
 // A trip through a drum shaves off anything from `least` to `most`.
@@ -36,16 +37,19 @@ pub table Customer | letter: Str | title: Str {
   jeweler          | "C"         | "Jeweler"
 }
 
-pub type Piece = bare | hopper(Feed) | belt | drum(Grit) | rail(Rail) | bin(Customer) | scrap
+pub type Piece = bare | hopper(Feed) | belt | drum(Grit) | rail(Rail) | bin(Customer) | junk_chute
+
+// Saves know it by its first name.
+pub Piece is Bytes { junk_chute as "scrap" }
 
 pub table Piece.kind(self) -> Kind {
-  :bare      => :bare
-  :hopper(_) => :hopper
-  :belt      => :belt
-  :drum(_)   => :drum
-  :rail(_)   => :rail
-  :bin(_)    => :bin
-  :scrap     => :scrap
+  :bare       => :bare
+  :hopper(_)  => :hopper
+  :belt       => :belt
+  :drum(_)    => :drum
+  :rail(_)    => :rail
+  :bin(_)     => :bin
+  :junk_chute => :junk_chute
 }
 
 pub const crossing_ticks = 2
@@ -56,25 +60,25 @@ pub fn Piece.ticks(self) -> Size {
   match self {
     :drum(_) => tumbling_ticks
     :rail(section) => crossing_ticks + section.drag()
-    :bare | :hopper(_) | :belt | :bin(_) | :scrap => crossing_ticks
+    :bare | :hopper(_) | :belt | :bin(_) | :junk_chute => crossing_ticks
   }
 }
 
 // The way that a marble of this width leaves, or none if this is the end of the line.
 pub fn Piece.exit(self, facing: Direction, width: Width) -> Direction? {
   match self {
-    :rail(section) => if section.drops(width) { section.chute_side(facing) } else { facing }
+    :rail(section) => if section.drops(width) { section.drop_side(facing) } else { facing }
     :hopper(_) | :belt | :drum(_) => facing
-    :bare | :bin(_) | :scrap => none
+    :bare | :bin(_) | :junk_chute => none
   }
 }
 
 // Whether any marble leaves by this side.
 pub fn Piece.has_exit(self, facing: Direction, side: Direction) -> Bool {
   match self {
-    :rail(section) => side == facing or side == section.chute_side(facing)
+    :rail(section) => side == facing or side == section.drop_side(facing)
     :hopper(_) | :belt | :drum(_) => side == facing
-    :bare | :bin(_) | :scrap => false
+    :bare | :bin(_) | :junk_chute => false
   }
 }
 

@@ -1,5 +1,5 @@
-test "rails send a small marble to their chute's side, and a large one straight on" {
-  section = Piece.rail(Rail { gap: 170, chute: :left })
+test "rails send a small marble to the side that they drop to, and a large one straight on" {
+  section = Piece.rail(Rail { gap: 170, drops_to: :left })
   expect section.exit(:east, 169) == :north and section.exit(:east, 170) == :east
 }
 
@@ -7,7 +7,7 @@ test "nothing enters by a way out, or enters a hopper" {
   section = Piece.rail(Rail { gap: 170 })
   expect Direction.all.filter(side => section.has_entrance(:east, side)) == [:north, :west]
   expect Direction.all.count(side => Piece.belt.has_entrance(:east, side)) == 3
-  expect Direction.all.all(side => Piece.scrap.has_entrance(:east, side))
+  expect Direction.all.all(side => Piece.junk_chute.has_entrance(:east, side))
   expect not Direction.all.any(side => Piece.hopper(10).has_entrance(:east, side))
 }
 

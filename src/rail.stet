@@ -1,4 +1,5 @@
 // One section of a pair of rails. Sections in a row make a run that widens as it goes.
+import bytes { Bytes }
 import ./grid { Direction }
 import ./marble { Width }
 
@@ -16,7 +17,10 @@ pub type Carried = Int where 0 <= it <= worn_out
 // The side to which marbles fall, for someone who's rolling along with them.
 pub type Hand = left | right
 
-pub data Rail { gap: Gap, chute: Hand = :right, carried: Carried = 0 }
+pub data Rail { gap: Gap, drops_to: Hand = :right, carried: Carried = 0 }
+
+// Saves know that side by its first name.
+pub Rail is Bytes { drops_to as "chute" }
 
 // How much wider the section is than it was set.
 pub fn Rail.wear(self) -> Size { @carried / marbles_per_tenth }
@@ -30,11 +34,11 @@ pub fn Rail.opening(self) -> Size {
 
 pub fn Rail.drops(self, width: Width) -> Bool { @opening() > width }
 
-pub fn Rail.chute_side(self, facing: Direction) -> Direction {
+pub fn Rail.drop_side(self, facing: Direction) -> Direction {
   // A marble that drops has left the run.
   claim result != facing and result != facing.opposite()
 
-  match @chute {
+  match @drops_to {
     :left => facing.left()
     :right => facing.right()
   }

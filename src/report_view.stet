@@ -55,6 +55,6 @@ fn figure(factory: Works, spot: Spot) -> Text {
     :bin(_) => "${meter.income()} a minute"
     :rail(section) => "opens {millimeters(section.opening())} mm"
     :drum(_) => "load {factory.percent_load(spot)}%"
-    :bare | :hopper(_) | :belt | :scrap => "{meter.readings.size} a minute"
+    :bare | :hopper(_) | :belt | :junk_chute => "{meter.readings.size} a minute"
   }
 }

@@ -7,7 +7,7 @@ import ./piece { Piece }
 pub spec fn is_full(tile: Tile) -> Bool {
   tile.load.size >= match tile.piece {
     :bare => 0
-    :hopper(_) | :belt | :rail(_) | :scrap => 1
+    :hopper(_) | :belt | :rail(_) | :junk_chute => 1
     :drum(_) => 4
     :bin(_) => 12
   }
@@ -19,7 +19,7 @@ pub spec fn is_ready(tile: Tile, now: Size) -> Bool {
   stay = match tile.piece {
     :drum(_) => 15
     :rail(section) => 2 + section.carried / 150
-    :bare | :hopper(_) | :belt | :bin(_) | :scrap => 2
+    :bare | :hopper(_) | :belt | :bin(_) | :junk_chute => 2
   }
 
   tile.load.size > 0 and tile.load[0].since + stay <= now
@@ -28,13 +28,13 @@ pub spec fn is_ready(tile: Tile, now: Size) -> Bool {
 // The side by which a marble of this width leaves. It drops if the opening is wider than it.
 pub spec fn way_out(tile: Tile, width: Int) -> Direction? {
   match tile.piece {
-    :rail(section) if section.gap + section.carried / 30 > width => if section.chute is :left {
+    :rail(section) if section.gap + section.carried / 30 > width => if section.drops_to is :left {
       tile.facing.left()
     } else {
       tile.facing.right()
     }
     :hopper(_) | :belt | :drum(_) | :rail(_) => tile.facing
-    :bare | :bin(_) | :scrap => none
+    :bare | :bin(_) | :junk_chute => none
   }
 }
 
@@ -44,13 +44,13 @@ spec fn takes_from(tile: Tile, side: Direction) -> Bool {
 }
 
 // The way that the first marble here has to go.
-pub spec fn heading(tile: Tile) -> Direction? {
+pub spec fn next_step(tile: Tile) -> Direction? {
   way_out(tile, (try tile.load.first()).marble.width)
 }
 
 // The square that the first marble here has to go to next, whether or not there's room.
 pub spec fn next_square(floor: Floor, from: Spot) -> Spot? {
-  way = try heading(floor.tiles[from])
+  way = try next_step(floor.tiles[from])
   to = try grid.beside(from, way)
   if takes_from(floor.tiles[to], way.opposite()) { to } else { none }
 }
@@ -59,9 +59,10 @@ pub spec fn next_square(floor: Floor, from: Spot) -> Spot? {
 // goes first, except into a bin or a junk chute. Then comes the one that has been on its tile
 // longest, and then the one whose side comes first, clockwise from the north.
 spec fn goes_before(tile: Tile, rival: Tile, target: Tile) -> Bool {
-  way = heading(tile) else return false
-  rival_way = heading(rival) else return true
-  if target.piece is not :bin(_) | :scrap and (way == target.facing or rival_way == target.facing) {
+  way = next_step(tile) else return false
+  rival_way = next_step(rival) else return true
+  if target.piece is not :bin(_) | :junk_chute
+      and (way == target.facing or rival_way == target.facing) {
     return way == target.facing
   }
 
@@ -93,7 +94,7 @@ pub spec fn has_carried_one(was: Piece, what: Piece) -> Bool {
   :rail(section) = was else return what == was
   what is :rail(worn)
     and worn.gap == section.gap
-    and worn.chute == section.chute
+    and worn.drops_to == section.drops_to
     and worn.carried == min(section.carried + 1, 450)
 }
 
@@ -103,7 +104,7 @@ pub spec fn shaves(what: Piece) -> (Int, Int) {
     :drum(:fine) => (2, 10)
     :drum(:medium) => (8, 30)
     :drum(:coarse) => (20, 60)
-    :bare | :hopper(_) | :belt | :rail(_) | :bin(_) | :scrap => (0, 0)
+    :bare | :hopper(_) | :belt | :rail(_) | :bin(_) | :junk_chute => (0, 0)
   }
 }
 
@@ -151,7 +152,7 @@ pub spec fn feeder(floor: Floor, now: Size, to: Spot) -> Spot? {
 // A cart empties every bin each ten seconds, and a junk chute swallows a marble that has crossed
 // it.
 pub spec fn is_emptied(tile: Tile, now: Size) -> Bool {
-  (tile.piece is :bin(_) and now % 50 == 0) or (tile.piece is :scrap and is_ready(tile, now))
+  (tile.piece is :bin(_) and now % 50 == 0) or (tile.piece is :junk_chute and is_ready(tile, now))
 }
 
 // Whether `tile` is what's left of `was` once the hoppers, the cart and the junk chutes have had

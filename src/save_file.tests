@@ -33,7 +33,7 @@ test "a game that's reopened after every command goes on just as one that was ne
   }
 }
 
-test "a game reopens paused on the floor, with its cursor, its heading and its speed" {
+test "a game reopens paused on the floor, with its cursor, its next facing and its speed" {
   var game = opening()
   for command in [Command.move(:south), :lay(:west), :next_speed, :toggle_report, :open(:help)] {
     game.obey(command)
@@ -42,7 +42,7 @@ test "a game reopens paused on the floor, with its cursor, its heading and its s
   game.next_frame()
   back = reopened(game)
   expect back.is_paused and not back.shows_report and back.dialog() is none
-  expect (back.cursor, back.heading, back.speed, back.frames_since_tick)
+  expect (back.cursor, back.next_facing, back.speed, back.frames_since_tick)
     == (game.cursor, :west, 2, 2)
 }
 
@@ -119,14 +119,16 @@ data ForgedAccount { customer: Customer, stage: Int, shipped: Size }
 
 data ForgedChange { spot: Int, before: List<Fitting>, is_mending: Bool }
 
-data Forged is Bytes {
+data Forged {
   works: ForgedWorks,
   cursor: Int,
-  heading: grid.Direction,
+  next_facing: grid.Direction,
   speed: Size,
   frames_since_tick: Size,
   history: List<ForgedChange>,
 }
+
+Forged is Bytes { next_facing as "heading" }
 
 fn forged_opening() -> Forged {
   bytes.try_decode<Forged>(bytes.encode(opening().progress())) else panic("the types differ")

@@ -59,7 +59,7 @@ fn has_sound_setting(factory: Works, spot: Spot) -> Bool {
     :hopper(feed) => feed % piece.feed_notch == 0
     :rail(section) => section.gap % rail.notch == 0
       and (factory.rail_behind(spot, tile.facing) is not some(before) or before.gap <= section.gap)
-    :bare | :belt | :drum(_) | :bin(_) | :scrap => true
+    :bare | :belt | :drum(_) | :bin(_) | :junk_chute => true
   }
 }
 

@@ -12,7 +12,7 @@ pub fn one_loop() -> Floor {
   lay(edit floor, 8, 1, :north, [:belt])
   lay(edit floor, 8, 0, :west, [Piece.belt; 6])
   lay(edit floor, 2, 0, :south, [:belt])
-  lay(edit floor, 5, 2, :east, [:scrap, :bin(:gardener)])
+  lay(edit floor, 5, 2, :east, [:junk_chute, :bin(:gardener)])
   floor
 }
 

@@ -24,7 +24,7 @@ fn Works.run_until_carried(edit self, spot: Spot, marbles: Size) {
 fn junk_line(carried: rail.Carried) -> Works {
   var floor = Floor.new()
   section = Rail { gap: 170, carried }
-  starter.lay(edit floor, 4, 1, :east, [:hopper(60), :rail(section), :scrap])
+  starter.lay(edit floor, 4, 1, :east, [:hopper(60), :rail(section), :junk_chute])
   Works.new(floor, 1)
 }
 
@@ -141,7 +141,7 @@ test "u goes back to the square, and brings back a replaced piece with its setti
   expect player.game.tile().piece == :drum(:coarse) and player.game.tile().facing == :east
 }
 
-test "u takes up belts one at a time, passes over a refusal, and leaves the heading alone" {
+test "u takes up belts one at a time, passes over a refusal, and leaves the next facing alone" {
   var player = paused_player()
   player.press("vvvddsah")
   expect player.game.works.cash == 142 and player.reply().starts_with("That costs $150")

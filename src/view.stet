@@ -30,7 +30,7 @@ const bindings: List<(Key, Command)> = [
   (:char('g'), :build(:drum)),
   (:char('r'), :build(:rail)),
   (:char('b'), :build(:bin)),
-  (:char('j'), :build(:scrap)),
+  (:char('j'), :build(:junk_chute)),
   (:char('h'), :build(:hopper)),
   (:char('x'), :build(:bare)),
   (:char('+'), :turn_up),
@@ -166,5 +166,5 @@ fn draw_keys(edit frame: Frame, game: App) {
 
 fn shop() -> Text {
   "[wasd] belt ${Kind.belt.price}  [g] drum ${Kind.drum.price}  [r] rails ${Kind.rail.price}"
-    + "  [b] bin ${Kind.bin.price}  [j] junk ${Kind.scrap.price}  [h] hopper ${Kind.hopper.price}"
+    + "  [b] bin ${Kind.bin.price}  [j] junk ${Kind.junk_chute.price}  [h] hopper ${Kind.hopper.price}"
 }

@@ -80,7 +80,7 @@ pub fn Works.tick(edit self) {
   // A full square holds up whatever feeds it, and so does a dead end. No marble there is lost.
   claim every spot, tile in before.tiles {
     is_blocked = rules.next_square(before, spot) is not some(to) or rules.is_full(before.tiles[to])
-    if is_blocked and tile.piece is not :bin(_) | :scrap {
+    if is_blocked and tile.piece is not :bin(_) | :junk_chute {
       tile.load.is_prefix_of(@floor.tiles[spot].load)
     }
   }
@@ -90,7 +90,7 @@ pub fn Works.tick(edit self) {
   claim every spot, tile in before.tiles {
     if tile.piece is :rail(section) and tile.load is [rider] {
       is_wide_enough = section.opening() > rider.marble.width
-      way = if is_wide_enough { section.chute_side(tile.facing) } else { tile.facing }
+      way = if is_wide_enough { section.drop_side(tile.facing) } else { tile.facing }
       @floor.tiles[spot].load == [rider]
         or (grid.beside(spot, way) is some(to)
           and (@floor.tiles[to].load.any(arrived => arrived.marble.number == rider.marble.number)
@@ -188,7 +188,7 @@ fn Works.serve(edit self, spot: Spot) {
   match @floor.tiles[spot].piece {
     :hopper(feed) => if is_lump_due(feed, @now) { @deliver(spot) }
     :bin(customer) => if @now % cart_ticks == 0 { @collect(spot, customer) }
-    :scrap => if @is_ready(spot) { @scrap_load(spot) }
+    :junk_chute => if @is_ready(spot) { @scrap_load(spot) }
     :bare | :belt | :drum(_) | :rail(_) => {}
   }
 }
@@ -214,7 +214,7 @@ fn Works.next_feeder(self, to: Spot) -> Spot? {
   feeders = grid.neighbors(to).filter(from => @is_ready(from) and @floor.destination(from) == to)
 
   // Bins and junk chutes take from all four sides alike.
-  behind = if tile.piece is :bin(_) | :scrap {
+  behind = if tile.piece is :bin(_) | :junk_chute {
     none
   } else {
     grid.beside(to, tile.facing.opposite())
@@ -223,12 +223,13 @@ fn Works.next_feeder(self, to: Spot) -> Spot? {
   prove every from in 0..grid.spots { feeders.has(from) == rules.wants(@floor, @now, from, to) }
   prove every from in feeders {
     (behind == from)
-      == (tile.piece is not :bin(_) | :scrap and rules.heading(@floor.tiles[from]) == tile.facing)
+      == (tile.piece is not :bin(_) | :junk_chute
+        and rules.next_step(@floor.tiles[from]) == tile.facing)
   }
 
   prove every side: Direction {
     if grid.beside(to, side) is some(from) and rules.wants(@floor, @now, from, to) {
-      rules.heading(@floor.tiles[from]) == side.opposite()
+      rules.next_step(@floor.tiles[from]) == side.opposite()
     }
   }
 
@@ -243,13 +244,13 @@ pub proof fn hidden_facings_are_ignored(one: Works, other: Works, to: Spot) {
     twin = other.floor.tiles[spot]
     twin.piece == tile.piece
       and twin.load == tile.load
-      and (twin.facing == tile.facing or tile.piece is :bin(_) | :scrap)
+      and (twin.facing == tile.facing or tile.piece is :bin(_) | :junk_chute)
   }
 
   claim one.next_feeder(to) == other.next_feeder(to)
 
   prove every from in 0..grid.spots {
-    rules.heading(one.floor.tiles[from]) == rules.heading(other.floor.tiles[from])
+    rules.next_step(one.floor.tiles[from]) == rules.next_step(other.floor.tiles[from])
   }
 
   prove every from in 0..grid.spots {

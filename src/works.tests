@@ -4,7 +4,7 @@ import ./starter { lay }
 
 test "a hopper delivers as many lumps a minute as it's set to" {
   feed = each(0, 5, 35, 60)
-  var works = line([:hopper(feed), :belt, :scrap])
+  var works = line([:hopper(feed), :belt, :junk_chute])
   run_for(edit works, 60s)
   expect works.floor.delivered == feed
 }
@@ -18,7 +18,7 @@ test "a full belt holds up the drum that feeds it, and that holds up the hopper"
 
 test "a drum shaves off uneven amounts, within its grit's range" {
   grit = each(piece.Grit.all)
-  var works = line([:hopper(60), :drum(grit), :belt, :scrap]), shaves = Set<Int>()
+  var works = line([:hopper(60), :drum(grit), :belt, :junk_chute]), shaves = Set<Int>()
   for _ in 0..400 {
     before = works.floor.tiles[1].load.first()?.marble
     works.tick()
@@ -222,7 +222,7 @@ test "a junk chute shares itself between a belt and a hopper, whichever way it w
   lay(edit floor, 0, 1, :east, [:hopper(60), :belt])
   lay(edit floor, 1, 2, :north, [:hopper(60)])
   lay(edit floor, 2, 0, :south, [:hopper(60)])
-  lay(edit floor, 2, 1, each(Direction.all), [:scrap])
+  lay(edit floor, 2, 1, each(Direction.all), [:junk_chute])
   var works = Works.new(floor, 1)
   run_for(edit works, 120s)
   (belt, hopper) = (works.gauges[grid.at(1, 1)], works.gauges[grid.at(2, 0)])
@@ -350,7 +350,7 @@ test "the game is won by the twelfth order, and not before" {
 }
 
 test "the gauges show how hard a drum works, and the queue behind a blockage" {
-  var works = line([:hopper(60), :belt, :drum(:fine), :belt, :scrap])
+  var works = line([:hopper(60), :belt, :drum(:fine), :belt, :junk_chute])
   run_for(edit works, 90s)
   expect works.percent_load(2) == 80 and works.gauges[1].percent_held_up() == 0
   works.build(4, :bare, :east)
@@ -381,11 +381,11 @@ fn tangle(edit rng: random.Rng) -> Floor {
       3..=7 => :drum(Grit.all[rng.below(3)])
       8..=11 => :rail(Rail {
         gap: rng.between(150, 300),
-        chute: rail.Hand.all[rng.below(2)],
+        drops_to: rail.Hand.all[rng.below(2)],
         carried: rng.below(451),
       })
       12 => :bin(Customer.all[rng.below(3)])
-      13 => :scrap
+      13 => :junk_chute
       else => :belt
     }
 
