@@ -32,7 +32,7 @@ pub type Command =
   | sweep
   | next_order(Customer)
   | go_to_trouble
-  | toggle_report
+  | toggle_charts
   | open(Dialog)
   | pause
   | next_speed
@@ -50,7 +50,7 @@ pub type App {
   // This tells one reply from the next, even if their words are the same.
   pub readonly commands_given: Size = 0,
   // Whether the charts of all the machines are shown in place of the floor.
-  pub readonly shows_report: Bool = false,
+  pub readonly shows_charts: Bool = false,
   // The last of these covers the others.
   open_dialogs: List<Dialog> = [],
   pub readonly is_paused: Bool = false,
@@ -90,7 +90,7 @@ pub fn App.progress(self) -> Progress {
 
 pub fn App.reopen(take progress: Progress, name: Str) -> App {
   claim identical(result.progress(), old progress)
-  claim result.is_paused and not result.shows_report and result.dialog() is none
+  claim result.is_paused and not result.shows_charts and result.dialog() is none
 
   Progress { works, cursor, next_facing, speed, frames_since_tick, history } = take progress
   welcome = "Welcome back to {name}. Press Space to carry on."
@@ -116,9 +116,9 @@ pub fn App.clear_notice(edit self) { @notice.clear() }
 // The square that keys act on. The charts list only machines, so if the cursor is on none they
 // select the first, and leave the cursor where it is.
 pub fn App.selected(self) -> Spot {
-  claim @shows_report or result == @cursor
+  claim @shows_charts or result == @cursor
 
-  if not @shows_report { return @cursor }
+  if not @shows_charts { return @cursor }
   machines = @machines()
   if machines.has(@cursor) { @cursor } else { machines.first() else @cursor }
 }
@@ -149,10 +149,10 @@ pub fn App.obey(edit self, command: Command) {
 
   // Going to the charts or back changes nothing that's saved, such as the cursor and the next
   // facing.
-  claim if command is :toggle_report { identical(@progress(), (old self).progress()) }
+  claim if command is :toggle_charts { identical(@progress(), (old self).progress()) }
 
   // Nor does a key there move those two, unless it's for going somewhere or it alters the floor.
-  claim if old @shows_report and @works.floor == before.floor {
+  claim if old @shows_charts and @works.floor == before.floor {
     command is :move(:north | :south) | :go_to_trouble | :undo
       or (@cursor == old @cursor and @next_facing == old @next_facing)
   }
@@ -167,7 +167,7 @@ pub fn App.obey(edit self, command: Command) {
   lost = @works.floor.scrapped - scrapped
 
   // The cursor goes to a machine that was changed or emptied from the charts.
-  if @shows_report and (is_change or (command is :sweep and lost > 0)) { @cursor = change.spot }
+  if @shows_charts and (is_change or (command is :sweep and lost > 0)) { @cursor = change.spot }
   if is_change { @remember(change) }
   if lost > 0 {
     @notice = "{@notice} Scrapped {lost.with_noun("marble", "marbles")}.".trim()
@@ -204,8 +204,8 @@ fn App.remember(edit self, take change: Change) {
 fn App.carry_out(edit self, command: Command) {
   is_bare = @tile().piece is :bare
   match command {
-    :move(direction) if @shows_report => @move_in_report(direction)
-    :lay(_) | :build(_) if @shows_report => @notice = "Press Tab to go back to the floor and build."
+    :move(direction) if @shows_charts => @move_in_charts(direction)
+    :lay(_) | :build(_) if @shows_charts => @notice = "Press Tab to go back to the floor and build."
     :move(direction) => @move(direction)
     :lay(direction) => {
       @works.build(@cursor, if is_bare { :belt } else { @tile().piece.kind() }, direction)
@@ -226,7 +226,7 @@ fn App.carry_out(edit self, command: Command) {
       "{customer.title} has no new order for you."
     }
     :go_to_trouble => @go_to_trouble()
-    :toggle_report => @shows_report = not @shows_report
+    :toggle_charts => @shows_charts = not @shows_charts
     :open(dialog) => @open_dialogs.push_unique(dialog)
     :pause => @is_paused = not @is_paused
     :next_speed => @speed = if @speed == top_speed { 1 } else { @speed * 2 }
@@ -242,7 +242,7 @@ fn App.undo(edit self) {
 
   @works.undo(change)
   @cursor = change.spot
-  @shows_report = false
+  @shows_charts = false
   @notice = "Undone."
   _ = @history.pop()
 }
@@ -252,7 +252,7 @@ fn App.move(edit self, direction: Direction) {
   @cursor = grid.beside(@cursor, direction) else return
 }
 
-// The squares that the report lists, kind by kind.
+// The squares that the charts list, kind by kind.
 pub fn App.machines(self) -> List<Spot> {
   var spots = List<Spot>()
   for kind in [Kind.hopper, :drum, :rail, :bin, :junk_chute] {
@@ -264,7 +264,7 @@ pub fn App.machines(self) -> List<Spot> {
   spots
 }
 
-fn App.move_in_report(edit self, direction: Direction) {
+fn App.move_in_charts(edit self, direction: Direction) {
   if direction is :east | :west { return }
   machines = @machines()
   here = machines.find(@selected()) else return
@@ -286,7 +286,7 @@ fn App.go_to_trouble(edit self) {
   }
 
   here = alerts.map(alert => alert.spot).find(@selected())
-  @shows_report = false
+  @shows_charts = false
   @cursor = alerts[if here is some(index) { (index + 1) % alerts.size } else { 0 }].spot
 }
 

@@ -54,19 +54,19 @@ fn play_audited(edit game: App, commands: [Command], idle_ticks: Size = 0) {
   var changes = List<Deed>()
   for command in commands {
     var before = copy game.works
-    (cursor, next_facing, showed_report) = (game.cursor, game.next_facing, game.shows_report)
-    spot = if showed_report { charted_square(game) } else { cursor }
+    (cursor, next_facing, showed_charts) = (game.cursor, game.next_facing, game.shows_charts)
+    spot = if showed_charts { charted_square(game) } else { cursor }
     game.obey(command)
     deed = Deed { spot, before, after: game.works }
     if command is not :undo {
       if deed.is_change() { changes = changes.last_items(9) + [deed] }
     } else if changes.last() is some(change) and audit_undo(change, deed) {
-      expect (game.cursor, game.next_facing, game.shows_report) == (change.spot, next_facing, false)
+      expect (game.cursor, game.next_facing, game.shows_charts) == (change.spot, next_facing, false)
       expect game.notice.starts_with("Undone.")
       _ = changes.pop()
     } else {
-      expect (game.cursor, game.next_facing, game.shows_report)
-        == (cursor, next_facing, showed_report)
+      expect (game.cursor, game.next_facing, game.shows_charts)
+        == (cursor, next_facing, showed_charts)
       expect game.works.floor == before.floor and game.works.cash == before.cash
       expect (game.notice == "Nothing to undo.") == changes.is_empty()
     }
@@ -224,7 +224,7 @@ test "the cursor leaves its square only for a machine that's moved to, changed o
   var game = App { ..if is_locked { locked_game() } else { App.new(1) }, cursor }
   for command in commands {
     before = copy game
-    if not game.shows_report { game.obey(:toggle_report) }
+    if not game.shows_charts { game.obey(:toggle_charts) }
 
     // The twin has its cursor on the charted machine from the start, and so shows what a key does.
     charted = charted_square(game)
@@ -237,7 +237,7 @@ test "the cursor leaves its square only for a machine that's moved to, changed o
     has_acted = twin.cursor != charted
       or twin.works.layout() != before.works.layout()
       or (command is :sweep and twin.works.floor != before.works.floor)
-      or (command is :go_to_trouble | :undo and not twin.shows_report)
+      or (command is :go_to_trouble | :undo and not twin.shows_charts)
     expect game.cursor == if has_acted { twin.cursor } else { before.cursor }
   }
 }
@@ -251,7 +251,7 @@ test "only looking at the charts never changes what the next key does" (
   set_time_limit(120s)
   var stayed = App { ..locked_game(), cursor }
   var looked = copy stayed
-  looked.obey(:toggle_report)
+  looked.obey(:toggle_charts)
   for look in looks {
     if look is :move(:east | :west) | :lay(_) | :build(_) | :open(_) | :pause { looked.obey(look) }
   }
@@ -259,7 +259,7 @@ test "only looking at the charts never changes what the next key does" (
   if is_reopened {
     looked = App.reopen(looked.progress(), "main")
   } else {
-    looked.obey(:toggle_report)
+    looked.obey(:toggle_charts)
   }
 
   stayed.obey(next)

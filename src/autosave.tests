@@ -191,7 +191,7 @@ test "a save that failed at any sync is safe from a power cut once a later try s
   })
 }
 
-test "Not saved is in the top line under any dialog, in the report and in a small window" {
+test "Not saved is in the top line under any dialog, in the charts and in a small window" {
   var player = Player.new(each((80, 24), (200, 60), (60, 20), (20, 2)))
   player.press(each("", "\t"))
   if each(false, true) { player.game.obey(:open(each(app.Dialog.all))) }

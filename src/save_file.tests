@@ -21,8 +21,8 @@ test "a game that's reopened after every command goes on just as one that was ne
   for (command, frames) in turns {
     broken = reopened(broken)
 
-    // A game reopens on the floor, and some commands do something else in the report.
-    if steady.shows_report { broken.obey(:toggle_report) }
+    // A game reopens on the floor, and some commands do something else in the charts.
+    if steady.shows_charts { broken.obey(:toggle_charts) }
 
     steady.obey(command)
     broken.obey(command)
@@ -35,13 +35,13 @@ test "a game that's reopened after every command goes on just as one that was ne
 
 test "a game reopens paused on the floor, with its cursor, its next facing and its speed" {
   var game = opening()
-  for command in [Command.move(:south), :lay(:west), :next_speed, :toggle_report, :open(:help)] {
+  for command in [Command.move(:south), :lay(:west), :next_speed, :toggle_charts, :open(:help)] {
     game.obey(command)
   }
 
   game.next_frame()
   back = reopened(game)
-  expect back.is_paused and not back.shows_report and back.dialog() is none
+  expect back.is_paused and not back.shows_charts and back.dialog() is none
   expect (back.cursor, back.next_facing, back.speed, back.frames_since_tick)
     == (game.cursor, :west, 2, 2)
 }

@@ -196,7 +196,7 @@ test "u goes from the charts back to the floor, unless there's nothing to undo" 
   player.press("\t")
   expect_nothing_to_undo(edit player)
   player.press("+?u{enter}")
-  expect player.game.shows_report and player.screen().contains("Rails, 17.5 mm")
+  expect player.game.shows_charts and player.screen().contains("Rails, 17.5 mm")
   expect_undo(edit player, 150)
   expect player.game.cursor == grid.at(5, 1) and player.screen().contains("▼17 ▼21")
 }

@@ -2,13 +2,13 @@
 import extra/term_ui as ui
 import extra/tui { Frame, Key }
 import ./app { App, Command }
+import ./charts_view
 import ./dialogs
 import ./floor_view
 import ./inspector_view
 import ./ledger_view
 import ./paint { ink }
 import ./piece { Kind }
-import ./report_view
 
 const notice_time = 4s
 const side_width = 22
@@ -44,7 +44,7 @@ const bindings: List<(Key, Command)> = [
   (:char('2'), :next_order(:toymaker)),
   (:char('3'), :next_order(:jeweler)),
   (:char('n'), :go_to_trouble),
-  (:tab, :toggle_report),
+  (:tab, :toggle_charts),
   (:char(' '), :pause),
   (:char('t'), :next_speed),
   (:char('?'), :open(:help)),
@@ -93,8 +93,8 @@ fn screen(edit game: App, has_save_failed: Bool) {
     height: :fixed(1),
     (edit frame) => ledger_view.draw_header(edit frame, game, has_save_failed),
   )
-  if game.shows_report {
-    ui.canvas((edit frame) => report_view.draw(edit frame, game))
+  if game.shows_charts {
+    ui.canvas((edit frame) => charts_view.draw(edit frame, game))
   } else {
     floor_screen(game)
   }

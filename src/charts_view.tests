@@ -1,21 +1,21 @@
 import ./player { Player, paused_player }
 
-test "the report charts every machine, and they can be adjusted from it" {
+test "the charts show every machine, and they can be adjusted from there" {
   var player = Player.new()
   player.skip(2m)
   player.press("\t")
-  report = player.screen()
+  charts = player.screen()
   for words in [
     "Hopper, 25/min", "Drum, coarse", "load ", "opens 17.2 mm", "Bin for A", "Junk chute",
   ] {
-    expect report.contains(words)
+    expect charts.contains(words)
   }
 
   player.press("^-x")
   expect player.screen().contains("Drum, medium") and player.screen().contains("Press Tab")
 }
 
-test "a long report turns its pages with the cursor" {
+test "with many machines, the charts turn their pages with the cursor" {
   var player = Player.new()
   player.press("vv" + "j<".repeat(6) + "\t")
   expect player.screen().contains("1–9 of 12")
@@ -49,7 +49,7 @@ test "the cursor comes back on a machine that was moved to or changed in the cha
   (key, machine) = each(("v", "Drum, coarse"), ("+", "Hopper, 30/min"), ("v^", "Hopper, 25/min"))
   var player = paused_player()
   player.press("vvv\t{key}\t")
-  expect not player.game.shows_report and player.screen().contains(machine)
+  expect not player.game.shows_charts and player.screen().contains(machine)
 }
 
 test "the charts highlight the first machine, with its warning, and n goes on from that one" {
@@ -60,5 +60,5 @@ test "the charts highlight the first machine, with its warning, and n goes on fr
   expect player.highlighted().contains("Hopper, 25/min")
   expect player.reply() == "Dead end: Nothing takes the marble that's waiting to go on."
   player.press("n")
-  expect player.game.cursor == grid.at(1, 4) and not player.game.shows_report
+  expect player.game.cursor == grid.at(1, 4) and not player.game.shows_charts
 }
