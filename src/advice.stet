@@ -35,54 +35,49 @@ table urgency(trouble: Trouble) -> Int {
 }
 
 // The most urgent come first.
-pub fn alerts(factory: Works) -> List<Alert> {
+pub fn alerts(works: Works) -> List<Alert> {
   var found = List<Alert>()
   for spot in 0..grid.spots {
-    if trouble_at(factory, spot) is some(trouble) { found.push(Alert { spot, trouble }) }
+    if trouble_at(works, spot) is some(trouble) { found.push(Alert { spot, trouble }) }
   }
 
   found.sorted_by(alert => urgency(alert.trouble))
 }
 
-pub fn trouble_at(factory: Works, spot: Spot) -> Trouble? {
-  tile = factory.floor.tiles[spot]
-  if tile.exit() is some(side) and factory.floor.outlet(spot, side) is none {
+pub fn trouble_at(works: Works, spot: Spot) -> Trouble? {
+  tile = works.floor.tiles[spot]
+  if tile.exit() is some(side) and works.floor.outlet(spot, side) is none {
     return if side == tile.facing { :dead_end } else { :no_catcher }
   }
 
-  if factory.floor.locked_ring(spot) is not none { return :gridlock }
+  if works.floor.locked_ring(spot) is not none { return :gridlock }
 
   // A piece's own trouble says more than that marbles queue for it, and may be why they do.
-  if own_trouble(factory, spot) is some(trouble) { return trouble }
-  if is_bottleneck(factory, spot) or is_in_crawling_loop(factory, spot) {
-    :overloaded
-  } else {
-    none
-  }
+  if own_trouble(works, spot) is some(trouble) { return trouble }
+  if is_bottleneck(works, spot) or is_in_crawling_loop(works, spot) { :overloaded } else { none }
 }
 
-fn own_trouble(factory: Works, spot: Spot) -> Trouble? {
-  match factory.floor.tiles[spot].piece {
-    :drum(_) if factory.percent_load(spot) >= flat_out_percent => :overloaded
+fn own_trouble(works: Works, spot: Spot) -> Trouble? {
+  match works.floor.tiles[spot].piece {
+    :drum(_) if works.percent_load(spot) >= flat_out_percent => :overloaded
     :rail(section) if section.wear() >= rail.notch => :worn(section.wear())
-    :bin(customer) => misfits_at(factory, spot, customer)
-    :junk_chute => waste_at(factory, spot)
+    :bin(customer) => misfits_at(works, spot, customer)
+    :junk_chute => waste_at(works, spot)
     else => none
   }
 }
 
 // Whether marbles queue for a square that isn't itself held up. In a loop, that's usually the belt
 // where the returning marbles meet the new ones.
-fn is_bottleneck(factory: Works, spot: Spot) -> Bool {
-  not is_held_up(factory, spot)
-    and grid.neighbors(spot).any(from => queues_for(factory, from) == spot)
+fn is_bottleneck(works: Works, spot: Spot) -> Bool {
+  not is_held_up(works, spot) and grid.neighbors(spot).any(from => queues_for(works, from) == spot)
 }
 
 // Whether the queue from this square comes back round to it, so that no one square is to blame.
-fn is_in_crawling_loop(factory: Works, start: Spot) -> Bool {
+fn is_in_crawling_loop(works: Works, start: Spot) -> Bool {
   var spot = start
   for _ in 0..grid.spots {
-    spot = queues_for(factory, spot) else return false
+    spot = queues_for(works, spot) else return false
     if spot == start { return true }
   }
 
@@ -91,34 +86,34 @@ fn is_in_crawling_loop(factory: Works, start: Spot) -> Bool {
 
 // The square that the marbles here queue for, if they queue for much of the time. Rails have two
 // ways out, so it's the one that has kept them waiting longer.
-fn queues_for(factory: Works, from: Spot) -> Spot? {
-  if not is_held_up(factory, from) { return none }
+fn queues_for(works: Works, from: Spot) -> Spot? {
+  if not is_held_up(works, from) { return none }
 
-  tile = factory.floor.tiles[from]
-  meter = factory.gauges[from]
+  tile = works.floor.tiles[from]
+  meter = works.gauges[from]
   outlets = Direction.all
     .filter(side => tile.piece.has_exit(tile.facing, side))
-    .filter_map(side => factory.floor.outlet(from, side))
+    .filter_map(side => works.floor.outlet(from, side))
   if outlets.sum(to => meter.percent_queuing_for(to)) < held_up_percent { return none }
   outlets.max_by(to => meter.percent_queuing_for(to))
 }
 
-pub fn is_held_up(factory: Works, spot: Spot) -> Bool {
-  factory.gauges[spot].percent_held_up() >= held_up_percent
+pub fn is_held_up(works: Works, spot: Spot) -> Bool {
+  works.gauges[spot].percent_held_up() >= held_up_percent
 }
 
 // Not all of a bin's scrap is misfits, since the player can empty it.
-fn misfits_at(factory: Works, spot: Spot, customer: Customer) -> Trouble? {
-  order = factory.account(customer).order()
-  count = factory.gauges[spot].readings.count(
+fn misfits_at(works: Works, spot: Spot, customer: Customer) -> Trouble? {
+  order = works.account(customer).order()
+  count = works.gauges[spot].readings.count(
     reading => reading.fate is :scrapped and not order.fits(reading.width)
   )
   if count >= few { :misfits(count) } else { none }
 }
 
-fn waste_at(factory: Works, spot: Spot) -> Trouble? {
-  for account in factory.accounts {
-    wanted = factory.gauges[spot].readings.count(reading => account.order().fits(reading.width))
+fn waste_at(works: Works, spot: Spot) -> Trouble? {
+  for account in works.accounts {
+    wanted = works.gauges[spot].readings.count(reading => account.order().fits(reading.width))
     if wanted >= few and not account.is_filled() { return :wasted(account.customer, wanted) }
   }
 

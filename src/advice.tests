@@ -12,9 +12,9 @@ const junction = grid.at(2, 1)
 const drum = grid.at(3, 1)
 
 fn alerts_after(time: Duration, pieces: [Piece]) -> List<Alert> {
-  var factory = line(pieces)
-  run_for(edit factory, time)
-  alerts(factory)
+  var works = line(pieces)
+  run_for(edit works, time)
+  alerts(works)
 }
 
 test "a stopped line is blamed on its end, and not on the queue" {
@@ -32,20 +32,20 @@ test "a bin of rough lumps is full of misfits" {
 }
 
 test "an overfed loop is overloaded and then locks, and the remedy frees it" {
-  var factory = Works.new(starter.one_loop(), each(1, 2, 3)), was_warned = false
-  factory.adjust(hopper, 7)
+  var works = Works.new(starter.one_loop(), each(1, 2, 3)), was_warned = false
+  works.adjust(hopper, 7)
   for _ in 0..1000 {
-    factory.tick()
-    if trouble_at(factory, junction) is some(:overloaded) { was_warned = true }
+    works.tick()
+    if trouble_at(works, junction) is some(:overloaded) { was_warned = true }
   }
 
-  expect was_warned and alerts(factory)[0].trouble is :gridlock
-  expect trouble_at(factory, hopper) is none
+  expect was_warned and alerts(works)[0].trouble is :gridlock
+  expect trouble_at(works, hopper) is none
 
-  factory.adjust(hopper, -8)
-  factory.sweep(drum)
-  run_for(edit factory, 120s)
-  expect not alerts(factory).any(alert => alert.trouble is :gridlock | :overloaded)
+  works.adjust(hopper, -8)
+  works.sweep(drum)
+  run_for(edit works, 120s)
+  expect not alerts(works).any(alert => alert.trouble is :gridlock | :overloaded)
 }
 
 test "a loop that has the right of way keeps selling, however hard it's fed" {
@@ -54,35 +54,35 @@ test "a loop that has the right of way keeps selling, however hard it's fed" {
   lay(edit floor, 2, 0, :west, [:belt])
   lay(edit floor, 1, 0, :south, [:belt])
   lay(edit floor, 2, 2, :north, [:hopper(60)])
-  var factory = Works.new(floor, 1)
-  run_for(edit factory, 300s)
-  expect factory.income() > 0 and not alerts(factory).any(alert => alert.trouble is :gridlock)
+  var works = Works.new(floor, 1)
+  run_for(edit works, 300s)
+  expect works.income() > 0 and not alerts(works).any(alert => alert.trouble is :gridlock)
 }
 
 test "left alone, the starter wastes small marbles and wears its rails, but doesn't jam" {
-  var factory = Works.new(starter.one_loop(), 1), seen = Set<Text>()
+  var works = Works.new(starter.one_loop(), 1), seen = Set<Text>()
   for _ in 0..30 {
-    run_for(edit factory, 30s)
-    for alert in alerts(factory) { seen.add(alert.trouble.headline()) }
+    run_for(edit works, 30s)
+    for alert in alerts(works) { seen.add(alert.trouble.headline()) }
   }
 
   expect seen.has("Waste") and seen.has("Worn 1.5 mm") and not seen.has("Gridlock")
 }
 
 test "a drum that works flat out is overloaded, even before its loop locks" {
-  var factory = Works.new(starter.one_loop(), 1)
-  factory.adjust(hopper, 3)
-  run_for(edit factory, 80s)
-  expect trouble_at(factory, drum) is some(:overloaded)
+  var works = Works.new(starter.one_loop(), 1)
+  works.adjust(hopper, 3)
+  run_for(edit works, 80s)
+  expect trouble_at(works, drum) is some(:overloaded)
 }
 
 test "a piece that clears a dead end isn't overloaded, and nor is the line that was stopped" {
-  var factory = line([:hopper(5), :belt, :belt, :belt])
-  run_for(edit factory, 60s)
-  factory.build(4, :junk_chute, :east)
+  var works = line([:hopper(5), :belt, :belt, :belt])
+  run_for(edit works, 60s)
+  works.build(4, :junk_chute, :east)
   for _ in 0..100 {
-    expect alerts(factory) == []
-    factory.tick()
+    expect alerts(works) == []
+    works.tick()
   }
 }
 
@@ -92,10 +92,10 @@ test "a bin isn't overloaded because the rails above it wait to send marbles str
   lay(edit floor, 0, 1, :east, [:hopper(60), :rail(rail.Rail { gap: 230 })])
   lay(edit floor, 2, 0, :south, [:hopper(60), :belt, :junk_chute])
   lay(edit floor, 1, 2, :east, [:bin(:gardener)])
-  var factory = Works.new(floor, 1)
+  var works = Works.new(floor, 1)
   for _ in 0..900 {
-    factory.tick()
-    expect trouble_at(factory, grid.at(1, 2)) != :overloaded
+    works.tick()
+    expect trouble_at(works, grid.at(1, 2)) != :overloaded
   }
 }
 
@@ -126,11 +126,11 @@ fn random_loop(edit rng: random.Rng) -> Floor {
 }
 
 // Does what the warnings say about the marbles that can't move at all.
-fn clear_stoppages(edit factory: Works) {
+fn clear_stoppages(edit works: Works) {
   for spot in 0..grid.spots {
-    match trouble_at(factory, spot) {
-      some(:gridlock) => factory.sweep(spot)
-      some(:no_catcher) => factory.build(spot + grid.columns, :junk_chute, :east)
+    match trouble_at(works, spot) {
+      some(:gridlock) => works.sweep(spot)
+      some(:no_catcher) => works.build(spot + grid.columns, :junk_chute, :east)
       else => {}
     }
   }
@@ -139,55 +139,55 @@ fn clear_stoppages(edit factory: Works) {
 test "only a square that marbles queue for, or a drum that's flat out, is overloaded" (seed: u32) {
   set_time_limit(120s)
   var rng = random.new(seed), last_awaited = Map<Int, Int>()
-  var factory = Works.new(random_loop(edit rng), seed)
+  var works = Works.new(random_loop(edit rng), seed)
   for now in 1..=400 {
     // Standing behind a dead end or in a locked loop isn't queuing.
-    stopped = stopped_squares(factory.floor)
+    stopped = stopped_squares(works.floor)
     for from in 0..grid.spots {
-      if not stopped.has(from) and awaited_square(factory.floor, from, now) is some(to) {
+      if not stopped.has(from) and awaited_square(works.floor, from, now) is some(to) {
         last_awaited[to] = now
       }
     }
 
-    factory.tick()
-    if now % 150 == 0 { clear_stoppages(edit factory) }
-    for alert in alerts(factory).filter(found => found.trouble is :overloaded) {
+    works.tick()
+    if now % 150 == 0 { clear_stoppages(edit works) }
+    for alert in alerts(works).filter(found => found.trouble is :overloaded) {
       is_flat_out =
-        factory.floor.tiles[alert.spot].piece is :drum(_) and factory.percent_load(alert.spot) >= 90
+        works.floor.tiles[alert.spot].piece is :drum(_) and works.percent_load(alert.spot) >= 90
       expect is_flat_out or (last_awaited.get(alert.spot) is some(then) and now - then < 50)
     }
   }
 }
 
 test "a loop that's so full that it only crawls is overloaded" {
-  var factory = Works.new(starter.one_loop(), 1)
-  factory.adjust(drum, -2)
-  run_for(edit factory, 60s)
-  expect trouble_at(factory, drum) == :gridlock
+  var works = Works.new(starter.one_loop(), 1)
+  works.adjust(drum, -2)
+  run_for(edit works, 60s)
+  expect trouble_at(works, drum) == :gridlock
 
   // The player stops the feed and adds a drum, which makes room for three marbles.
-  factory.adjust(hopper, -5)
-  factory.build(grid.at(4, 0), :drum, :west)
-  run_for(edit factory, 15s)
-  expect is_held_up(factory, drum) and trouble_at(factory, drum) == :overloaded
+  works.adjust(hopper, -5)
+  works.build(grid.at(4, 0), :drum, :west)
+  run_for(edit works, 15s)
+  expect is_held_up(works, drum) and trouble_at(works, drum) == :overloaded
 }
 
 test "whenever marbles are held up, a jam is reported" (seed: u32) {
   set_time_limit(120s)
   var rng = random.new(seed)
-  var factory = Works.new(random_loop(edit rng), seed)
+  var works = Works.new(random_loop(edit rng), seed)
   for now in 1..=600 {
-    factory.tick()
+    works.tick()
 
     // A drum in place of a belt gives a locked loop just enough room to crawl.
-    if now == 300 { factory.build(grid.at(rng.between(2, 4), 0), :drum, :west) }
+    if now == 300 { works.build(grid.at(rng.between(2, 4), 0), :drum, :west) }
 
     // The gauges remember the lock for ten seconds.
     is_settling = 300 <= now < 350
-    if not is_settling and factory.gauges.any(meter => meter.percent_held_up() >= 40) {
-      expect alerts(factory).any(alert => match alert.trouble {
+    if not is_settling and works.gauges.any(meter => meter.percent_held_up() >= 40) {
+      expect alerts(works).any(alert => match alert.trouble {
         :gridlock | :dead_end | :no_catcher | :overloaded => true
-        :worn(_) | :misfits(_) | :wasted(_, _) => is_queued_for(factory, alert.spot)
+        :worn(_) | :misfits(_) | :wasted(_, _) => is_queued_for(works, alert.spot)
       })
     }
   }
@@ -195,11 +195,11 @@ test "whenever marbles are held up, a jam is reported" (seed: u32) {
 
 test "emptying a bin of good marbles doesn't make them misfits" {
   bin = grid.at(6, 2)
-  var factory = Works.new(starter.one_loop(), 1)
-  while factory.floor.tiles[bin].load.size < 3 { factory.tick() }
-  expect factory.floor.tiles[bin].load.all(rider => 170 <= rider.marble.width < 210)
-  factory.sweep(bin)
-  expect trouble_at(factory, bin) is none
+  var works = Works.new(starter.one_loop(), 1)
+  while works.floor.tiles[bin].load.size < 3 { works.tick() }
+  expect works.floor.tiles[bin].load.all(rider => 170 <= rider.marble.width < 210)
+  works.sweep(bin)
+  expect trouble_at(works, bin) is none
 }
 
 test "a bin's warning counts just its misfits, however it's emptied" (
@@ -210,24 +210,24 @@ test "a bin's warning counts just its misfits, however it's emptied" (
   var floor = Floor.new()
   lay(edit floor, 0, 0, :east, [:hopper(0), :bin(customer)])
   for width in widths { expect floor.deliver(0, width, 0) and floor.pass(0, 0) == 1 }
-  var factory = Works.new(floor, 1)
-  if is_swept { factory.sweep(1) } else { run_for(edit factory, 10s) }
+  var works = Works.new(floor, 1)
+  if is_swept { works.sweep(1) } else { run_for(edit works, 10s) }
 
-  order = factory.account(customer).order()
+  order = works.account(customer).order()
   wrong = widths.count(width => width < order.low or width >= order.high)
-  expect trouble_at(factory, 1) == if wrong >= 3 { Trouble.misfits(wrong) } else { none }
+  expect trouble_at(works, 1) == if wrong >= 3 { Trouble.misfits(wrong) } else { none }
 }
 
 test "a marble is charted as coming again just when it has left that square before" (seed: u32) {
   set_time_limit(120s)
   var rng = random.new(seed), visits = Set<(Int, Int)>()
-  var factory = Works.new(random_loop(edit rng), seed)
+  var works = Works.new(random_loop(edit rng), seed)
   for now in 1..=700 {
-    factory.tick()
+    works.tick()
 
     // A loop that had stopped for over a minute starts again.
-    if now == 550 { clear_stoppages(edit factory) }
-    for spot, meter in factory.gauges {
+    if now == 550 { clear_stoppages(edit works) }
+    for spot, meter in works.gauges {
       if meter.readings.last() is some(reading) and reading.at == now {
         visit = (spot, Int(reading.number))
         if reading.fate is :passed | :again { expect (reading.fate is :again) == visits.has(visit) }
@@ -253,17 +253,17 @@ fn crowd(target: Piece, has_drum: Bool = false) -> Floor {
 }
 
 // The warning that a square has earned by its own wear or its own marbles, whatever queues for it.
-fn earned_by(factory: Works, spot: Spot) -> Trouble? {
-  readings = factory.gauges[spot].readings
-  match factory.floor.tiles[spot].piece {
+fn earned_by(works: Works, spot: Spot) -> Trouble? {
+  readings = works.gauges[spot].readings
+  match works.floor.tiles[spot].piece {
     :rail(section) if section.carried >= 150 => :worn(section.carried / 30)
     :bin(customer) => {
-      order = factory.account(customer).order()
+      order = works.account(customer).order()
       wrong = readings.count(reading => reading.width < order.low or reading.width >= order.high)
       if wrong >= 3 { :misfits(wrong) } else { none }
     }
     :junk_chute => {
-      for account in factory.accounts.filter(account => not account.is_filled()) {
+      for account in works.accounts.filter(account => not account.is_filled()) {
         order = account.order()
         wanted = readings.count(reading => order.low <= reading.width < order.high)
         if wanted >= 3 { return :wasted(account.customer, wanted) }
@@ -276,8 +276,8 @@ fn earned_by(factory: Works, spot: Spot) -> Trouble? {
 }
 
 // Whether a queue ends at this square, or goes all the way round through it.
-fn is_queued_for(factory: Works, spot: Spot) -> Bool {
-  is_bottleneck(factory, spot) or is_in_crawling_loop(factory, spot)
+fn is_queued_for(works: Works, spot: Spot) -> Bool {
+  is_bottleneck(works, spot) or is_in_crawling_loop(works, spot)
 }
 
 const turns = ["Gridlock", "Dead end", "Overloaded", "Worn", "Misfits", "Waste"]
@@ -296,19 +296,19 @@ test "a square is only called overloaded if it has earned no other warning, whos
     crowd(:junk_chute, has_drum),
   ]
   for floor in floors {
-    var factory = Works.new(floor, seed)
+    var works = Works.new(floor, seed)
     for _ in 0..8 {
-      run_for(edit factory, 9s)
-      for spot, tile in factory.floor.tiles {
-        shown = trouble_at(factory, spot)
+      run_for(edit works, 9s)
+      for spot, tile in works.floor.tiles {
+        shown = trouble_at(works, spot)
         if shown is some(:gridlock | :dead_end | :no_catcher) { continue }
-        is_too_slow = is_queued_for(factory, spot)
-          or (tile.piece is :drum(_) and factory.percent_load(spot) >= 90)
-        expect shown == (earned_by(factory, spot) else if is_too_slow { :overloaded } else { none })
+        is_too_slow =
+          is_queued_for(works, spot) or (tile.piece is :drum(_) and works.percent_load(spot) >= 90)
+        expect shown == (earned_by(works, spot) else if is_too_slow { :overloaded } else { none })
       }
 
       headlines =
-        alerts(factory).map(alert => alert.trouble.headline().replace("No catcher", "Dead end"))
+        alerts(works).map(alert => alert.trouble.headline().replace("No catcher", "Dead end"))
       expect headlines
         .filter_map(headline => turns.find_where(turn => headline.starts_with(turn)))
         .is_sorted()

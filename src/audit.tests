@@ -106,10 +106,10 @@ pub fn audit_undo(change: Deed, undo: Deed) -> Bool {
 }
 
 // What a customer whose order is filled pays for all their bins.
-fn surplus_pay(factory: Works, customer: Customer) -> Int {
-  order = factory.account(customer).order()
+fn surplus_pay(works: Works, customer: Customer) -> Int {
+  order = works.account(customer).order()
   var total = 0
-  for tile in factory.floor.tiles.filter(tile => tile.piece == :bin(customer)) {
+  for tile in works.floor.tiles.filter(tile => tile.piece == :bin(customer)) {
     fits = tile.load.count(rider => order.low <= rider.marble.width < order.high)
     total += max(fits * (order.price / 2) - 2 * (tile.load.size - fits), 0)
   }
@@ -131,8 +131,8 @@ fn ring_or_square(floor: Floor, start: Int) -> List<Int> {
 }
 
 // The player's cash, and what their pieces would fetch.
-fn worth(factory: Works) -> Int {
-  factory.cash + factory.floor.tiles.sum(tile => value(tile.piece))
+fn worth(works: Works) -> Int {
+  works.cash + works.floor.tiles.sum(tile => value(tile.piece))
 }
 
 fn value(what: Piece) -> Int {

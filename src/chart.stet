@@ -51,13 +51,13 @@ pub fn draw_bars(edit frame: Frame, left: Int, top: Int, rows: Int, dots: [Dot])
 }
 
 // Draws the scale of millimeters. Sizes that a customer wants have their color.
-pub fn draw_axis(edit frame: Frame, left: Int, row: Int, factory: Works) {
+pub fn draw_axis(edit frame: Frame, left: Int, row: Int, works: Works) {
   frame.put(left, row, "─".repeat(columns) + " mm", ink(paint.faint))
   for tenths in 100..marble.largest by 50 {
     frame.put(left + column_of(tenths), row, "{tenths / 10}", ink(paint.steel))
   }
 
-  for account in factory.accounts {
+  for account in works.accounts {
     order = account.order()
     style = ink(paint.night, paint.customer_color(account.customer))
     for tenths in order.low..order.high by tenths_per_column {

@@ -34,27 +34,27 @@ pub fn draw(edit frame: Frame, game: App) {
 }
 
 fn draw_machine(edit frame: Frame, top: Int, game: App, spot: Spot) {
-  factory = game.works
-  name = inspector_view.name(factory.floor.tiles[spot].piece)
-  trouble = advice.trouble_at(factory, spot)
+  works = game.works
+  name = inspector_view.name(works.floor.tiles[spot].piece)
+  trouble = advice.trouble_at(works, spot)
   style = ink(if trouble is none { paint.chalk } else { paint.alarm })
   frame.put(0, top + 1, name, if spot == game.selected() { paint.highlight } else { style })
   frame.put(chart_left, top + 1, "_".repeat(chart.columns), ink(paint.panel))
-  _ = chart.draw_bars(edit frame, chart_left, top, rows_each, chart.dots_of(factory.gauges[spot]))
+  _ = chart.draw_bars(edit frame, chart_left, top, rows_each, chart.dots_of(works.gauges[spot]))
 
-  frame.put(notes_left, top + 1, figure(factory, spot), style)
+  frame.put(notes_left, top + 1, figure(works, spot), style)
   if trouble is some(found) {
     frame.put(notes_left, top, found.headline(), bold(paint.alarm))
   }
 }
 
 // The number that matters most for each kind of piece.
-fn figure(factory: Works, spot: Spot) -> Text {
-  meter = factory.gauges[spot]
-  match factory.floor.tiles[spot].piece {
+fn figure(works: Works, spot: Spot) -> Text {
+  meter = works.gauges[spot]
+  match works.floor.tiles[spot].piece {
     :bin(_) => "${meter.income()} a minute"
     :rail(section) => "opens {millimeters(section.opening())} mm"
-    :drum(_) => "load {factory.percent_load(spot)}%"
+    :drum(_) => "load {works.percent_load(spot)}%"
     :bare | :hopper(_) | :belt | :junk_chute => "{meter.readings.size} a minute"
   }
 }

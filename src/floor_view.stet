@@ -1,4 +1,4 @@
-// Draws the factory floor from above.
+// Draws the works floor from above.
 import extra/tui { Color, Frame }
 import ./advice
 import ./app { App }
@@ -114,14 +114,14 @@ fn sprite(game: App, spot: Spot) -> Sprite {
 }
 
 // A belt reaches out to whatever it feeds, and to whatever feeds it. It's red if it's held up.
-fn belt(factory: Works, spot: Spot) -> Sprite {
-  floor = factory.floor
+fn belt(works: Works, spot: Spot) -> Sprite {
+  floor = works.floor
   facing = floor.tiles[spot].facing
   sides = Direction.all.filter(side => side == facing or is_fed_from(floor, spot, side))
   west = if sides.has(:west) { "─" } else { " " }
   east = if sides.has(:east) { "──" } else { "" }
   south = if sides.has(:south) { " │" } else { "" }
-  color = if advice.is_held_up(factory, spot) { paint.alarm } else { paint.steel }
+  color = if advice.is_held_up(works, spot) { paint.alarm } else { paint.steel }
   Sprite { top: "{west}{arrow(facing)}{east}", bottom: south, color }
 }
 

@@ -9,7 +9,7 @@ import ./grid { Spot }
 import ./marble { millimeters }
 import ./paint { bold, ink }
 import ./piece { Piece }
-import ./works { Works }
+import ./works { Works, cart_ticks }
 
 const margin = 4
 
@@ -44,9 +44,9 @@ pub fn draw_chart(edit frame: Frame, game: App) {
   chart.draw_axis(edit frame, margin, rows + 1, game.works)
 }
 
-fn every_marble(factory: Works) -> List<Dot> {
-  widths = factory.floor.tiles.flat_map(tile => tile.load.map(rider => rider.marble.width))
-  widths.map(width => Dot { width, color: paint.size_color(factory, width) })
+fn every_marble(works: Works) -> List<Dot> {
+  widths = works.floor.tiles.flat_map(tile => tile.load.map(rider => rider.marble.width))
+  widths.map(width => Dot { width, color: paint.size_color(works, width) })
 }
 
 pub fn draw_details(edit frame: Frame, game: App) {
@@ -80,9 +80,9 @@ pub fn name(what: Piece) -> Text {
   }
 }
 
-fn details(factory: Works, spot: Spot) -> List<Text> {
-  tile = factory.floor.tiles[spot]
-  meter = factory.gauges[spot]
+fn details(works: Works, spot: Spot) -> List<Text> {
+  tile = works.floor.tiles[spot]
+  meter = works.gauges[spot]
   match tile.piece {
     :bare => ["[w a s d] lay a belt", "up, left, down, right"]
     :hopper(_) => ["Lumps of 22–30 mm", held_up(meter.percent_held_up()), "[+ -] feed"]
@@ -103,7 +103,7 @@ fn details(factory: Works, spot: Spot) -> List<Text> {
     ]
     :bin(_) => [
       "Earns ${meter.income()} a minute",
-      "Holds {tile.load.size}/{tile.piece.kind().room}, cart {seconds_to_cart(factory)}s",
+      "Holds {tile.load.size}/{tile.piece.kind().room}, cart {seconds_to_cart(works)}s",
       "[+ -] customer",
     ]
     :junk_chute => ["Scraps all it gets"]
@@ -112,12 +112,12 @@ fn details(factory: Works, spot: Spot) -> List<Text> {
 
 fn held_up(percent: Int) -> Text { "Held up {percent}% of time" }
 
-fn seconds_to_cart(factory: Works) -> Int {
-  (works.cart_ticks - factory.now % works.cart_ticks).ceil_div(piece.ticks_per_second)
+fn seconds_to_cart(works: Works) -> Int {
+  (cart_ticks - works.now % cart_ticks).ceil_div(piece.ticks_per_second)
 }
 
-pub fn draw_load(edit frame: Frame, left: Int, row: Int, factory: Works, spot: Spot) {
-  percent = factory.percent_load(spot)
+pub fn draw_load(edit frame: Frame, left: Int, row: Int, works: Works, spot: Spot) {
+  percent = works.percent_load(spot)
   color = if percent >= advice.flat_out_percent {
     paint.alarm
   } else if percent >= 70 {

@@ -42,27 +42,25 @@ fn header(game: App, has_save_failed: Bool, is_tight: Bool) -> (List<Run>, List<
 }
 
 // How far a game has got, for the list of saved games.
-pub fn summary(factory: Works) -> Text {
-  "{orders_filled(factory)}  {cash(factory)}  {clock(factory.now)}"
-}
+pub fn summary(works: Works) -> Text { "{orders_filled(works)}  {cash(works)}  {clock(works.now)}" }
 
 fn width_of(runs: [Run]) -> Int { runs.sum(run => run.text.char_count()) }
-fn cash(factory: Works) -> Text { "${factory.cash.with_commas()}" }
+fn cash(works: Works) -> Text { "${works.cash.with_commas()}" }
 
-fn orders_filled(factory: Works) -> Text { "{factory.orders_filled()}/{orders.order_count} orders" }
+fn orders_filled(works: Works) -> Text { "{works.orders_filled()}/{orders.order_count} orders" }
 
 pub fn clock(ticks: Size) -> Text {
   seconds = ticks / piece.ticks_per_second
   "{seconds / 60}:{(seconds % 60).zero_pad(2)}"
 }
 
-pub fn draw(edit frame: Frame, factory: Works) {
+pub fn draw(edit frame: Frame, works: Works) {
   paint.fill(edit frame)
-  for index, account in factory.accounts { draw_order(edit frame, 3 * index, account) }
+  for index, account in works.accounts { draw_order(edit frame, 3 * index, account) }
 
-  tally = factory.floor.tally()
+  tally = works.floor.tally()
   counts = [
-    ("Lumps delivered", factory.floor.delivered),
+    ("Lumps delivered", works.floor.delivered),
     (" on belts", tally.on_belts),
     (" in machines", tally.in_machines),
     (" in bins", tally.in_bins),

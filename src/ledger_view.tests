@@ -32,12 +32,12 @@ test "the screen shows the cash, each order's terms and progress, and each bin's
   var player = Player.new()
   player.press("vb+")  // A $25 bin in place of a $5 junk chute leaves $130.
   player.skip(50s)
-  factory = player.game.works
+  works = player.game.works
   screen = player.screen()
-  expect screen.contains("THE MARBLE WORKS   ${factory.cash}  +${factory.cash - 130}/min")
+  expect screen.contains("THE MARBLE WORKS   ${works.cash}  +${works.cash - 130}/min")
   expect screen.contains("17–21 mm       $4 ea") and screen.contains("13–17 mm       $6 ea")
 
-  (a, b) = (factory.account(:gardener).shipped, factory.account(:toymaker).shipped)
+  (a, b) = (works.account(:gardener).shipped, works.account(:toymaker).shipped)
   expect 0 < b < a < 20
   expect screen.contains("{a}/20".pad_end(7) + "+$60")
     and screen.contains("{b}/20".pad_end(7) + "+$80")

@@ -176,12 +176,12 @@ type Forgery =
   | undo_to_narrowing_rails
 
 fn Forged.tamper(edit self, forgery: Forgery) {
-  edit factory = @works
-  edit tiles = factory.floor.tiles
+  edit works = @works
+  edit tiles = works.floor.tiles
   (belt, drum, first_rails) = (grid.at(1, 1), grid.at(3, 1), grid.at(5, 1))
-  (stone, now) = (tiles[drum].load[0].marble, factory.now)
+  (stone, now) = (tiles[drum].load[0].marble, works.now)
   match forgery {
-    :extra_lump => factory.floor.delivered += 1
+    :extra_lump => works.floor.delivered += 1
     :two_on_a_belt => {
       expect tiles[drum].load.size == 2 and tiles[belt].load.is_empty()
       tiles[belt].load = replace(edit tiles[drum].load, [])
@@ -195,26 +195,26 @@ fn Forged.tamper(edit self, forgery: Forgery) {
     :odd_feed => tiles[grid.at(0, 1)].piece = :hopper(26)
     :odd_gap => tiles[first_rails].piece = :rail(Rail { gap: 171 })
     :narrowing_rails => tiles[first_rails].piece = :rail(Rail { gap: 215 })
-    :swapped_customers => factory.accounts.swap(0, 1)
-    :order_without_sales => factory.accounts[2].shipped = 1
+    :swapped_customers => works.accounts.swap(0, 1)
+    :order_without_sales => works.accounts[2].shipped = 1
     :overfilled_order => {
-      (factory.accounts[0].shipped, factory.accounts[1].shipped) = (21, 0)
-      factory.cash = 0  // The order no longer counts as filled, so its bonus has to go.
+      (works.accounts[0].shipped, works.accounts[1].shipped) = (21, 0)
+      works.cash = 0  // The order no longer counts as filled, so its bonus has to go.
     }
-    :fifth_order => factory.accounts[0].stage = 4
-    :money_from_nowhere => factory.cash += 100
+    :fifth_order => works.accounts[0].stage = 4
+    :money_from_nowhere => works.cash += 100
     :free_hoppers => tiles[grid.at(0, 6)].piece = :hopper(20)
     :lumps_from_nowhere => {
-      factory.floor.delivered += 1_000_000
-      factory.floor.scrapped += 1_000_000
+      works.floor.delivered += 1_000_000
+      works.floor.scrapped += 1_000_000
     }
-    :endless_clock => (factory.now, factory.gauges) = (Size.largest(), List.filled(98, Gauge.new()))
-    :chart_from_the_future => factory.gauges[belt].note(stone, :passed, now + 1)
-    :stale_chart => factory.gauges[belt].note(stone, :passed, now - 300)
-    :unknown_visitor => factory.gauges[belt].note(Marble.new(31, 250), :passed, now)
-    :endless_hold_up => for _ in 0..51 { factory.gauges[belt].note_hold_up(none, now) }
-    :unearned_income => factory.gauges[belt].note_pay(Size.largest(), now)
-    :missing_gauge => _ = factory.gauges.pop()
+    :endless_clock => (works.now, works.gauges) = (Size.largest(), List.filled(98, Gauge.new()))
+    :chart_from_the_future => works.gauges[belt].note(stone, :passed, now + 1)
+    :stale_chart => works.gauges[belt].note(stone, :passed, now - 300)
+    :unknown_visitor => works.gauges[belt].note(Marble.new(31, 250), :passed, now)
+    :endless_hold_up => for _ in 0..51 { works.gauges[belt].note_hold_up(none, now) }
+    :unearned_income => works.gauges[belt].note_pay(Size.largest(), now)
+    :missing_gauge => _ = works.gauges.pop()
     :cursor_off_the_floor => @cursor = 98
     :odd_speed => @speed = 3
     :overdue_tick => @frames_since_tick = 4

@@ -13,33 +13,33 @@ import ./works { Layout, Works, resale }
 const unreachable_tick = 1 << 40
 
 pub fn is_sound(progress: Progress) -> Bool {
-  factory = progress.works
+  works = progress.works
   progress.speed is 1 | 2 | 4 | 8
     and progress.frames_since_tick < app.frames_per_tick
-    and factory.now < unreachable_tick
-    and factory.floor.delivered <= grid.spots * factory.now
-    and factory.accounts.map(account => account.customer) == Customer.all
-    and factory.accounts.sum(account => account.shipped_in_all()) <= factory.floor.sold
-    and worth(factory) <= worth(Works.new(starter.one_loop(), 0)) + most_paid(factory)
-    and has_sound_squares(factory)
+    and works.now < unreachable_tick
+    and works.floor.delivered <= grid.spots * works.now
+    and works.accounts.map(account => account.customer) == Customer.all
+    and works.accounts.sum(account => account.shipped_in_all()) <= works.floor.sold
+    and worth(works) <= worth(Works.new(starter.one_loop(), 0)) + most_paid(works)
+    and has_sound_squares(works)
     and progress.history.all(change => is_sound_layout(change.before))
 }
 
-fn worth(factory: Works) -> Int {
-  factory.cash + factory.floor.tiles.sum(tile => resale(tile.piece))
+fn worth(works: Works) -> Int {
+  works.cash + works.floor.tiles.sum(tile => resale(tile.piece))
 }
 
 // The most that the marbles sold so far can have brought in. No order pays less than the last.
-fn most_paid(factory: Works) -> Int {
-  top_price = factory.accounts.map(account => account.order().price).max() else 0
-  factory.floor.sold * top_price + factory.accounts.sum(account => account.bonuses_paid())
+fn most_paid(works: Works) -> Int {
+  top_price = works.accounts.map(account => account.order().price).max() else 0
+  works.floor.sold * top_price + works.accounts.sum(account => account.bonuses_paid())
 }
 
-fn has_sound_squares(factory: Works) -> Bool {
-  for spot, tile in factory.floor.tiles {
-    is_sound_here = has_sound_setting(factory, spot)
-      and tile.load.all(rider => is_sound_rider(rider, factory.now))
-      and factory.gauges[spot].is_possible(factory.now, factory.floor.delivered, most_paid(factory))
+fn has_sound_squares(works: Works) -> Bool {
+  for spot, tile in works.floor.tiles {
+    is_sound_here = has_sound_setting(works, spot)
+      and tile.load.all(rider => is_sound_rider(rider, works.now))
+      and works.gauges[spot].is_possible(works.now, works.floor.delivered, most_paid(works))
     if not is_sound_here { return false }
   }
 
@@ -53,12 +53,12 @@ fn is_sound_layout(layout: Layout) -> Bool {
   has_sound_squares(Works.new(floor, 0))
 }
 
-fn has_sound_setting(factory: Works, spot: Spot) -> Bool {
-  tile = factory.floor.tiles[spot]
+fn has_sound_setting(works: Works, spot: Spot) -> Bool {
+  tile = works.floor.tiles[spot]
   match tile.piece {
     :hopper(feed) => feed % piece.feed_notch == 0
     :rail(section) => section.gap % rail.notch == 0
-      and (factory.rail_behind(spot, tile.facing) is not some(before) or before.gap <= section.gap)
+      and (works.rail_behind(spot, tile.facing) is not some(before) or before.gap <= section.gap)
     :bare | :belt | :drum(_) | :bin(_) | :junk_chute => true
   }
 }
