@@ -1,5 +1,6 @@
-// What a tick has to do, for the claims in works.stet. This is written from NOTES.md, with its own
-// numbers, and mustn't call the code that chooses or makes moves: one slip would then change both.
+// What a tick has to do, for the claims in works.stet and its parts. This is written from NOTES.md
+// and README.md, with its own numbers, and mustn't call the code that chooses or makes moves: one
+// slip would then change both.
 import ./floor { Floor, Rider, Tile }
 import ./grid { Direction, Spot }
 import ./piece { Piece }
@@ -149,10 +150,14 @@ pub spec fn feeder(floor: Floor, now: Size, to: Spot) -> Spot? {
   none
 }
 
-// A cart empties every bin each ten seconds, and a junk chute swallows a marble that has crossed
-// it.
+// The cart comes every ten seconds. Claims ask this, and not the code's `cart_ticks`, so that a
+// slip in that number can't change them too.
+pub spec fn is_cart_due(now: Size) -> Bool { now % 50 == 0 }
+
+// The cart empties every bin, and a junk chute swallows a marble that has crossed it.
 pub spec fn is_emptied(tile: Tile, now: Size) -> Bool {
-  (tile.piece is :bin(_) and now % 50 == 0) or (tile.piece is :junk_chute and is_ready(tile, now))
+  (tile.piece is :bin(_) and is_cart_due(now))
+    or (tile.piece is :junk_chute and is_ready(tile, now))
 }
 
 // Whether `tile` is what's left of `was` once the hoppers, the cart and the junk chutes have had

@@ -10,15 +10,15 @@ fn Works.serve_all(edit self) {
   }
 
   claim @cash >= old @cash
-  claim if @now % 50 != 0 { @cash == old @cash and @floor.sold == before.sold }
+  claim if not rules.is_cart_due(@now) { @cash == old @cash and @floor.sold == before.sold }
 
   // The cart buys just the marbles that fit the order of the bin that they're in.
-  claim if @now % 50 == 0 {
+  claim if rules.is_cart_due(@now) {
     @floor.sold - before.sold == before.tiles.sum(tile => (old self).saleable(tile))
   }
 
   for spot in 0..grid.spots {
-    invariant if @now % 50 == 0 {
+    invariant if rules.is_cart_due(@now) {
       @floor.sold - before.sold == before.tiles[..spot].sum(tile => (old self).saleable(tile))
     }
 
@@ -36,9 +36,9 @@ fn Works.serve_all(edit self) {
 fn Works.serve(edit self, spot: Spot) {
   claim rules.is_served((old @floor).tiles[spot], @now, old @floor.delivered, @floor.tiles[spot])
   claim @floor.sold - old @floor.sold
-    == if @now % 50 == 0 { (old self).saleable((old @floor).tiles[spot]) } else { 0 }
+    == if rules.is_cart_due(@now) { (old self).saleable((old @floor).tiles[spot]) } else { 0 }
   claim only_changed(old @floor, @floor, spot)
-  claim @cash >= old @cash and (@now % 50 == 0 or @cash == old @cash)
+  claim @cash >= old @cash and (rules.is_cart_due(@now) or @cash == old @cash)
 
   match @floor.tiles[spot].piece {
     :hopper(feed) => if is_lump_due(feed, @now) { @deliver(spot) }

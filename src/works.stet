@@ -73,7 +73,7 @@ pub fn Works.tick(edit self) {
 
   // Money only comes with the cart, and running the works costs none.
   claim @cash >= old @cash
-  claim if @now % 50 != 0 { @cash == old @cash and @floor.sold == before.sold }
+  claim if not rules.is_cart_due(@now) { @cash == old @cash and @floor.sold == before.sold }
 
   // A full square holds up whatever feeds it, and so does a dead end. No marble there is lost.
   claim every spot, tile in before.tiles {
@@ -92,7 +92,7 @@ pub fn Works.tick(edit self) {
       @floor.tiles[spot].load == [rider]
         or (grid.beside(spot, way) is some(to)
           and (@floor.tiles[to].load.any(arrived => arrived.marble.number == rider.marble.number)
-            or (before.tiles[to].piece is :bin(_) and @now % cart_ticks == 0)))
+            or (before.tiles[to].piece is :bin(_) and rules.is_cart_due(@now))))
     }
   }
 
