@@ -49,12 +49,22 @@ fn Works.refit(edit self, spot: Spot, what: Piece, facing: Direction) {
     }
   }
 
-  cost = resale(what) - resale(@floor.tiles[spot].piece)
-  if cost > @cash { fail Refusal.too_dear(cost) }
-  @cash -= cost
-  if what.kind() != @floor.tiles[spot].piece.kind() { @gauges[spot] = Gauge.new() }
-  @floor.place(spot, what, facing)
+  charge(edit @cash, resale(what) - resale(@floor.tiles[spot].piece))
+  install(edit @floor, edit @gauges[spot], spot, what, facing)
   @widen_run_from(spot)
+}
+
+// A cost that's negative is a refund. This and `install` aren't methods of Works, since either
+// alone could make the player richer, which no method may do without a sale.
+fn charge(edit cash: Size, cost: Int) {
+  if cost > cash { fail Refusal.too_dear(cost) }
+  cash -= cost
+}
+
+// Puts a piece on a square. If it's of another kind, that square's chart starts again.
+fn install(edit floor: Floor, edit meter: Gauge, spot: Spot, what: Piece, facing: Direction) {
+  if what.kind() != floor.tiles[spot].piece.kind() { meter = Gauge.new() }
+  floor.place(spot, what, facing)
 }
 
 // The section that comes just before this square in a straight run of rails.

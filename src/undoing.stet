@@ -86,8 +86,7 @@ pub fn Works.undo(edit self, change: Change) {
     cost = max(cost, -section.mending_cost())
   }
 
-  if cost > @cash { fail Refusal.too_dear(cost) }
-  @cash -= cost
+  charge(edit @cash, cost)
   for spot, what in pieces {
     invariant every done in 0..spot {
       tile = @floor.tiles[done]
@@ -101,7 +100,6 @@ pub fn Works.undo(edit self, change: Change) {
       == pieces[..spot].sum(placed => resale(placed))
         + before.floor.tiles[spot..].sum(tile => resale(tile.piece))
 
-    if what.kind() != @floor.tiles[spot].piece.kind() { @gauges[spot] = Gauge.new() }
-    @floor.place(spot, what, change.before[spot].facing)
+    install(edit @floor, edit @gauges[spot], spot, what, change.before[spot].facing)
   }
 }
