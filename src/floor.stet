@@ -244,7 +244,7 @@ pub fn Floor.pass(edit self, from: Spot, now: Size) -> Spot? {
 
   rider = @tiles[from].load.remove(0)
   @tiles[to].load.push(Rider { marble: rider.marble, since: now, last_step: way })
-  if edit @tiles[from].piece is :rail(section) { section.carry_one() }
+  if edit @tiles[from].piece is :rail(section) { section = section.worn_by(1) }
   to
 }
 

@@ -44,8 +44,6 @@ pub fn Rail.drop_side(self, facing: Direction) -> Direction {
   }
 }
 
-pub fn Rail.carry_one(edit self) { @carried = min(@carried + 1, worn_out) }
-
 // The same section, once it has carried this many more marbles.
 pub fn Rail.worn_by(self, marbles: Carried) -> Rail {
   Rail { ..self, carried: min(@carried + marbles, worn_out) }
