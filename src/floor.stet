@@ -1,5 +1,7 @@
 // Where every piece and every marble is. Only this module can move a marble, so the rules that are
 // claimed here hold whatever the rest of the program does.
+part proofs/floor_bytes
+
 import bytes { Bytes }
 import ./grid { Direction, Spot }
 import ./marble { Marble, Width }
@@ -88,11 +90,6 @@ pub Floor is StandIn {
     if not has_distinct_marbles(tiles, delivered) { return none }
     Floor { tiles, delivered, sold, scrapped }
   }
-}
-
-// No floor that the game can make is refused.
-pub proof fn floor_reads_back(floor: Floor) {
-  claim bytes.try_decode<Floor>(bytes.encode(floor)) == floor
 }
 
 // Whether each marble is one that was delivered, and is in just one place.

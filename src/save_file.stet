@@ -1,4 +1,6 @@
 // The bytes of a save: a signature, the format's number, the game, and a CRC-32 of all of those.
+part proofs/checksum
+
 import bytes
 import crc
 import ./app { Progress }
@@ -48,21 +50,6 @@ pub fn is_whole(saved: [u8]) -> Bool { unwrap(saved) is not none }
 pub fn is_same_game(saved: [u8], encoded: [u8]) -> Bool {
   saved == encoded
     or (saved.get(signature.size) == first_format and encode(decode(saved)) == encoded)
-}
-
-// Changing any one byte of a save is noticed.
-pub fn shows_damage(number: u8, contents: [u8], at: Size, byte: u8) -> Bool {
-  claim result
-
-  var saved = wrap(number, contents)
-  if at >= saved.size or saved[at] == byte { return true }
-  spec body = saved[..saved.size - checksum_size]
-  if at < saved.size - checksum_size {
-    proof crc.crc32_shows_change(0, body, at, byte)
-  }
-
-  saved[at] = byte
-  unwrap(saved) is none
 }
 
 fn wrap(number: u8, contents: [u8]) -> List<u8> {
