@@ -21,11 +21,14 @@ pub type History = List<Change> where it.size <= longest_history
 // The works stands still while one of these is open.
 pub type Dialog = help | quitting | won
 
+pub type Buildable = Kind where it is not :bare
+
 pub type Command =
   | move(Direction)
   // Points the piece under the cursor that way, or lays a belt on bare floor, and then moves on.
   | lay(Direction)
-  | build(Kind)
+  | build(Buildable)
+  | remove
   | turn_up
   | turn_down
   | flip
@@ -185,15 +188,16 @@ fn App.carry_out(edit self, command: Command) {
   is_bare = @tile().piece is :bare
   match command {
     :move(direction) if @shows_charts => @move_in_charts(direction)
-    :lay(_) | :build(_) if @shows_charts => @notice = "Press Tab to go back to the floor and build."
+    :lay(_) | :build(_) | :remove if @shows_charts =>
+      @notice = "Press Tab to go back to the floor and build."
     :move(direction) => @move(direction)
     :lay(direction) => {
       @works.build(@cursor, if is_bare { :belt } else { @tile().piece.kind() }, direction)
       @next_facing = direction
       @move(direction)
     }
-    :build(:bare) if is_bare => {}  // Turning bare floor would count as a change.
     :build(kind) => @works.build(@cursor, kind, if is_bare { @next_facing } else { @tile().facing })
+    :remove => @works.build(@cursor, :bare, @tile().facing)
     :turn_up => @works.adjust(@selected(), 1)
     :turn_down => @works.adjust(@selected(), -1)
     :flip => @works.flip(@selected())

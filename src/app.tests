@@ -5,7 +5,7 @@ import ./soundness { is_sound }
 test "the player is told when a change scraps marbles" {
   var game = App.new(1)
   while game.works.floor.tiles[grid.at(3, 1)].load.size < 2 { game.next_frame() }
-  for command in [Command.move(:west), :move(:west), :build(:bare)] { game.obey(command) }
+  for command in [Command.move(:west), :move(:west), :remove] { game.obey(command) }
   expect game.notice == "Scrapped 2 marbles." and game.works.floor.scrapped == 2
 }
 
@@ -106,7 +106,7 @@ test "rails widen along their run, however they're laid, turned and set" (steps:
       :step_back => :move(:west)
       :wider => :turn_up
       :narrower => :turn_down
-      :remove => :build(:bare)
+      :remove => :remove
       :undo => :undo
     })
 
@@ -133,7 +133,7 @@ test "only a command that changes a piece is remembered, with the square where i
     :flip,  // This is refused.
     :move(:south),
     :lay(:south),
-    :build(:bare),
+    :remove,
   ] {
     game.obey(command)
   }
@@ -143,7 +143,7 @@ test "only a command that changes a piece is remembered, with the square where i
 
 test "an undo touches no other square, even after bare floor has been removed" {
   var game = App.new(1)
-  play_audited(edit game, [:lay(:south), :move(:south), :build(:bare), :undo, :undo])
+  play_audited(edit game, [:lay(:south), :move(:south), :remove, :undo, :undo])
 }
 
 // These come up often, and mostly leave the loop running.
@@ -175,7 +175,7 @@ test "an undo that's too dear changes nothing, and can be tried again once there
   expect game.works.floor == floor and game.cursor == grid.at(3, 0)
 
   // The spare hopper pays for a new drum, which earns some money before those changes are undone.
-  for command in [Command.move(:east), :move(:south), :move(:south), :build(:bare), :move(:north)] {
+  for command in [Command.move(:east), :move(:south), :move(:south), :remove, :move(:north)] {
     game.obey(command)
   }
 
@@ -253,7 +253,9 @@ test "only looking at the charts never changes what the next key does" (
   var looked = copy stayed
   looked.obey(:toggle_charts)
   for look in looks {
-    if look is :move(:east | :west) | :lay(_) | :build(_) | :open(_) | :pause { looked.obey(look) }
+    if look is :move(:east | :west) | :lay(_) | :build(_) | :remove | :open(_) | :pause {
+      looked.obey(look)
+    }
   }
 
   if is_reopened {

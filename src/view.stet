@@ -32,7 +32,7 @@ const bindings: List<(Key, Command)> = [
   (:char('b'), :build(:bin)),
   (:char('j'), :build(:junk_chute)),
   (:char('h'), :build(:hopper)),
-  (:char('x'), :build(:bare)),
+  (:char('x'), :remove),
   (:char('+'), :turn_up),
   (:char('='), :turn_up),
   (:char('-'), :turn_down),
