@@ -7,7 +7,7 @@ import ./floor { Tile, none_grew }
 import ./grid { Direction, Spot }
 import ./piece { Customer, Kind }
 import ./starter
-import ./works { Change, Refusal, Works }
+import ./works { Alteration, Change, Refusal, Works }
 
 // At normal speed a tick takes this many frames.
 pub const frames_per_tick = 4
@@ -128,6 +128,25 @@ pub fn App.selected(self) -> Spot {
   if machines.has(@cursor) { @cursor } else { machines.first() else @cursor }
 }
 
+// The squares that the charts list, kind by kind.
+pub fn App.machines(self) -> List<Spot> {
+  var spots = List<Spot>()
+  for kind in [Kind.hopper, :drum, :rail, :bin, :junk_chute] {
+    for spot in 0..grid.spots {
+      if @works.floor.tiles[spot].piece.kind() == kind { spots.push(spot) }
+    }
+  }
+
+  spots
+}
+
+// The trouble on the selected square, or else the most urgent.
+pub fn App.alert(self) -> Alert? {
+  (alerts, selected) = (advice.alerts(@works), @selected())
+  alerts.first_where(alert => alert.spot == selected) else alerts.first()
+}
+
+// Carries out a command, and leaves the reply to it in `notice`.
 pub fn App.obey(edit self, command: Command) {
   // Taking a next order pays exactly what that customer's bins were worth under the old one.
   spec before = old @works
@@ -166,55 +185,71 @@ pub fn App.obey(edit self, command: Command) {
   @clear_notice()
   @welcome.clear()
   scrapped = @works.floor.scrapped
-  change = Change { spot: @selected(), before: @works.layout(), is_mending: command is :mend }
-  @carry_out(command) catch refusal { @notice = explain(refusal) }
-  is_change = command is not :undo and @works.layout() != change.before
-  lost = @works.floor.scrapped - scrapped
+  @carry_out(command, @selected()) catch refusal { @notice = explain(refusal) }
+  @tell_of_scrap(@works.floor.scrapped - scrapped)
+}
 
-  // The cursor goes to a machine that was changed or emptied from the charts.
-  if @shows_charts and (is_change or (command is :sweep and lost > 0)) { @cursor = change.spot }
-  if is_change { @remember(change) }
+fn App.tell_of_scrap(edit self, lost: Int) {
   if lost > 0 {
     @notice = "{@notice} Scrapped {lost.with_noun("marble", "marbles")}.".trim()
   }
 }
 
-fn App.remember(edit self, take change: Change) {
-  if @history.size == longest_history { _ = @history.remove(0) }
-  @history.push(change)
-}
-
-fn App.carry_out(edit self, command: Command) {
-  is_bare = @tile().piece is :bare
+// `spot` is the square that's selected.
+fn App.carry_out(edit self, command: Command, spot: Spot) {
   match command {
-    :move(direction) if @shows_charts => @move_in_charts(direction)
+    :move(direction) if @shows_charts => @move_in_charts(spot, direction)
     :lay(_) | :build(_) | :remove if @shows_charts =>
       @notice = "Press Tab to go back to the floor and build."
-    :move(direction) => @move(direction)
-    :lay(direction) => {
-      @works.build(@cursor, if is_bare { :belt } else { @tile().piece.kind() }, direction)
-      @next_facing = direction
-      @move(direction)
-    }
-    :build(kind) => @works.build(@cursor, kind, if is_bare { @next_facing } else { @tile().facing })
-    :remove => @works.build(@cursor, :bare, @tile().facing)
-    :turn_up => @works.adjust(@selected(), 1)
-    :turn_down => @works.adjust(@selected(), -1)
-    :flip => @works.flip(@selected())
-    :mend => @works.mend(@selected())
+    :move(direction) => @move(spot, direction)
+    :lay(direction) => @lay(spot, direction)
+    :build(kind) => @build(spot, kind)
+    :remove => @alter(spot, :remove)
+    :turn_up => @alter(spot, :adjust(1))
+    :turn_down => @alter(spot, :adjust(-1))
+    :flip => @alter(spot, :flip)
+    :mend => @alter(spot, :mend)
     :undo => @undo()
-    :sweep => @works.sweep(@selected())
-    :next_order(customer) => @notice = if @works.take_next_order(customer) {
-      "New order from {customer.title}. Check your rails."
-    } else {
-      "{customer.title} has no new order for you."
-    }
-    :go_to_trouble => @go_to_trouble()
+    :sweep => @sweep(spot)
+    :next_order(customer) => @take_next_order(customer)
+    :go_to_trouble => @go_to_trouble(spot)
     :toggle_charts => @shows_charts = not @shows_charts
     :open(dialog) => @open_dialogs.push_unique(dialog)
     :pause => @is_paused = not @is_paused
     :next_speed => @speed = if @speed == top_speed { 1 } else { @speed * 2 }
   }
+}
+
+// The cursor stops at the walls.
+fn App.move(edit self, from: Spot, direction: Direction) {
+  @cursor = grid.beside(from, direction) else return
+}
+
+fn App.move_in_charts(edit self, from: Spot, direction: Direction) {
+  if direction is :east | :west { return }
+  machines = @machines()
+  here = machines.find(from) else return
+  @cursor = machines.get(here + direction.down) else return
+}
+
+fn App.lay(edit self, spot: Spot, direction: Direction) {
+  present = @works.floor.tiles[spot].piece.kind()
+  @alter(spot, :build(if present is :bare { :belt } else { present }, direction))
+  @next_facing = direction
+  @move(spot, direction)
+}
+
+fn App.build(edit self, spot: Spot, kind: Buildable) {
+  tile = @works.floor.tiles[spot]
+  @alter(spot, :build(kind, if tile.piece is :bare { @next_facing } else { tile.facing }))
+}
+
+// A change is remembered for `undo`. If it's made from the charts, the cursor goes to its machine.
+fn App.alter(edit self, spot: Spot, alteration: Alteration) {
+  change = @works.alter(spot, alteration) else return
+  @cursor = spot
+  if @history.size == longest_history { _ = @history.remove(0) }
+  @history.push(change)
 }
 
 // If it's too dear, the change stays in the history, and can be undone later.
@@ -231,45 +266,35 @@ fn App.undo(edit self) {
   _ = @history.pop()
 }
 
-// The cursor stops at the walls.
-fn App.move(edit self, direction: Direction) {
-  @cursor = grid.beside(@cursor, direction) else return
+// If this scraps anything from the charts, the cursor goes to the machine that was emptied.
+fn App.sweep(edit self, spot: Spot) {
+  scrapped = @works.floor.scrapped
+  @works.sweep(spot)
+  if @works.floor.scrapped > scrapped { @cursor = spot }
 }
 
-// The squares that the charts list, kind by kind.
-pub fn App.machines(self) -> List<Spot> {
-  var spots = List<Spot>()
-  for kind in [Kind.hopper, :drum, :rail, :bin, :junk_chute] {
-    for spot in 0..grid.spots {
-      if @works.floor.tiles[spot].piece.kind() == kind { spots.push(spot) }
-    }
+fn App.take_next_order(edit self, customer: Customer) {
+  spec before = old @works
+  claim if before.account(customer).has_next_order() {
+    @works.cash - before.cash == before.owed_for(customer, before.floor.tiles)
   }
 
-  spots
-}
-
-fn App.move_in_charts(edit self, direction: Direction) {
-  if direction is :east | :west { return }
-  machines = @machines()
-  here = machines.find(@selected()) else return
-  @cursor = machines.get(here + direction.down) else return
-}
-
-// The trouble on the selected square, or else the most urgent.
-pub fn App.alert(self) -> Alert? {
-  (alerts, selected) = (advice.alerts(@works), @selected())
-  alerts.first_where(alert => alert.spot == selected) else alerts.first()
+  @notice = if @works.take_next_order(customer) {
+    "New order from {customer.title}. Check your rails."
+  } else {
+    "{customer.title} has no new order for you."
+  }
 }
 
 // Goes to the most urgent trouble, and from there to each of the others in turn.
-fn App.go_to_trouble(edit self) {
+fn App.go_to_trouble(edit self, from: Spot) {
   alerts = advice.alerts(@works)
   if alerts.is_empty() {
     @notice = "Nothing's wrong."
     return
   }
 
-  here = alerts.map(alert => alert.spot).find(@selected())
+  here = alerts.map(alert => alert.spot).find(from)
   @shows_charts = false
   @cursor = alerts[if here is some(index) { (index + 1) % alerts.size } else { 0 }].spot
 }

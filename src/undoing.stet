@@ -1,4 +1,4 @@
-// Taking back a change to the floor.
+// Recording a change to the floor, and taking it back.
 part of works
 
 // What stands on each square, leaving out the marbles.
@@ -10,6 +10,29 @@ pub data Change { spot: Spot, before: Layout, is_mending: Bool }
 
 pub fn Works.layout(self) -> Layout {
   @floor.tiles.map(tile => Fitting { piece: tile.piece, facing: tile.facing })
+}
+
+// The changes that the player can make to a square, and so can undo.
+pub type Alteration = build(Kind, Direction) | remove | adjust(i8) | flip | mend
+
+// Returns the change, for `undo`, or none if every piece is as it was.
+pub fn Works.alter(edit self, spot: Spot, alteration: Alteration) -> Change? {
+  claim if succeeds and result is some(change) {
+    change.spot == spot and change.leads(old self, self) and @layout() != change.before
+  } else {
+    @layout() == (old self).layout()
+  }
+
+  change = Change { spot, before: @layout(), is_mending: alteration is :mend }
+  match alteration {
+    :build(kind, facing) => @build(spot, kind, facing)
+    :remove => @build(spot, :bare, @floor.tiles[spot].facing)
+    :adjust(notches) => @adjust(spot, notches)
+    :flip => @flip(spot)
+    :mend => @mend(spot)
+  }
+
+  if @layout() == change.before { none } else { change }
 }
 
 // The piece that an undo leaves on a square that now has `present`. Rails that have stood there all
