@@ -2,11 +2,29 @@ import ./audit { Deed, audit_command, audit_rails, audit_tick, audit_undo }
 import ./fixtures { play_for, run_for }
 import ./soundness { is_sound }
 
+// The starter has run for two minutes, and then been overfed.
+fn locked_game() -> App {
+  var game = App.new(1)
+  run_for(edit game.works, 2m)
+  game.works.adjust(grid.at(0, 1), 7)
+  run_for(edit game.works, 2m)
+  game
+}
+
+// ## Replies and the cursor
+
 test "the player is told when a change scraps marbles" {
   var game = App.new(1)
   while game.works.floor.tiles[grid.at(3, 1)].load.size < 2 { game.next_frame() }
   for command in [Command.move(:west), :move(:west), :remove] { game.obey(command) }
   expect game.notice == "Scrapped 2 marbles." and game.works.floor.scrapped == 2
+}
+
+test "a new order is announced even if the last load had a misfit" {
+  var game = App.new(1)
+  play_for(edit game, 129s)
+  game.obey(:next_order(:gardener))
+  expect game.notice == "New order from Garden shop. Check your rails. Scrapped 1 marble."
 }
 
 test "a belt that can't be paid for isn't stepped over" {
@@ -24,30 +42,7 @@ test "a belt that can't be paid for isn't stepped over" {
   expect game.cursor == grid.at(5, 4) and game.tile().piece is :bare and game.works.cash == 0
 }
 
-test "the rules hold while the player rebuilds the works as it runs" (commands: List<Command>) {
-  set_time_limit(120s)
-  var game = App.new(1)
-  play_for(edit game, 12s)
-  play_audited(edit game, commands)
-}
-
-test "the rules hold while the player rebuilds a locked loop, with worn rails and an order filled" (
-  commands: List<Command>,
-) {
-  set_time_limit(120s)
-  var game = locked_game()
-  expect game.works.account(:gardener).has_next_order() and game.alert()?.trouble == :gridlock
-  play_audited(edit game, commands)
-}
-
-// The starter has run for two minutes, and then been overfed.
-fn locked_game() -> App {
-  var game = App.new(1)
-  run_for(edit game.works, 2m)
-  game.works.adjust(grid.at(0, 1), 7)
-  run_for(edit game.works, 2m)
-  game
-}
+// ## Audits of any commands
 
 // The game has to have no changes to undo yet. `idle_ticks` pass unaudited after each command.
 fn play_audited(edit game: App, commands: [Command], idle_ticks: Size = 0) {
@@ -86,6 +81,22 @@ fn play_audited(edit game: App, commands: [Command], idle_ticks: Size = 0) {
   }
 }
 
+test "the rules hold while the player rebuilds the works as it runs" (commands: List<Command>) {
+  set_time_limit(120s)
+  var game = App.new(1)
+  play_for(edit game, 12s)
+  play_audited(edit game, commands)
+}
+
+test "the rules hold while the player rebuilds a locked loop, with worn rails and an order filled" (
+  commands: List<Command>,
+) {
+  set_time_limit(120s)
+  var game = locked_game()
+  expect game.works.account(:gardener).has_next_order() and game.alert()?.trouble == :gridlock
+  play_audited(edit game, commands)
+}
+
 test "sweeping empties a locked loop from any of its squares, and elsewhere just one square" {
   locked = locked_game()
   for spot in 0..grid.spots {
@@ -115,12 +126,8 @@ test "rails widen along their run, however they're laid, turned and set" (steps:
   }
 }
 
-test "a new order is announced even if the last load had a misfit" {
-  var game = App.new(1)
-  play_for(edit game, 129s)
-  game.obey(:next_order(:gardener))
-  expect game.notice == "New order from Garden shop. Check your rails. Scrapped 1 marble."
-}
+// ## The history of changes
+// What one undo does is tested in undoing.tests.
 
 test "only a command that changes a piece is remembered, with the square where it was given" {
   var game = locked_game()
@@ -202,6 +209,8 @@ test "with no undo, a game plays just as one that remembers no changes" (command
     expect game.notice == forgetful.notice
   }
 }
+
+// ## Commands in the charts
 
 // The machine that the charts open on: the one under the cursor, or else the first that they list.
 fn charted_square(game: App) -> Spot {
