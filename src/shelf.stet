@@ -3,7 +3,7 @@ import io
 import settings
 import unix { FileInfo }
 import ./app { Progress }
-import ./save_file
+import ./save_file { is_same_game }
 
 const longest_name = 20
 const save_suffix = ".save"
@@ -68,12 +68,30 @@ pub fn delete(name: Name) {
 }
 
 // The right to change one game's save. It lasts until it's dropped, or the program ends in any way.
-// But anyone can delete the lock file, and so let in another terminal.
-pub type Slot {
-  name: Name,
-  lock: io.Lock,
-  // What the save can hold, unless someone else has changed it since it was last read or written.
-  own_saves: List<List<u8>> = [],
+//
+// This program never removes a lock file, since two terminals could then each lock a different file
+// of one name. The player still can, and so let in another terminal. So before each save, a slot
+// checks both that it has the lock and that the file holds nobody else's play.
+pub type Slot { name: Name, lock: io.Lock, last_use: LastUse = :unused }
+
+// What a slot last did with its save, which says what the file holds if nobody else has changed it.
+type LastUse =
+  | unused
+  // Another terminal may write the same play again, in the latest format.
+  | loaded(as_read: List<u8>, as_rewritten: List<u8>)
+  // A write that fails can leave either the old save or the new.
+  | began_writing(before: List<u8>?, after: List<u8>)
+  | saved(List<u8>)
+
+fn LastUse.accounts_for(self, found: [u8]) -> Bool {
+  match self {
+    :unused => false
+    :loaded(as_read, as_rewritten) =>
+      is_same_game(found, as_read) or is_same_game(found, as_rewritten)
+    :began_writing(before, after) =>
+      (before is some(earlier) and is_same_game(found, earlier)) or is_same_game(found, after)
+    :saved(contents) => is_same_game(found, contents)
+  }
 }
 
 pub fn reserve(name: Name) -> Slot {
@@ -87,16 +105,7 @@ fn take_lock(name: Name) -> io.Lock {
   games = folder()
   io.make_folders(games)
   if FileInfo.check_access(games, :write) is :failed(reason) { fail io.error(games, reason) }
-
-  // A lock file is never removed, or two programs could each lock a different file of one name.
   io.lock(lock_path(name), 0s) catch io.Error { reason: :busy, .. } { fail Obstacle.open_elsewhere }
-}
-
-// Whether the file that was locked is still the one that another terminal would try.
-fn Slot.keeps_others_out(self) -> Bool {
-  io.stat(lock_path(@name)) is some(named)
-    and Disk.stat_file(@lock.file) is :ok(locked)
-    and named.is_same_file(locked)
 }
 
 pub fn Slot.has_save(self) -> Bool { io.exists(save_path(@name)) }
@@ -104,9 +113,7 @@ pub fn Slot.has_save(self) -> Bool { io.exists(save_path(@name)) }
 pub fn Slot.load(edit self) -> Progress {
   saved = io.read(save_path(@name))
   progress = save_file.decode(saved)
-
-  // Another terminal may write the same play again, in the latest format.
-  @own_saves = [saved, save_file.encode(progress)]
+  @last_use = :loaded(saved, save_file.encode(progress))
   progress
 }
 
@@ -116,29 +123,39 @@ pub fn Slot.save(edit self, progress: Progress, if_changed: Bool) {
   // io.update replaces a file all at once, or not at all.
   claim never uses files except [files.read, take_lock, io.update]
 
-  if not @keeps_others_out() { @lock = take_lock(@name) }
-
-  (path, contents) = (save_path(@name), save_file.encode(progress))
-  is_up_to_date = if_changed and (save_file.is_same_game(io.read(path), contents) catch _ { false })
-  if not is_up_to_date {
-    // Updates take turns, so no terminal saves between this look and the write, lock or no lock.
-    io.update(path, wait: 0s, found => {
-      if found is some(saved) and not @may_replace(saved, contents) {
-        fail Obstacle.saved_elsewhere
-      }
-
-      // A write that fails can leave either of these.
-      @own_saves = if found is some(saved) { [copy saved, contents] } else { [contents] }
-      copy contents
-    })
-  }
-
-  @own_saves = [contents]
+  @renew_lock()
+  contents = save_file.encode(progress)
+  if not (if_changed and @holds(contents)) { @write(contents) }
+  @last_use = :saved(contents)
 }
 
-// A damaged save is nobody's play, since it can't be opened.
-fn Slot.may_replace(self, saved: [u8], contents: [u8]) -> Bool {
-  not save_file.is_whole(saved)
-    or save_file.is_same_game(saved, contents)
-    or @own_saves.any(own => save_file.is_same_game(saved, own))
+// Takes the lock again, unless the file that was locked is still the one that another terminal
+// would try.
+fn Slot.renew_lock(edit self) {
+  keeps_others_out = io.stat(lock_path(@name)) is some(named)
+    and Disk.stat_file(@lock.file) is :ok(locked)
+    and named.is_same_file(locked)
+  if not keeps_others_out { @lock = take_lock(@name) }
+}
+
+// A save that can't be read holds no game, so it's written again.
+fn Slot.holds(self, contents: [u8]) -> Bool {
+  is_same_game(io.read(save_path(@name)), contents) catch _ { false }
+}
+
+fn Slot.write(edit self, contents: [u8]) {
+  // Updates take turns, so no terminal saves between this look and the write, lock or no lock.
+  io.update(save_path(@name), wait: 0s, found => {
+    if found is some(saved) and @is_other_play(saved, contents) { fail Obstacle.saved_elsewhere }
+    @last_use = :began_writing(found, contents)
+    copy contents
+  })
+}
+
+// Whether writing `contents` over `found` would lose what another terminal has saved. A damaged
+// save is nobody's play, since it can't be opened.
+fn Slot.is_other_play(self, found: [u8], contents: [u8]) -> Bool {
+  save_file.is_whole(found)
+    and not is_same_game(found, contents)
+    and not @last_use.accounts_for(found)
 }
