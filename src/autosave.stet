@@ -2,6 +2,7 @@
 // doesn't wait for the disk, a save doesn't wait for the terminal, and an older copy can't land on
 // top of a newer one.
 import io
+import system
 import tasks
 import extra/term_ui as ui
 import ./app { App, Progress }
@@ -38,11 +39,21 @@ fn Tray.finish(edit self, take reason: Text?) {
   @reason = reason
 }
 
-// Runs the view until it ends, and then saves once more. Also returns why that failed, if it did.
-pub fn play(edit game: App, edit slot: Slot) -> (ui.Ending, Text?) {
+pub type Outcome = quit | quit_unsaved | interrupted
+
+// Runs the view until it ends, and then saves once more. If that fails, it logs why.
+pub fn play(edit game: App, edit slot: Slot) -> Outcome {
   with Saves = Tray { progress: game.progress() } {
     ending = tasks.cancel_when_with(edit slot, () => run_view(edit game), run_writer)
-    (ending, Saves.failure())
+    failure = Saves.failure()
+    if failure is some(reason) {
+      Log.line("marble-works: the game couldn't be saved: {system.unquoted_line(reason)}")
+    }
+
+    match ending {
+      :quit => if failure is none { :quit } else { :quit_unsaved }
+      :interrupted => :interrupted
+    }
   }
 }
 

@@ -1,13 +1,10 @@
 // The Marble Works: runs the game on the terminal until the player quits.
 import cli
 import io
-import screen_io { ScreenIo }
-import system
 import terminal
 import ./app { App }
-import ./autosave
 import ./ledger_view
-import ./patient_screen { Backlog, PatientScreen, Unsent }
+import ./patient_screen
 import ./shelf { Name, Slot }
 
 // There are no other ways to change a file.
@@ -34,24 +31,16 @@ const time_to_stop = 5s
 // Takes over the terminal, plays until the game is closed, and then puts the terminal back. The
 // last save comes before that, so that a second Ctrl-C can't cut it short. Returns the exit status.
 fn run_on_screen(edit app: App, edit slot: Slot) -> u8 {
-  (status, received) = terminal.full_screen(time_to_stop, screen => {
-    with ScreenIo = screen.io(), Backlog = Unsent {} {
-      (ending, failure) = with ScreenIo = PatientScreen {} { autosave.play(edit app, edit slot) }
-      if failure is some(reason) {
-        Log.line("marble-works: the game couldn't be saved: {system.unquoted_line(reason)}")
-      }
-
-      patient_screen.flush()
-      match ending {
-        :quit => if failure is none { u8(0) } else { 1 }
-        :interrupted => 130  // as a shell reports Ctrl-C
-      }
-    }
-  })
+  (outcome, received) =
+    terminal.full_screen(time_to_stop, screen => patient_screen.play(screen, edit app, edit slot))
 
   // If a signal stopped the program, it exits by that signal once main has returned.
   if received is some(signal) { Signals.exit_with_signal(signal) }
-  status
+  match outcome {
+    :quit => 0
+    :quit_unsaved => 1
+    :interrupted => 130  // as a shell reports Ctrl-C
+  }
 }
 
 fn play(name: Name, seed: Int?) -> u8 {
