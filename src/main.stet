@@ -23,6 +23,15 @@ data Options {
 
 Options is cli.Cli { game as "--game NAME", delete as "--delete NAME" }
 
+// An option that's repeated takes its last value. But `--delete a --delete b` would then succeed
+// and leave a, which the player thinks is gone. cli can only refuse the repeats of every option or
+// of none, so a command line that deletes is read again, strictly.
+fn read_options() -> Options {
+  options = cli.read<Options>("marble-works")
+  if options.delete is none { return options }
+  cli.read<Options>("marble-works", reject_repeats: true)
+}
+
 const default_game: Name = "main"
 
 // How long the program has to finish after a signal such as SIGTERM.
@@ -93,14 +102,12 @@ fn delete_game(name: Name) -> u8 {
 }
 
 pub fn main() -> u8 {
-  options = cli.read<Options>("marble-works") catch e { return cli.report(e) }
+  options = read_options() catch e { return cli.report(e) }
   if options.list {
     return list_games() catch e { io.report(1, "marble-works: can't list the games: {e}") }
   }
 
   if options.delete is some(doomed) {
-    // Otherwise only the last of two would count.
-    _ = cli.read<Options>("marble-works", reject_repeats: true) catch e { return cli.report(e) }
     return delete_game(doomed) catch e { io.report(1, "marble-works: can't delete {doomed}: {e}") }
   }
 
