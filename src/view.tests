@@ -7,6 +7,17 @@ test "a new game shows the works and the orders" {
   expect screen.contains("▼17 ▼21") and screen.contains("17–21 mm") and screen.contains("$150")
 }
 
+const readme: Str = embed "../README.md"
+
+test "the example in README.md goes as it's shown" {
+  var player = paused_player()
+  player.press("vb+")
+  expect player.screen().contains("Bin for B") and player.screen().contains("$130 ")
+  player.skip(74s)
+  player.press("^>")
+  expect readme.contains(player.screen().lines().map(line => line.trim_end()).join("\n"))
+}
+
 test "any keys can be pressed, and the screen still draws" (choices: List<u8>) {
   set_time_limit(120s)
   var player = Player.new()
